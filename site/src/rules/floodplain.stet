@@ -1,0 +1,81 @@
+// The water bodies, the channels between them, and when a channel can be crossed.
+import json { Json }
+import ./calendar { Span, Week, weeks_in_year }
+
+pub type Id = Int
+
+pub type Name = Text where not it.is_blank(), "Give it a name."
+
+// Every height is read from the same river gauge, whose zero may be above low water.
+pub type Metres = Decimal(2)
+pub type Level = Metres where -100 <= it <= 1000, "Give a level from -100 to 1000 m."
+pub type Levels = List<Level> where it.size == weeks_in_year, "There have to be 52 levels."
+
+pub type Hectares = Decimal(2)
+pub type Area = Hectares where 0 < it <= 1_000_000, "Give an area from 0.01 to 1,000,000 ha."
+
+pub const map_width = 1000
+pub const map_height = 600
+
+pub data Point is Json { x: Int, y: Int } where 0 <= x <= map_width and 0 <= y <= map_height
+
+// Which way a river is drawn, which makes no difference to the fish.
+pub type Course is Json = north_south | east_west
+
+// Fish set out from a river, spawn in a wetland, and only pass through a junction.
+pub type Kind is Json = river(Course) | wetland(Area) | junction
+
+pub data Water is Json { name: Name, kind: Kind, at: Point }
+
+pub fn Water.is_river(self) -> Bool { @kind is :river(_) }
+pub fn Water.is_wetland(self) -> Bool { @kind is :wetland(_) }
+
+// The area in which fish can spawn.
+pub fn Water.area(self) -> Hectares {
+  if @kind is :wetland(area) { area } else { 0 }
+}
+
+// A channel can be swum in both directions, so it doesn't matter which end is `from`.
+pub data Channel is Json {
+  name: Name,
+  from: Id,
+  to: Id,
+  passable_at: Level,
+  has_gate: Bool = false,
+  gate_open: List<Span> = [],
+}
+
+pub fn Channel.touches(self, water: Id) -> Bool { @from == water or @to == water }
+
+pub fn Channel.is_gate_open(self, week: Week) -> Bool {
+  not @has_gate or @gate_open.any(span => span.has(week))
+}
+
+pub type Passage = passable | too_shallow | gate_shut
+
+pub fn Channel.passage(self, levels: Levels, week: Week) -> Passage {
+  claim (result == :passable) == lets_fish_through(self, levels, week)
+
+  if levels[week - 1] < @passable_at { return :too_shallow }
+  if @is_gate_open(week) { :passable } else { :gate_shut }
+}
+
+// The first rule: fish cross a channel only in a week when it's deep enough and its gate is open.
+pub spec fn lets_fish_through(channel: Channel, levels: Levels, week: Week) -> Bool {
+  levels[week - 1] >= channel.passable_at
+    and (not channel.has_gate or (any span in channel.gate_open { span.has(week) }))
+}
+
+pub data Floodplain is Json { waters: Map<Id, Water>, channels: Map<Id, Channel>, levels: Levels }
+
+pub fn Floodplain.is_river(self, id: Id) -> Bool {
+  @waters.get(id) is some(water) and water.is_river()
+}
+
+pub fn Floodplain.rivers(self) -> List<Id> {
+  claim every id: Id { result.has(id) == @is_river(id) }
+
+  @waters.keys().filter(id => @is_river(id))
+}
+
+pub fn Floodplain.wetland_area(self) -> Hectares { @waters.values().sum(water => water.area()) }
