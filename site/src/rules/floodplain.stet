@@ -78,4 +78,6 @@ pub fn Floodplain.rivers(self) -> List<Id> {
   @waters.keys().filter(id => @is_river(id))
 }
 
-pub fn Floodplain.wetland_area(self) -> Hectares { @waters.values().sum(water => water.area()) }
+pub fn Floodplain.wetland_area(self) -> Hectares {
+  @waters.entry_list().sum(entry => entry.value.area())
+}

@@ -80,14 +80,16 @@ spec fn is_spread(plain: Floodplain, found: Arrivals, week: RunningWeek) -> Bool
   }
 }
 
-pub fn arrivals(plain: Floodplain, trip: Trip) -> Arrivals {
-  // Every route that's found can be swum.
-  claim every place, arrival in result { leads_to(plain, trip, arrival.route, place, arrival.week) }
+// Every route that was found can be swum. No route that can be swum was missed, or is quicker.
+pub spec fn are_first_arrivals(plain: Floodplain, trip: Trip, found: Arrivals) -> Bool {
+  (every place, arrival in found { leads_to(plain, trip, arrival.route, place, arrival.week) })
+    and (every route: List<Crossing>, place: Id, week: Int {
+      if leads_to(plain, trip, route, place, week) { is_there_by(found, place, week) }
+    })
+}
 
-  // No route that can be swum is missed, and none gets there sooner.
-  claim every route: List<Crossing>, place: Id, week: Int {
-    if leads_to(plain, trip, route, place, week) { is_there_by(result, place, week) }
-  }
+pub fn arrivals(plain: Floodplain, trip: Trip) -> Arrivals {
+  claim are_first_arrivals(plain, trip, result)
 
   var found = at_starts(plain, trip)
   for week in trip.first..=trip.last {
@@ -185,5 +187,36 @@ proof fn no_route_is_missed(
 
   if route.last() is some(last) {
     no_route_is_missed(plain, trip, found, route[..route.size - 1], last.from, last.week)
+  }
+}
+
+// Every crossing that can be made in `before` can be made in `after`.
+pub spec fn is_as_open(before: Floodplain, after: Floodplain) -> Bool {
+  every crossing: Crossing {
+    if can_be_made(before, crossing) { can_be_made(after, crossing) }
+  }
+}
+
+// A route can still be swum if more channels are open, or the fish set out earlier.
+pub proof fn still_leads(
+  plain: Floodplain,
+  trip: Trip,
+  opened: Floodplain,
+  earlier: Trip,
+  route: [Crossing],
+  place: Id,
+  week: Int,
+) {
+  require is_as_open(plain, opened)
+  require earlier.first <= trip.first
+    and earlier.last == trip.last
+    and earlier.season == trip.season
+  require every start in trip.starts { earlier.starts.has(start) }
+  claim if leads_to(plain, trip, route, place, week) {
+    leads_to(opened, earlier, route, place, week)
+  }
+
+  if route.last() is some(last) {
+    still_leads(plain, trip, opened, earlier, route[..route.size - 1], last.from, last.week)
   }
 }

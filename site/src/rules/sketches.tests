@@ -1,5 +1,6 @@
 // Small floodplains for the tests of the rules.
 import ./calendar { Span, Week }
+import ./fish { Fish }
 import ./floodplain { Area, Channel, Floodplain, Id, Level, Levels, Point, Water }
 
 pub fn weeks(first: Week, last: Week) -> Span { Span { first, last } }
@@ -28,4 +29,11 @@ pub fn sketch(areas: [Area], channels: [Channel], levels: Levels) -> Floodplain 
 
   for i, channel in channels { plain.channels[100 + i] = channel }
   plain
+}
+
+pub const boal = Fish {
+  name: "Boal",
+  spawning: weeks(20, 30),
+  growing_weeks: 8,
+  returning: weeks(40, 48),
 }
