@@ -81,3 +81,8 @@ pub fn Floodplain.rivers(self) -> List<Id> {
 pub fn Floodplain.wetland_area(self) -> Hectares {
   @waters.entry_list().sum(entry => entry.value.area())
 }
+
+// A water body that's listed twice is still counted once.
+pub fn Floodplain.area_of(self, ids: [Id]) -> Hectares {
+  @waters.entry_list().sum(entry => if ids.has(entry.key) { entry.value.area() } else { 0 })
+}

@@ -1,0 +1,121 @@
+// Proposals to dig out a channel or to open a gate, and what they gain.
+import json { Json }
+import ./calendar { Span, Week }
+import ./fates { can_be_reached, can_be_used, is_round_trip, still_gets_home, survey }
+import ./fish { Fish }
+import ./floodplain { Channel, Floodplain, Hectares, Id, Level }
+import ./routes { Arrival, is_as_open, still_leads }
+
+// Digging makes a channel passable at a lower river level. A gate's weeks are added to its usual
+// ones.
+pub type Work is Json = dig(to: Level) | open_gate(weeks: List<Span>)
+
+// The ticked proposals are the ones that are being tried together.
+pub data Proposal is Json { channel: Id, work: Work, is_ticked: Bool = false }
+
+fn after_work(channel: Channel, work: Work) -> Channel {
+  claim (result.from, result.to) == (channel.from, channel.to)
+
+  match work {
+    :dig(level) => Channel { ..channel, passable_at: min(level, channel.passable_at) }
+    :open_gate(weeks) => Channel { ..channel, gate_open: channel.gate_open + weeks }
+  }
+}
+
+// The channel is deeper, and its gate is open for longer, just where a proposal asks for that.
+spec fn is_just_as_asked(id: Id, before: Channel, proposals: [Proposal], after: Channel) -> Bool {
+  (after.from, after.to) == (before.from, before.to)
+    and (every level: Level {
+      (after.passable_at <= level)
+        == (before.passable_at <= level
+          or (any proposal in proposals {
+            proposal.channel == id and proposal.work is :dig(depth) and depth <= level
+          }))
+    })
+    and (every week: Week {
+      after.is_gate_open(week)
+        == (before.is_gate_open(week)
+          or (any proposal in proposals {
+            proposal.channel == id
+              and proposal.work is :open_gate(weeks)
+              and weeks.any(span => span.has(week))
+          }))
+    })
+}
+
+// The floodplain as it would be after all of these proposals.
+pub fn carry_out(plain: Floodplain, proposals: [Proposal]) -> Floodplain {
+  claim identical(result.waters, plain.waters) and result.levels == plain.levels
+  claim is_as_open(plain, result)
+  claim every id: Id { result.channels.has(id) == plain.channels.has(id) }
+  claim every id, channel in plain.channels {
+    is_just_as_asked(id, channel, proposals, result.channels[id])
+  }
+
+  var after = plain
+  for at, proposal in proposals {
+    invariant every id: Id { after.channels.has(id) == plain.channels.has(id) }
+    invariant every id, channel in plain.channels {
+      is_just_as_asked(id, channel, proposals[..at], after.channels[id])
+    }
+
+    channel = after.channels.get(proposal.channel) else continue
+    after.channels[proposal.channel] = after_work(channel, proposal.work)
+  }
+
+  after
+}
+
+// `won` has the wetlands that become useful, and `area` is theirs. `traps` has those that fish
+// couldn't reach before, and whose young would now be stranded.
+pub data Gain { won: List<Id>, area: Hectares, traps: List<Id>, trap_area: Hectares }
+
+pub fn gain(plain: Floodplain, proposals: [Proposal], fish: Fish) -> Gain {
+  spec after = carry_out(plain, proposals)
+  claim every id, water in plain.waters {
+    result.won.has(id)
+      == (water.is_wetland() and can_be_used(after, fish, id) and not can_be_used(plain, fish, id))
+  }
+
+  claim every id, water in plain.waters {
+    result.traps.has(id)
+      == (water.is_wetland()
+        and can_be_reached(after, fish, id)
+        and not can_be_used(after, fish, id)
+        and not can_be_reached(plain, fish, id))
+  }
+
+  claim result.area == plain.waters.entry_list()
+    .sum(entry => if result.won.has(entry.key) { entry.value.area() } else { 0 })
+
+  was = survey(plain, fish).fates
+  now = survey(carry_out(plain, proposals), fish).fates
+  won = now.keys().filter(id => now[id] is :useful(_, _) and was[id] is not :useful(_, _))
+  traps = now.keys().filter(id => now[id] is :stranded(_) and was[id] is :unreached)
+  Gain { won, area: plain.area_of(won), traps, trap_area: plain.area_of(traps) }
+}
+
+// No digging and no opening of gates ever costs the fish a wetland that they could use before.
+pub proof fn nothing_is_lost(plain: Floodplain, proposals: [Proposal], fish: Fish, wetland: Id) {
+  claim if can_be_used(plain, fish, wetland) {
+    can_be_used(carry_out(plain, proposals), fish, wetland)
+  }
+
+  after = carry_out(plain, proposals)
+  prove every way_in: Arrival, way_home: Arrival {
+    if is_round_trip(plain, fish, wetland, way_in, way_home) {
+      is_round_trip(after, fish, wetland, way_in, way_home)
+    }
+  } by {
+    still_leads(
+      plain,
+      fish.trip_in(plain),
+      after,
+      fish.trip_in(after),
+      way_in.route,
+      wetland,
+      way_in.week,
+    )
+    still_gets_home(plain, after, fish, wetland, way_in.week, way_in.week, way_home)
+  }
+}
