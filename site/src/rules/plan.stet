@@ -1,0 +1,69 @@
+// Everything that the members have entered, and the ways to change it. This is what's saved.
+import json { Json }
+import ./fish { Fish }
+import ./floodplain { Channel, Floodplain, Id, Levels, Name, Water }
+import ./proposals { Proposal }
+
+pub type Plan {
+  pub readonly title: Name,
+  pub readonly plain: Floodplain,
+  pub readonly fish: Map<Id, Fish>,
+  pub readonly proposals: Map<Id, Proposal>,
+}
+  claim every _, channel in @plain.channels { fits(channel, @plain.waters) },
+    "A channel doesn't join two water bodies."
+  claim every _, proposal in @proposals { @plain.channels.has(proposal.channel) },
+    "A proposal is about a channel that isn't there."
+
+pub Plan is Json
+
+fn fits(channel: Channel, waters: Map<Id, Water>) -> Bool {
+  channel.from != channel.to and waters.has(channel.from) and waters.has(channel.to)
+}
+
+pub fn Plan.new(title: Name, levels: Levels) -> Plan {
+  plain = Floodplain { waters: Map(), channels: Map(), levels }
+  Plan { title, plain, fish: Map(), proposals: Map() }
+}
+
+pub fn unused_id<T>(items: Map<Id, T>) -> Id {
+  claim not items.has(result)
+
+  (items.keys().max() else 0) + 1
+}
+
+pub fn Plan.set_title(edit self, title: Name) { @title = title }
+pub fn Plan.set_levels(edit self, levels: Levels) { @plain.levels = levels }
+
+// Each `put` adds a thing, or replaces the one that has this id.
+pub fn Plan.put_water(edit self, id: Id, water: Water) { @plain.waters[id] = water }
+pub fn Plan.put_fish(edit self, id: Id, fish: Fish) { @fish[id] = fish }
+
+// This does nothing unless the channel joins two water bodies of the plan.
+pub fn Plan.put_channel(edit self, id: Id, channel: Channel) {
+  if fits(channel, @plain.waters) { @plain.channels[id] = channel }
+}
+
+// This does nothing unless the proposal's channel is in the plan.
+pub fn Plan.put_proposal(edit self, id: Id, proposal: Proposal) {
+  if @plain.channels.has(proposal.channel) { @proposals[id] = proposal }
+}
+
+// Its channels go with it, and so do their proposals.
+pub fn Plan.remove_water(edit self, id: Id) {
+  @plain.channels.retain((_, channel) => not channel.touches(id))
+  @plain.waters.retain((other, _) => other != id)
+  @proposals.retain((_, proposal) => @plain.channels.has(proposal.channel))
+}
+
+pub fn Plan.remove_channel(edit self, id: Id) {
+  @plain.channels.retain((other, _) => other != id)
+  @proposals.retain((_, proposal) => proposal.channel != id)
+}
+
+pub fn Plan.remove_fish(edit self, id: Id) { @fish.retain((other, _) => other != id) }
+pub fn Plan.remove_proposal(edit self, id: Id) { @proposals.retain((other, _) => other != id) }
+
+pub fn Plan.ticked(self) -> List<Proposal> {
+  @proposals.values().filter(proposal => proposal.is_ticked)
+}
