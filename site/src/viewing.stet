@@ -1,0 +1,28 @@
+// Which fish and which week are on show, and what the rules say about them.
+import ./document
+import ./rules/calendar { Week }
+import ./rules/fates { survey }
+import ./rules/fish { Fish }
+import ./rules/floodplain { Id }
+import ./rules/proposals { carry_out }
+
+var chosen_fish: Id? = none
+
+pub var week: Week = 28
+
+// The first fish stands in if the chosen one has been removed.
+pub live fish_id: Id? = if @chosen_fish is some(id) and document.plan.fish.has(id) {
+  id
+} else {
+  document.plan.fish.keys().first()
+}
+
+pub live fish: Fish? = if @fish_id is some(id) { document.plan.fish.get(id) } else { none }
+
+// The floodplain as it is today, and as it would be after the ticked proposals.
+pub live today = document.plan.plain
+pub live plain = carry_out(@today, document.plan.ticked())
+
+pub live found = @fish.map(each => survey(@plain, each))
+
+pub fn choose_fish(id: Id) { @chosen_fish = id }

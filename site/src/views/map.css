@@ -1,0 +1,31 @@
+.map-frame { background: var(--land); }
+.map { display: block; width: 100%; overflow: visible; user-select: none; }
+
+path { fill: none; stroke-linecap: round; stroke-linejoin: round; }
+text {
+  text-anchor: middle; font-size: 14px; fill: var(--map-ink);
+  paint-order: stroke; stroke: var(--land); stroke-width: 4px; stroke-linejoin: round;
+}
+
+.bund { stroke: var(--land-line); stroke-width: 1; }
+.rice { stroke: var(--land-line); stroke-width: 1.3; }
+
+.river .bank { stroke: var(--sand); stroke-width: 64; }
+.river .stream { stroke: var(--river); stroke-width: 48; }
+.river text { fill: white; stroke: var(--river); font-size: 17px; font-style: italic; dominant-baseline: central; }
+
+.pool .shore { fill: var(--water); stroke: var(--outcome, var(--sand)); stroke-width: 4; }
+.pool[data-outcome="unreached"] .shore { stroke-width: 2.5; stroke-dasharray: 2 7; }
+.pool .name { font-size: 16px; font-weight: 700; }
+.pool .outcome { font-weight: 600; fill: var(--outcome, var(--map-ink)); }
+
+.channel .bed { stroke: var(--sand); stroke-width: 15; }
+.channel .flow-line { stroke: var(--water); stroke-width: 9; transition: stroke .3s, stroke-width .3s; }
+.channel[data-passage="too_shallow"] .flow-line { stroke: var(--silt); stroke-width: 3; stroke-dasharray: 1 8; }
+.channel[data-passage="gate_shut"] .flow-line { stroke: var(--still-water); }
+.channel .name { font-style: italic; }
+.channel .level { font-size: 13px; }
+
+.gate .posts { stroke: var(--map-ink); stroke-width: 3.5; }
+.gate .leaf { fill: var(--shut); transition: transform .3s, fill .3s; }
+.gate.open .leaf { fill: var(--useful); transform: translateY(-13px) scaleY(.3); }

@@ -1,0 +1,94 @@
+// The diagram of the floodplain, in the week that's on show.
+import extra/zoomable { Zoomable }
+import ../rules/floodplain { Channel, Course, Floodplain, Id, Water, map_height, map_width }
+import ../rules/words { hectares, metres, outcome_of }
+import ../viewing
+import ./shapes { curve_of, radius, river_path, shore_path }
+
+pub view FloodplainMap() {
+  live plain = viewing.plain
+
+  <Zoomable label="Map of the floodplain" class="map-frame">
+    <svg class="map" viewBox="0 0 {map_width} {map_height}">
+      <Fields/>
+      for id, channel in @plain.channels key id {
+        <ChannelLine plain={@plain} id={id} channel={channel}/>
+      }
+      for id, water in @plain.waters key id {
+        if water.kind is :river(course) { <River water={water} course={course}/> }
+      }
+      for id, water in @plain.waters key id {
+        if not water.is_river() { <Pool plain={@plain} id={id} water={water}/> }
+      }
+    </svg>
+  </Zoomable>
+}
+
+view Fields() {
+  <pattern
+    id="paddy"
+    width="84"
+    height="56"
+    patternUnits="userSpaceOnUse"
+    patternTransform="rotate(-8)"
+  >
+    <path class="bund" d="M0 0H84M0 28H84M0 0V28M50 28V56"/>
+    <path class="rice" d="M22 18l-3-6m3 6v-8m0 8l3-6M68 47l-3-6m3 6v-8m0 8l3-6"/>
+  </pattern>
+  <rect x="-700" y="-700" width="2400" height="2000" fill="url(#paddy)"/>
+}
+
+view River(water: Water, course: Course) {
+  live path = river_path(water.at, course)
+  live turn = if course == :north_south { 71 } else { 19 }
+
+  <g class="river">
+    <path class="bank" d={@path}/>
+    <path class="stream" d={@path}/>
+    <text transform="translate({water.at.x} {water.at.y}) rotate({@turn})">{water.name}</text>
+  </g>
+}
+
+view Pool(plain: Floodplain, id: Id, water: Water) {
+  live size = radius(plain, water)
+  live outcome = viewing.found?.fates.get(id).map(outcome_of)
+
+  <g class="pool" data-outcome={@outcome?.name} transform="translate({water.at.x} {water.at.y})">
+    <path class="shore" d={shore_path(id, @size)}/>
+    <g transform="translate(0 {0.85 * @size + 16.0})">
+      <text class="name">{water.name}</text>
+      if water.is_wetland() {
+        <text class="outcome" y="18">
+          {hectares(water.area())}
+          if @outcome is some(known) { " · {known.label}" }
+        </text>
+      }
+    </g>
+  </g>
+}
+
+view ChannelLine(plain: Floodplain, id: Id, channel: Channel) {
+  live curve = curve_of(plain, id)
+  live passage = channel.passage(plain.levels, viewing.week)
+
+  <g class="channel" data-passage={@passage.name}>
+    <path class="bed" d={@curve.path()}/>
+    <path class="flow-line" d={@curve.path()}/>
+    <g transform="translate({@curve.middle.text()})">
+      if channel.has_gate { <Gate is_open={channel.is_gate_open(viewing.week)}/> }
+      <text class="name" y={if channel.has_gate { -25 } else { -15 }}>
+        {channel.name}
+      </text>
+      <text class="level" y={if channel.has_gate { 31 } else { 26 }}>
+        {metres(channel.passable_at)}
+      </text>
+    </g>
+  </g>
+}
+
+view Gate(is_open: Bool) {
+  <g class="gate" class.open={is_open}>
+    <rect class="leaf" x="-10" y="-10" width="20" height="22"/>
+    <path class="posts" d="M-11 14V-17H11V14"/>
+  </g>
+}

@@ -1,0 +1,14 @@
+.summary { display: grid; gap: .75rem; }
+
+.fish-choice { display: flex; flex-wrap: wrap; gap: .4rem; }
+.fish-choice button { border-radius: 2rem; }
+.fish-choice [aria-pressed="true"] { background: var(--primary); color: var(--primary-foreground); }
+
+.shares { display: flex; height: .7rem; overflow: hidden; border-radius: 1rem; background: var(--muted); }
+.shares span { background: var(--outcome); transition: flex-grow .4s; }
+.shares [data-outcome="unreached"] { opacity: .35; }
+
+.areas { display: grid; grid-template-columns: repeat(3, 1fr); gap: .5rem; margin: 0; }
+.areas dt { color: var(--outcome); font-weight: 600; }
+.areas dd { margin: 0; font-size: .75rem; }
+.areas .area { font-size: 1.5rem; font-weight: 700; line-height: 1.25; }

@@ -1,0 +1,54 @@
+// The choice of fish, and how much of the wetland it can use.
+import ../document
+import ../rules/fates { Survey }
+import ../rules/floodplain { Hectares }
+import ../rules/words { Outcome, hectares }
+import ../viewing
+
+pub view Summary() {
+  <section class="summary" aria-label="Summary">
+    <div class="fish-choice" role="group" aria-label="Fish to follow">
+      for id, fish in document.plan.fish key id {
+        <button aria-pressed={viewing.fish_id == id} on.click={viewing.choose_fish(id)}>
+          {fish.name}
+        </button>
+      }
+    </div>
+    if viewing.found is some(found) {
+      <Areas found={found}/>
+    } else {
+      <p class="muted">"Add a fish to see where it can go."</p>
+    }
+  </section>
+}
+
+fn area_with(found: Survey, outcome: Outcome) -> Hectares {
+  match outcome {
+    :useful => found.useful
+    :stranded => found.stranded
+    :unreached => found.unreached
+  }
+}
+
+table meaning(outcome: Outcome) -> Str {
+  :useful    => "In, and home again"
+  :stranded  => "In, but no way home"
+  :unreached => "No way in to spawn"
+}
+
+view Areas(found: Survey) {
+  <div class="shares" aria-hidden="true">
+    for outcome in Outcome.all {
+      <span data-outcome={outcome.name} style.flex-grow={area_with(found, outcome).units}></span>
+    }
+  </div>
+  <dl class="areas">
+    for outcome in Outcome.all {
+      <div data-outcome={outcome.name}>
+        <dt>{outcome.label}</dt>
+        <dd class="area">{hectares(area_with(found, outcome))}</dd>
+        <dd class="muted">{meaning(outcome)}</dd>
+      </div>
+    }
+  </dl>
+}
