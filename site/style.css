@@ -15,6 +15,8 @@
   --still-water: light-dark(#bcd9df, #3a5760);
   --map-ink: light-dark(#29372e, #e4eadb);
   --shut: light-dark(#b3261e, #f2776f);
+  --adults: light-dark(#6b3fa0, #c4a1f0);
+  --young: light-dark(#e0a100, #f2c744);
   --useful: light-dark(#15703f, #62d394);
   --stranded: light-dark(#b8470b, #ff9d5c);
   --unreached: light-dark(#61675f, #a9b0a6);

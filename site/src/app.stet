@@ -3,6 +3,7 @@ import icons { Icon }
 import ./document
 import ./views/map { FloodplainMap }
 import ./views/summary { Summary }
+import ./views/timeline { Timeline }
 
 view Page() {
   <div class="page">
@@ -13,7 +14,7 @@ view Page() {
     <main>
       <div class="desk">
         <div class="overview panel"><Summary/></div>
-        <div class="stage panel"><FloodplainMap/></div>
+        <div class="stage panel"><FloodplainMap/><Timeline/></div>
       </div>
     </main>
   </div>

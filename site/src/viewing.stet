@@ -1,6 +1,6 @@
 // Which fish and which week are on show, and what the rules say about them.
 import ./document
-import ./rules/calendar { Week }
+import ./rules/calendar { Week, week_of_year, weeks_in_year }
 import ./rules/fates { survey }
 import ./rules/fish { Fish }
 import ./rules/floodplain { Id }
@@ -26,3 +26,24 @@ pub live plain = carry_out(@today, document.plan.ticked())
 pub live found = @fish.map(each => survey(@plain, each))
 
 pub fn choose_fish(id: Id) { @chosen_fish = id }
+
+pub var is_playing = false
+
+pub fn show_week(chosen: Week) {
+  @week = chosen
+  @is_playing = false
+}
+
+// Moves on by a number of weeks, round the end of the year if need be.
+pub fn step(weeks: Int) { show_week((@week - 1 + weeks).floor_mod(weeks_in_year) + 1) }
+
+pub fn toggle_playing() { @is_playing = not @is_playing }
+
+task play {
+  run while @is_playing
+
+  loop {
+    await sleep(400ms)
+    @week = week_of_year(@week + 1)
+  }
+}

@@ -1,0 +1,16 @@
+.timeline { padding: .6rem 1rem .7rem; }
+
+.now { display: flex; flex-wrap: wrap; align-items: center; gap: .25rem .75rem; min-height: 2.75rem; }
+.controls { display: flex; gap: .15rem; }
+.play { min-width: 5.6rem; }
+.date { display: grid; min-width: 11.5rem; line-height: 1.3; font-variant-numeric: tabular-nums; }
+.date small { color: var(--muted-foreground); }
+
+/* The slider lies unseen over the bars, with a thumb that's one week wide. */
+.chart { position: relative; height: 4.5rem; margin-top: .35rem; container-type: inline-size; }
+.chart:has(:focus-visible) { outline: 2px solid var(--ring); outline-offset: 2px; }
+.chart input { position: absolute; inset: 0; width: 100%; height: 100%; margin: 0; opacity: 0; appearance: none; cursor: ew-resize; }
+.chart input::-webkit-slider-thumb { appearance: none; width: calc(100cqw / 52); height: 4.5rem; }
+.chart input::-moz-range-thumb { width: calc(100cqw / 52); height: 4.5rem; border: 0; }
+
+.seasons { position: relative; height: 1.15rem; margin: 2px 0; font-size: .72rem; font-weight: 600; line-height: 1.15rem; text-align: center; }

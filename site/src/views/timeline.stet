@@ -1,0 +1,61 @@
+// The year's river levels and the fish's seasons, with the controls that move through the weeks.
+import icons { Icon }
+import ../rules/calendar { bangla_date, bangla_months, first_date, months }
+import ../rules/fish { Fish }
+import ../rules/words { metres }
+import ../viewing
+import ./year { Band, LevelBars, MonthNames, scale_for }
+
+pub view Timeline() {
+  live levels = viewing.plain.levels
+  live scale = scale_for(@levels)
+
+  <section class="timeline" aria-label="The year">
+    <div class="now">
+      <Controls/>
+      <div class="date">
+        <strong>"Week {viewing.week} · river at {metres(@levels[viewing.week - 1])}"</strong>
+        <small>"From {first_date(viewing.week)} · {bangla_date(viewing.week)}"</small>
+      </div>
+    </div>
+    <div class="chart">
+      <LevelBars levels={@levels} scale={@scale} current={viewing.week}/>
+      <input
+        type="range"
+        aria-label="Week"
+        min="1"
+        max="52"
+        value={viewing.week}
+        on.input={viewing.show_week(value)}
+      />
+    </div>
+    if viewing.fish is some(fish) { <Seasons fish={fish}/> }
+    <MonthNames calendar={months}/>
+    <MonthNames calendar={bangla_months} class="wide-only"/>
+  </section>
+}
+
+view Controls() {
+  <div class="controls">
+    <button class="primary play" on.click={viewing.toggle_playing()}>
+      if viewing.is_playing {
+        <Icon name={icons.pause}/>"Pause"
+      } else {
+        <Icon name={icons.play}/>"Play"
+      }
+    </button>
+    <button class="icon ghost" aria-label="Week before" on.click={viewing.step(-1)}>
+      <Icon name={icons.chevron_left}/>
+    </button>
+    <button class="icon ghost" aria-label="Week after" on.click={viewing.step(1)}>
+      <Icon name={icons.chevron_right}/>
+    </button>
+  </div>
+}
+
+view Seasons(fish: Fish) {
+  <div class="seasons">
+    <Band weeks={fish.spawning} label="Spawning run" kind="spawning"/>
+    <Band weeks={fish.returning} label="Young return" kind="returning"/>
+  </div>
+}

@@ -1,0 +1,39 @@
+import test_tabs { css, open_tab, wait }
+
+with test_tabs
+
+test "the map's channels follow the week" {
+  tab = open_tab("/")
+  tab.type("Week", "22")
+  expect tab.texts(css(".date > *")) == ["Week 22 · river at 4.9 m", "From 28 May · 14 Joishtho"]
+  expect tab.texts(css(".channel[data-passage=passable] .name"))
+    == ["Boro Khal", "Boalia Khal", "Dakkhin Khal"]
+  expect tab.texts(css(".channel[data-passage=gate_shut] .name")) == ["Bazar Khal"]
+
+  tab.click("Week before")
+  expect tab.texts(css(".channel[data-passage=passable] .name"))
+    == ["Boro Khal", "Bazar Khal", "Boalia Khal"]
+  expect tab.count(css(".gate.open")) == 2
+}
+
+test "the chart has each week's level, from 1 m to 9 m" {
+  tab = open_tab("/")
+  tab.type("Week", "29")
+  expect tab.texts(css(".timeline .level-bars small")) == ["9 m", "1 m"]
+  expect tab.attribute(css(".timeline .current"), "style") is some(style)
+    and style.contains("87.5%")
+}
+
+test "the year goes round, and playing stops when a week is chosen" {
+  tab = open_tab("/")
+  tab.type("Week", "1")
+  tab.click("Week before")
+  expect tab.value("Week") == "52"
+
+  tab.click("Play")
+  wait(900ms)
+  expect tab.value("Week") == "2"
+  tab.type("Week", "10")
+  wait(5s)
+  expect tab.value("Week") == "10" and tab.is_visible("Play")
+}

@@ -1,0 +1,13 @@
+.level-bars { position: absolute; inset: 0; display: flex; align-items: end; }
+.level-bars span { flex: 1; border-right: 1px solid var(--card); border-radius: 3px 3px 0 0; background: var(--water); }
+.level-bars .current { background: var(--river); }
+.level-bars small { position: absolute; left: 2px; font-size: .7rem; line-height: 1.1; color: var(--foreground); }
+.level-bars .high { top: 0; }
+.level-bars .low { bottom: 0; }
+
+.month-names { display: flex; font-size: .72rem; font-weight: 400; line-height: 1.35; color: var(--muted-foreground); }
+.month-names span { flex-basis: 0; min-width: 0; overflow: hidden; text-align: center; box-shadow: -1px 0 var(--border); }
+
+.band { position: absolute; inset-block: 0; overflow: hidden; white-space: nowrap; }
+.band[data-kind="spawning"] { border-radius: 4px; background: var(--adults); color: var(--card); }
+.band[data-kind="returning"] { border-radius: 4px; background: var(--young); color: #2b2000; opacity: .9; }
