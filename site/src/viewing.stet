@@ -5,6 +5,7 @@ import ./rules/fates { survey }
 import ./rules/fish { Fish }
 import ./rules/floodplain { Id }
 import ./rules/proposals { carry_out }
+import ./rules/story
 
 var chosen_fish: Id? = none
 
@@ -25,6 +26,12 @@ pub live plain = carry_out(@today, document.plan.ticked())
 
 pub live found = @fish.map(each => survey(@plain, each))
 
+pub live news: List<Text> = if @fish is some(fish) and @found is some(found) {
+  story.news(@plain, fish, found, @week)
+} else {
+  []
+}
+
 pub fn choose_fish(id: Id) { @chosen_fish = id }
 
 pub var is_playing = false
@@ -43,7 +50,8 @@ task play {
   run while @is_playing
 
   loop {
-    await sleep(400ms)
+    // The year lingers on a week in which something happens.
+    await sleep(if @news.is_empty() { 400ms } else { 2200ms })
     @week = week_of_year(@week + 1)
   }
 }

@@ -8,6 +8,13 @@ import ./routes {
 
 pub type Fate = unreached | stranded(way_in: Arrival) | useful(way_in: Arrival, way_home: Arrival)
 
+pub fn Fate.way_in(self) -> Arrival? {
+  match self {
+    :unreached => none
+    :stranded(way_in) | :useful(way_in, _) => way_in
+  }
+}
+
 // Adults that leave a river in their spawning season are in the wetland by `way.week`.
 pub spec fn is_way_in(plain: Floodplain, fish: Fish, wetland: Id, way: Arrival) -> Bool {
   leads_to(plain, fish.trip_in(plain), way.route, wetland, way.week)

@@ -14,6 +14,11 @@ pub fn metres(level: Metres) -> Text {
   "{digits.strip_suffix("0") else digits} m"
 }
 
+pub fn listed(items: [Text]) -> Text {
+  if items.size < 2 { return items.join("") }
+  "{items[..items.size - 1].join(", ")} and {items[items.size - 1]}"
+}
+
 pub table Outcome | label: Str {
   useful          | "Useful"
   stranded        | "Stranded"
@@ -28,3 +33,4 @@ pub table outcome_of(fate: Fate) -> Outcome {
 
 expect [hectares(1200), hectares(0.5), hectares(3.05)] == ["1,200 ha", "0.5 ha", "3.05 ha"]
 expect [metres(5), metres(7.45), metres(-0.5)] == ["5.0 m", "7.45 m", "-0.5 m"]
+expect [listed(["a"]), listed(["a", "b", "c"])] == ["a", "a, b and c"]

@@ -3,6 +3,7 @@ import extra/zoomable { Zoomable }
 import ../rules/floodplain { Channel, Course, Floodplain, Id, Water, map_height, map_width }
 import ../rules/words { hectares, metres, outcome_of }
 import ../viewing
+import ./shoals { Shoals }
 import ./shapes { curve_of, radius, river_path, shore_path }
 
 pub view FloodplainMap() {
@@ -19,6 +20,9 @@ pub view FloodplainMap() {
       }
       for id, water in @plain.waters key id {
         if not water.is_river() { <Pool plain={@plain} id={id} water={water}/> }
+      }
+      if viewing.fish is some(fish) and viewing.found is some(found) {
+        <Shoals plain={@plain} fish={fish} found={found} week={viewing.week}/>
       }
     </svg>
   </Zoomable>

@@ -68,6 +68,8 @@ pub data Curve { start: Spot, bend: Spot, end: Spot, middle: Spot }
 pub fn Curve.path(self) -> Text { "M {@start.text()} Q {@bend.text()} {@end.text()}" }
 pub fn Curve.reversed(self) -> Curve { Curve { ..self, start: @end, end: @start } }
 
+pub fn Curve.heading(self) -> F64 { (@end.y - @start.y).atan2(@end.x - @start.x).to_degrees() }
+
 pub fn curve_of(plain: Floodplain, id: Id) -> Curve {
   channel = plain.channels[id]
   (from, to) = (plain.waters[channel.from], plain.waters[channel.to])

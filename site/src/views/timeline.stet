@@ -17,6 +17,7 @@ pub view Timeline() {
         <strong>"Week {viewing.week} · river at {metres(@levels[viewing.week - 1])}"</strong>
         <small>"From {first_date(viewing.week)} · {bangla_date(viewing.week)}"</small>
       </div>
+      <p class="news" role="status">{viewing.news.join(" ")}</p>
     </div>
     <div class="chart">
       <LevelBars levels={@levels} scale={@scale} current={viewing.week}/>
