@@ -50,3 +50,6 @@ html, body { background: var(--paper); }
   .page { padding-inline: .5rem; }
   .desk { grid-template: "overview" "stage" "side" / minmax(0, 1fr); }
 }
+
+.report > header { display: flex; flex-wrap: wrap; align-items: baseline; justify-content: space-between; gap: .4rem 1rem; margin-bottom: .5rem; }
+.report h2 { font-size: 1.2rem; }

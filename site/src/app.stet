@@ -1,9 +1,11 @@
 // Floodplain Fish Passages: in which weeks can fish reach spawning water, and get back again?
 import icons { Icon }
 import ./document
+import ./viewing
 import ./views/map { FloodplainMap }
 import ./views/summary { Summary }
 import ./views/timeline { Timeline }
+import ./views/wetlands { Wetlands }
 
 view Page() {
   <div class="page">
@@ -16,6 +18,9 @@ view Page() {
         <div class="overview panel"><Summary/></div>
         <div class="stage panel"><FloodplainMap/><Timeline/></div>
       </div>
+      if viewing.fish is some(fish) and viewing.found is some(found) {
+        <Wetlands plain={viewing.plain} fish={fish} found={found}/>
+      }
     </main>
   </div>
 }

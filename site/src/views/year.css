@@ -11,3 +11,8 @@
 .band { position: absolute; inset-block: 0; overflow: hidden; white-space: nowrap; }
 .band[data-kind="spawning"] { border-radius: 4px; background: var(--adults); color: var(--card); }
 .band[data-kind="returning"] { border-radius: 4px; background: var(--young); color: #2b2000; opacity: .9; }
+.band[data-kind="open"] { background: color-mix(in srgb, var(--water) 60%, transparent); }
+.band[data-kind="growing"] { background: light-dark(#fff0b3, #86722c); box-shadow: inset 0 0 0 1px var(--young); }
+.band[data-kind="home"] { border-radius: 4px; background: var(--useful); }
+.band[data-kind="stranded"] { background: repeating-linear-gradient(135deg, var(--stranded) 0 3px, transparent 3px 5px); }
+.band[data-kind="now"] { box-shadow: inset 0 0 0 1px var(--muted-foreground); border-radius: 2px; }

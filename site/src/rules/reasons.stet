@@ -1,0 +1,93 @@
+// Explains a wetland's fate: the routes that the fish take, or the channels that stop them.
+import ./calendar { RunningWeek, Week, week_of_year, whole_year }
+import ./fates { Survey }
+import ./fish { Fish }
+import ./floodplain { Channel, Floodplain, Id }
+import ./routes { Arrival, Arrivals, Trip, arrivals }
+import ./words { listed, metres }
+
+pub fn explain(plain: Floodplain, fish: Fish, found: Survey, wetland: Id) -> Text {
+  match found.fates[wetland] {
+    :useful(way_in, way_home) =>
+      "In by {channel_names(plain, way_in)}. Home by {channel_names(plain, way_home)}."
+    :stranded(way_in) => why_stranded(plain, fish, wetland, way_in.week)
+    :unreached => {
+      reasons = obstacles(plain, fish.trip_in(plain), found.adults, [wetland])
+      if reasons.is_empty() { "No channels lead here from a river." } else { reasons.join(" ") }
+    }
+  }
+}
+
+fn channel_names(plain: Floodplain, way: Arrival) -> Text {
+  listed(way.route.map(crossing => plain.channels[crossing.channel].name))
+}
+
+fn why_stranded(plain: Floodplain, fish: Fish, wetland: Id, spawned: RunningWeek) -> Text {
+  too_late = "The young aren't grown until their season to return is over."
+  trip = fish.trip_home(wetland, spawned) else return too_late
+  if weeks_from(trip, trip.first).is_empty() { return too_late }
+  obstacles(plain, trip, arrivals(plain, trip), plain.rivers()).join(" ")
+}
+
+// Describes each channel that the fish come up against on their way to the goals.
+fn obstacles(plain: Floodplain, trip: Trip, found: Arrivals, goals: List<Id>) -> List<Text> {
+  beyond = joined_to(plain, goals, found)
+  var reasons = List<Text>()
+  for _, channel in plain.channels {
+    for (near, far) in [(channel.from, channel.to), (channel.to, channel.from)] {
+      if found.get(near) is some(arrival) and beyond.has(far) {
+        reasons.push(describe(plain, channel, weeks_from(trip, arrival.week)))
+      }
+    }
+  }
+
+  reasons
+}
+
+// The water bodies from which some channels, open or not, lead to a goal without meeting the fish.
+fn joined_to(plain: Floodplain, goals: List<Id>, found: Arrivals) -> Set<Id> {
+  var joined = Set.of(goals), waiting = goals
+  while waiting.pop() is some(place) {
+    for _, channel in plain.channels {
+      if not channel.touches(place) { continue }
+      other = if channel.from == place { channel.to } else { channel.from }
+      if found.has(other) or joined.has(other) { continue }
+      joined.add(other)
+      waiting.push(other)
+    }
+  }
+
+  joined
+}
+
+fn weeks_from(trip: Trip, first: RunningWeek) -> List<Week> {
+  var weeks = List<Week>()
+  for week in first..=trip.last {
+    if trip.season.has(week_of_year(week)) { weeks.push(week_of_year(week)) }
+  }
+
+  weeks
+}
+
+// `weeks` are those in which the fish are waiting at the channel.
+fn describe(plain: Floodplain, channel: Channel, weeks: [Week]) -> Text {
+  highest = weeks.map(week => plain.levels[week - 1]).max() else panic("fish arrive in season")
+  is_ever_open = weeks.any(week => channel.is_gate_open(week))
+  if highest < channel.passable_at {
+    need = "{channel.name} needs {metres(channel.passable_at)}"
+    gate = if is_ever_open { "" } else { " Its gate is shut, too." }
+    return "{need}, but the river is {metres(highest)} at most while the fish wait.{gate}"
+  }
+
+  if is_ever_open {
+    "While the fish wait, the gate on {channel.name} opens only at low water."
+  } else {
+    "The gate on {channel.name} is shut while the fish wait."
+  }
+}
+
+// The water bodies that have open channels all the way to a river in this one week.
+pub fn open_to_river(plain: Floodplain, week: Week) -> Set<Id> {
+  trip = Trip { starts: plain.rivers(), first: week, last: week, season: whole_year }
+  Set.of(arrivals(plain, trip).keys())
+}

@@ -1,0 +1,32 @@
+import ./calendar { Span }
+import ./fates { survey }
+import ./sketches { boal, canal, levels_with, sketch, sluice, weeks }
+
+fn reason(channels: [Channel], fish: Fish = boal) -> Text {
+  plain = sketch([1, 1], channels, levels_with([(weeks(20, 45), 5), (weeks(25, 35), 8)]))
+  explain(plain, fish, survey(plain, fish), 1)
+}
+
+expect reason([]) == "No channels lead here from a river."
+
+expect reason([canal(0, 2, 5), canal(2, 1, 5)])
+  == "In by Canal 0-2 and Canal 2-1. Home by Canal 2-1 and Canal 0-2."
+
+expect reason([sluice(0, 1, 9, [])])
+  == "Canal 0-1 needs 9.0 m, but the river is 8.0 m at most while the fish wait. Its gate is shut, too."
+
+expect reason([sluice(0, 1, 8, [weeks(20, 24)])])
+  == "While the fish wait, the gate on Canal 0-1 opens only at low water."
+
+expect reason([canal(0, 1, 0)], fish: Fish { ..boal, growing_weeks: 29 })
+  == "The young aren't grown until their season to return is over."
+
+test "a channel that leads away from the river isn't blamed for a stranding" {
+  expect reason([canal(0, 1, 8), canal(1, 2, 9)])
+    == "Canal 0-1 needs 8.0 m, but the river is 5.0 m at most while the fish wait."
+}
+
+test "every fate has a reason" (first: Span, second: Span, third: Span, fish: Fish) {
+  channels = [sluice(0, 2, 1, [first]), sluice(2, 1, 5, [second]), sluice(1, 0, 8, [third])]
+  expect not reason(channels, fish: fish).is_empty()
+}

@@ -1,0 +1,36 @@
+import test_tabs { BrowserTab, css, open_tab }
+
+with test_tabs
+
+fn has_band(tab: BrowserTab, wetland: Int, kind: Str, weeks: Str) -> Bool {
+  tab.count(css("[data-wetland='{wetland}'] [data-kind={kind}][data-weeks='{weeks}']")) == 1
+}
+
+test "the table gives each wetland's weeks, and the reason" {
+  tab = open_tab("/")
+  expect tab.texts(css(".wetlands td strong")) == [
+    "Shapla Beel", "Kalmi Beel", "Hijal Beel", "Boalia Beel", "Dhalia Beel", "Nali Beel",
+    "Chhoto Beel",
+  ]
+  expect tab.texts(css(".wetlands .outcome b"))
+    == ["Useful", "Useful", "Stranded", "Not reached", "Not reached", "Stranded", "Stranded"]
+  expect tab.texts(css(".wetlands [data-outcome=useful] small"))
+    == ["In week 23, home week 40", "In week 23, home week 40"]
+  expect tab.texts(css(".wetlands [data-outcome=stranded] small"))
+    == ["In week 28", "In week 23", "In week 25"]
+  expect tab.texts(css(".reason"))[1..4] == [
+    "In by Boro Khal and Kalmi Khal. Home by Kalmi Khal and Boro Khal.",
+    "Mora Khal needs 7.4 m, but the river is 6.8 m at most while the fish wait.",
+    "The gate on Bazar Khal is shut while the fish wait.",
+  ]
+}
+
+test "a wetland's year shows when it's open, and what its young are doing" {
+  tab = open_tab("/")
+  expect has_band(tab, 3, "open", "23-43") and has_band(tab, 3, "spawning", "23-23")
+  expect has_band(tab, 3, "growing", "24-34") and has_band(tab, 3, "returning", "35-39")
+  expect has_band(tab, 3, "home", "40-40")
+  expect has_band(tab, 4, "open", "28-38") and has_band(tab, 4, "stranded", "49-52")
+  expect has_band(tab, 6, "open", "21-21") and has_band(tab, 6, "open", "44-45")
+  expect tab.count(css("[data-wetland='6'] .brood-track .band")) == 0
+}
