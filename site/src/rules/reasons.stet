@@ -12,7 +12,8 @@ pub fn explain(plain: Floodplain, fish: Fish, found: Survey, wetland: Id) -> Tex
       "In by {channel_names(plain, way_in)}. Home by {channel_names(plain, way_home)}."
     :stranded(way_in) => why_stranded(plain, fish, wetland, way_in.week)
     :unreached => {
-      reasons = obstacles(plain, fish.trip_in(plain), found.adults, [wetland])
+      reasons =
+        obstacles(plain, fish.trip_in(plain), found.adults, [wetland], "when the adults would come")
       if reasons.is_empty() { "No channels lead here from a river." } else { reasons.join(" ") }
     }
   }
@@ -26,17 +27,24 @@ fn why_stranded(plain: Floodplain, fish: Fish, wetland: Id, spawned: RunningWeek
   too_late = "The young aren't grown until their season to return is over."
   trip = fish.trip_home(wetland, spawned) else return too_late
   if weeks_from(trip, trip.first).is_empty() { return too_late }
-  obstacles(plain, trip, arrivals(plain, trip), plain.rivers()).join(" ")
+  obstacles(plain, trip, arrivals(plain, trip), plain.rivers(), "when the young would leave")
+    .join(" ")
 }
 
 // Describes each channel that the fish come up against on their way to the goals.
-fn obstacles(plain: Floodplain, trip: Trip, found: Arrivals, goals: List<Id>) -> List<Text> {
+fn obstacles(
+  plain: Floodplain,
+  trip: Trip,
+  found: Arrivals,
+  goals: List<Id>,
+  time: Str,
+) -> List<Text> {
   beyond = joined_to(plain, goals, found)
   var reasons = List<Text>()
   for _, channel in plain.channels {
     for (near, far) in [(channel.from, channel.to), (channel.to, channel.from)] {
       if found.get(near) is some(arrival) and beyond.has(far) {
-        reasons.push(describe(plain, channel, weeks_from(trip, arrival.week)))
+        reasons.push(describe(plain, channel, weeks_from(trip, arrival.week), time))
       }
     }
   }
@@ -69,20 +77,20 @@ fn weeks_from(trip: Trip, first: RunningWeek) -> List<Week> {
   weeks
 }
 
-// `weeks` are those in which the fish are waiting at the channel.
-fn describe(plain: Floodplain, channel: Channel, weeks: [Week]) -> Text {
+// `weeks` are those in which the fish are at the channel and in season, and `time` names them.
+fn describe(plain: Floodplain, channel: Channel, weeks: [Week], time: Str) -> Text {
   highest = weeks.map(week => plain.levels[week - 1]).max() else panic("fish arrive in season")
   is_ever_open = weeks.any(week => channel.is_gate_open(week))
   if highest < channel.passable_at {
     need = "{channel.name} needs {metres(channel.passable_at)}"
     gate = if is_ever_open { "" } else { " Its gate is shut, too." }
-    return "{need}, but the river is {metres(highest)} at most while the fish wait.{gate}"
+    return "{need}, but the river is {metres(highest)} at most {time}.{gate}"
   }
 
   if is_ever_open {
-    "While the fish wait, the gate on {channel.name} opens only at low water."
+    "The gate on {channel.name} is open only at low water {time}."
   } else {
-    "The gate on {channel.name} is shut while the fish wait."
+    "The gate on {channel.name} is shut {time}."
   }
 }
 

@@ -13,17 +13,17 @@ expect reason([canal(0, 2, 5), canal(2, 1, 5)])
   == "In by Canal 0-2 and Canal 2-1. Home by Canal 2-1 and Canal 0-2."
 
 expect reason([sluice(0, 1, 9, [])])
-  == "Canal 0-1 needs 9.0 m, but the river is 8.0 m at most while the fish wait. Its gate is shut, too."
+  == "Canal 0-1 needs 9.0 m, but the river is 8.0 m at most when the adults would come. Its gate is shut, too."
 
 expect reason([sluice(0, 1, 8, [weeks(20, 24)])])
-  == "While the fish wait, the gate on Canal 0-1 opens only at low water."
+  == "The gate on Canal 0-1 is open only at low water when the adults would come."
 
 expect reason([canal(0, 1, 0)], fish: Fish { ..boal, growing_weeks: 29 })
   == "The young aren't grown until their season to return is over."
 
 test "a channel that leads away from the river isn't blamed for a stranding" {
   expect reason([canal(0, 1, 8), canal(1, 2, 9)])
-    == "Canal 0-1 needs 8.0 m, but the river is 5.0 m at most while the fish wait."
+    == "Canal 0-1 needs 8.0 m, but the river is 5.0 m at most when the young would leave."
 }
 
 test "every fate has a reason" (first: Span, second: Span, third: Span, fish: Fish) {

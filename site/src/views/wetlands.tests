@@ -20,8 +20,8 @@ test "the table gives each wetland's weeks, and the reason" {
     == ["In week 28", "In week 23", "In week 25"]
   expect tab.texts(css(".reason"))[1..4] == [
     "In by Boro Khal and Kalmi Khal. Home by Kalmi Khal and Boro Khal.",
-    "Mora Khal needs 7.4 m, but the river is 6.8 m at most while the fish wait.",
-    "The gate on Bazar Khal is shut while the fish wait.",
+    "Mora Khal needs 7.4 m, but the river is 6.8 m at most when the young would leave.",
+    "The gate on Bazar Khal is shut when the adults would come.",
   ]
 }
 
