@@ -53,3 +53,12 @@ html, body { background: var(--paper); }
 
 .report > header { display: flex; flex-wrap: wrap; align-items: baseline; justify-content: space-between; gap: .4rem 1rem; margin-bottom: .5rem; }
 .report h2 { font-size: 1.2rem; }
+.report { --background: var(--card); }
+
+.toolbar { --gap: .25rem; }
+
+.side { grid-area: side; display: grid; align-content: start; gap: .6rem; }
+.side p { margin: 0; font-size: .85rem; }
+
+.cards { display: grid; gap: .5rem; margin: 0; padding: 0; list-style: none; }
+.cards > li { display: grid; gap: .2rem; margin: 0; padding: .55rem .7rem; border: 1px solid var(--border); border-radius: .5rem; }

@@ -3,8 +3,10 @@ import icons { Icon }
 import ./document
 import ./viewing
 import ./views/map { FloodplainMap }
+import ./views/proposal_list { ProposalList }
 import ./views/summary { Summary }
 import ./views/timeline { Timeline }
+import ./views/toolbar { Toolbar }
 import ./views/wetlands { Wetlands }
 
 view Page() {
@@ -12,11 +14,13 @@ view Page() {
     <header class="top">
       <Icon name={icons.fish}/>
       <hgroup><h1>"Floodplain Fish Passages"</h1><p>{document.plan.title}</p></hgroup>
+      <Toolbar/>
     </header>
     <main>
       <div class="desk">
         <div class="overview panel"><Summary/></div>
         <div class="stage panel"><FloodplainMap/><Timeline/></div>
+        <div class="side panel"><ProposalList/></div>
       </div>
       if viewing.fish is some(fish) and viewing.found is some(found) {
         <Wetlands plain={viewing.plain} fish={fish} found={found}/>

@@ -1,7 +1,38 @@
-// The plan, which is saved in the browser.
+// The plan, which is saved in the browser, and the changes to it that can be undone.
 import storage
+import extra/undo
 import ./rules/example { example_plan }
+import ./rules/floodplain { Id }
+import ./rules/plan { Plan }
+import ./rules/proposals { Proposal }
 
-live store = storage.slot("plan", example_plan())
+var history = undo.History<Plan>.new(max_steps: 200)
+
+// Undo would erase what another tab has saved, so it starts over when that happens.
+live store = storage.slot("plan", example_plan(), on.outside_change: @history.clear())
 
 pub live plan = @store.value
+pub live can_undo = @history.can_undo()
+pub live can_redo = @history.can_redo()
+
+fn change(make_change: pure fn(edit Plan)) {
+  before = @store.change(saved => {
+    unchanged = copy saved
+    make_change(edit saved)
+    unchanged
+  })
+
+  if @plan != before { @history.record(before) }
+}
+
+pub fn put_proposal(id: Id, proposal: Proposal) { change(it => it.put_proposal(id, proposal)) }
+
+pub fn undo_change() {
+  var restored = copy @plan
+  if @history.undo(edit restored) { @store.set(restored) }
+}
+
+pub fn redo_change() {
+  var restored = copy @plan
+  if @history.redo(edit restored) { @store.set(restored) }
+}

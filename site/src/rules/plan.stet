@@ -64,6 +64,8 @@ pub fn Plan.remove_channel(edit self, id: Id) {
 pub fn Plan.remove_fish(edit self, id: Id) { @fish.retain((other, _) => other != id) }
 pub fn Plan.remove_proposal(edit self, id: Id) { @proposals.retain((other, _) => other != id) }
 
-pub fn Plan.ticked(self) -> List<Proposal> {
-  @proposals.values().filter(proposal => proposal.is_ticked)
+pub fn Plan.ticked(self, except: Id? = none) -> List<Proposal> {
+  @proposals.keys()
+    .filter(id => id != except and @proposals[id].is_ticked)
+    .map(id => @proposals[id])
 }

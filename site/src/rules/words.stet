@@ -1,6 +1,8 @@
 // How figures and outcomes are put into words.
+import ./calendar { Span }
 import ./fates { Fate }
-import ./floodplain { Hectares, Metres }
+import ./floodplain { Floodplain, Hectares, Id, Metres }
+import ./proposals { Proposal }
 
 pub fn hectares(area: Hectares) -> Text {
   whole = (area.units / 100).with_commas()
@@ -19,6 +21,37 @@ pub fn listed(items: [Text]) -> Text {
   "{items[..items.size - 1].join(", ")} and {items[items.size - 1]}"
 }
 
+pub fn names_of(plain: Floodplain, ids: [Id]) -> Text {
+  listed(ids.map(id => plain.waters[id].name))
+}
+
+pub fn weeks_named(spans: [Span]) -> Text {
+  if spans.is_empty() { return "no weeks" }
+  noun = if spans.sum(span => span.length()) == 1 { "week" } else { "weeks" }
+  numbers =
+    spans.map(span => if span.length() == 1 { "{span.first}" } else { "{span.first}–{span.last}" })
+  "{noun} {listed(numbers)}"
+}
+
+pub fn title_of(plain: Floodplain, proposal: Proposal) -> Text {
+  name = plain.channels[proposal.channel].name
+  match proposal.work {
+    :dig(level) => "Dig {name} to {metres(level)}"
+    :open_gate(weeks) => "Open {name} in {weeks_named(weeks)}"
+  }
+}
+
+pub fn work_detail(plain: Floodplain, proposal: Proposal) -> Text {
+  channel = plain.channels[proposal.channel]
+  match proposal.work {
+    :dig(level) if level < channel.passable_at =>
+      "{metres(channel.passable_at - level)} deeper than today"
+    :dig(_) => "It's already passable at {metres(channel.passable_at)}"
+    :open_gate(_) if not channel.has_gate => "This channel has no gate"
+    :open_gate(weeks) => listed(weeks.map(span => span.dates()))
+  }
+}
+
 pub table Outcome | label: Str {
   useful          | "Useful"
   stranded        | "Stranded"
@@ -34,3 +67,5 @@ pub table outcome_of(fate: Fate) -> Outcome {
 expect [hectares(1200), hectares(0.5), hectares(3.05)] == ["1,200 ha", "0.5 ha", "3.05 ha"]
 expect [metres(5), metres(7.45), metres(-0.5)] == ["5.0 m", "7.45 m", "-0.5 m"]
 expect [listed(["a"]), listed(["a", "b", "c"])] == ["a", "a, b and c"]
+expect weeks_named([Span { first: 4, last: 4 }]) == "week 4"
+expect weeks_named([Span { first: 4, last: 4 }, Span { first: 51, last: 2 }]) == "weeks 4 and 51–2"

@@ -23,6 +23,7 @@ text {
 .channel .flow-line { stroke: var(--water); stroke-width: 9; transition: stroke .3s, stroke-width .3s; }
 .channel[data-passage="too_shallow"] .flow-line { stroke: var(--silt); stroke-width: 3; stroke-dasharray: 1 8; }
 .channel[data-passage="gate_shut"] .flow-line { stroke: var(--still-water); }
+.channel.changed .bed { stroke: var(--young); stroke-width: 19; }
 .channel .name { font-style: italic; }
 .channel .level { font-size: 13px; }
 

@@ -75,7 +75,11 @@ view ChannelLine(plain: Floodplain, id: Id, channel: Channel) {
   live curve = curve_of(plain, id)
   live passage = channel.passage(plain.levels, viewing.week)
 
-  <g class="channel" data-passage={@passage.name}>
+  <g
+    class="channel"
+    class.changed={viewing.today.channels.get(id) != channel}
+    data-passage={@passage.name}
+  >
     <path class="bed" d={@curve.path()}/>
     <path class="flow-line" d={@curve.path()}/>
     <g transform="translate({@curve.middle.text()})">

@@ -12,3 +12,7 @@
 .areas dt { color: var(--outcome); font-weight: 600; }
 .areas dd { margin: 0; font-size: .75rem; }
 .areas .area { font-size: 1.5rem; font-weight: 700; line-height: 1.25; }
+
+/* It keeps its height, so that a tick doesn't move the proposals below it. */
+.together { min-height: 2.6rem; font-size: .85rem; }
+.together p { margin: 0; }

@@ -2,8 +2,10 @@
 import ../document
 import ../rules/fates { Survey }
 import ../rules/floodplain { Hectares }
+import ../rules/proposals { gain }
 import ../rules/words { Outcome, hectares }
 import ../viewing
+import ./proposal_list { GainLine }
 
 pub view Summary() {
   <section class="summary" aria-label="Summary">
@@ -16,10 +18,26 @@ pub view Summary() {
     </div>
     if viewing.found is some(found) {
       <Areas found={found}/>
+      <Together/>
     } else {
       <p class="muted">"Add a fish to see where it can go."</p>
     }
   </section>
+}
+
+view Together() {
+  live ticked = document.plan.ticked()
+
+  <div class="together" role="status">
+    if viewing.fish is some(fish) and not @ticked.is_empty() {
+      <GainLine
+        label={@ticked.size.with_noun("proposal ticked", "proposals ticked")}
+        gained={gain(viewing.today, @ticked, fish)}
+      />
+    } else {
+      <p class="muted">"This is the floodplain as it is today."</p>
+    }
+  </div>
 }
 
 fn area_with(found: Survey, outcome: Outcome) -> Hectares {

@@ -1,0 +1,7 @@
+.proposal.ticked { border-color: var(--primary); background: color-mix(in srgb, var(--primary) 7%, transparent); }
+.heading { display: flex; align-items: start; justify-content: space-between; gap: .25rem; }
+.heading label { flex: 1; font-weight: 600; }
+.detail { color: var(--muted-foreground); }
+
+.gain { margin: 0; font-size: .85rem; }
+.gain [data-outcome] { color: var(--outcome); }

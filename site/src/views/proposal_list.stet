@@ -1,0 +1,63 @@
+// The proposals, each with what it would gain for the fish that's on show.
+import ../document
+import ../rules/fish { Fish }
+import ../rules/floodplain { Id }
+import ../rules/proposals { Gain, Proposal, carry_out, gain }
+import ../rules/words { hectares, names_of, title_of, work_detail }
+import ../viewing
+
+pub view ProposalList() {
+  <p class="muted">"Tick proposals to try them on the map. Some only pay off together."</p>
+  <ul class="cards">
+    for id, proposal in document.plan.proposals key id {
+      <ProposalCard id={id} proposal={proposal}/>
+    }
+  </ul>
+}
+
+view ProposalCard(id: Id, proposal: Proposal) {
+  live title = title_of(viewing.today, proposal)
+
+  fn save(changed: Proposal) { document.put_proposal(id, changed) }
+
+  <li class="proposal" class.ticked={proposal.is_ticked}>
+    <div class="heading">
+      <label>
+        <input
+          type="checkbox"
+          checked={proposal.is_ticked}
+          on.change={save(Proposal { ..proposal, is_ticked: checked })}
+        />
+        <span>{@title}</span>
+      </label>
+    </div>
+    <small class="detail">{work_detail(viewing.today, proposal)}</small>
+    if viewing.fish is some(fish) { <Gains id={id} proposal={proposal} fish={fish}/> }
+  </li>
+}
+
+view Gains(id: Id, proposal: Proposal, fish: Fish) {
+  live others = document.plan.ticked(except: id)
+  live alone = gain(viewing.today, [proposal], fish)
+  live added = gain(carry_out(viewing.today, @others), [proposal], fish)
+
+  <GainLine label="Alone" gained={@alone}/>
+  if @added != @alone { <GainLine label="With the others ticked" gained={@added}/> }
+}
+
+pub view GainLine(label: Str, gained: Gain) {
+  <p class="gain">
+    "{label}: "
+    if gained.won.is_empty() {
+      "no gain."
+    } else {
+      <b data-outcome="useful">"+{hectares(gained.area)}"</b>
+      " in {names_of(viewing.today, gained.won)}."
+    }
+    if not gained.traps.is_empty() {
+      <span data-outcome="stranded">
+        " It would strand young in {names_of(viewing.today, gained.traps)} ({hectares(gained.trap_area)})."
+      </span>
+    }
+  </p>
+}
