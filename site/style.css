@@ -46,10 +46,7 @@ html, body { background: var(--paper); }
 .overview { grid-area: overview; }
 .stage { grid-area: stage; padding: 0; overflow: hidden; }
 
-@media (max-width: 62rem) {
-  .page { padding-inline: .5rem; }
-  .desk { grid-template: "overview" "stage" "side" / minmax(0, 1fr); }
-}
+
 
 .report > header { display: flex; flex-wrap: wrap; align-items: baseline; justify-content: space-between; gap: .4rem 1rem; margin-bottom: .5rem; }
 .report h2 { font-size: 1.2rem; }
@@ -57,8 +54,18 @@ html, body { background: var(--paper); }
 
 .toolbar { --gap: .25rem; }
 
-.side { grid-area: side; display: grid; align-content: start; gap: .6rem; }
+/* The side panel is as tall as the map leaves it, and scrolls within that. */
+.side { grid-area: side; display: flex; flex-direction: column; contain: size; min-height: 22rem; padding: .25rem 0 0; }
+.side [role="tablist"] { flex: none; margin-inline: 1rem; }
+.side-body { display: grid; grid-template-columns: minmax(0, 1fr); align-content: start; gap: .7rem; padding: .75rem 1rem 1rem; overflow-y: auto; }
+.side h3 { margin: 0; font-size: .95rem; }
 .side p { margin: 0; font-size: .85rem; }
 
 .cards { display: grid; gap: .5rem; margin: 0; padding: 0; list-style: none; }
 .cards > li { display: grid; gap: .2rem; margin: 0; padding: .55rem .7rem; border: 1px solid var(--border); border-radius: .5rem; }
+
+@media (max-width: 62rem) {
+  .page { padding-inline: .5rem; }
+  .desk { grid-template: "overview" "stage" "side" / minmax(0, 1fr); }
+  .side { contain: none; min-height: 0; }
+}

@@ -3,7 +3,7 @@ import icons { Icon }
 import ./document
 import ./viewing
 import ./views/map { FloodplainMap }
-import ./views/proposal_list { ProposalList }
+import ./views/side_panel { SidePanel }
 import ./views/summary { Summary }
 import ./views/timeline { Timeline }
 import ./views/toolbar { Toolbar }
@@ -20,7 +20,7 @@ view Page() {
       <div class="desk">
         <div class="overview panel"><Summary/></div>
         <div class="stage panel"><FloodplainMap/><Timeline/></div>
-        <div class="side panel"><ProposalList/></div>
+        <SidePanel/>
       </div>
       if viewing.fish is some(fish) and viewing.found is some(found) {
         <Wetlands plain={viewing.plain} fish={fish} found={found}/>

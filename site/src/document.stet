@@ -2,7 +2,7 @@
 import storage
 import extra/undo
 import ./rules/example { example_plan }
-import ./rules/floodplain { Id }
+import ./rules/floodplain { Channel, Id, Name, Water }
 import ./rules/plan { Plan }
 import ./rules/proposals { Proposal }
 
@@ -25,7 +25,13 @@ fn change(make_change: pure fn(edit Plan)) {
   if @plan != before { @history.record(before) }
 }
 
+pub fn set_title(title: Name) { change(it => it.set_title(title)) }
+pub fn put_water(id: Id, water: Water) { change(it => it.put_water(id, water)) }
+pub fn put_channel(id: Id, channel: Channel) { change(it => it.put_channel(id, channel)) }
 pub fn put_proposal(id: Id, proposal: Proposal) { change(it => it.put_proposal(id, proposal)) }
+
+pub fn remove_water(id: Id) { change(it => it.remove_water(id)) }
+pub fn remove_channel(id: Id) { change(it => it.remove_channel(id)) }
 
 pub fn undo_change() {
   var restored = copy @plan

@@ -1,7 +1,7 @@
 // How figures and outcomes are put into words.
 import ./calendar { Span }
 import ./fates { Fate }
-import ./floodplain { Floodplain, Hectares, Id, Metres }
+import ./floodplain { Floodplain, Hectares, Id, Kind, Metres }
 import ./proposals { Proposal }
 
 pub fn hectares(area: Hectares) -> Text {
@@ -50,6 +50,12 @@ pub fn work_detail(plain: Floodplain, proposal: Proposal) -> Text {
     :open_gate(_) if not channel.has_gate => "This channel has no gate"
     :open_gate(weeks) => listed(weeks.map(span => span.dates()))
   }
+}
+
+pub table kind_name(kind: Kind) -> Str {
+  :river(_)   => "River"
+  :wetland(_) => "Wetland"
+  :junction   => "Junction"
 }
 
 pub table Outcome | label: Str {

@@ -30,3 +30,10 @@ text {
 .gate .posts { stroke: var(--map-ink); stroke-width: 3.5; }
 .gate .leaf { fill: var(--shut); transition: transform .3s, fill .3s; }
 .gate.open .leaf { fill: var(--useful); transform: translateY(-13px) scaleY(.3); }
+
+[role="button"] { cursor: pointer; outline: none; }
+.channel .reach { stroke: transparent; stroke-width: 36; }
+:is(.selected, :focus-visible) > :is(.shore, .bed, .bank) {
+  filter: drop-shadow(0 0 2px var(--map-ink)) drop-shadow(0 0 7px var(--card));
+}
+.selected .name { text-decoration: underline; }

@@ -1,7 +1,8 @@
 // The diagram of the floodplain, in the week that's on show.
 import extra/zoomable { Zoomable }
+import ../editing { Thing }
 import ../rules/floodplain { Channel, Course, Floodplain, Id, Water, map_height, map_width }
-import ../rules/words { hectares, metres, outcome_of }
+import ../rules/words { hectares, kind_name, metres, outcome_of }
 import ../viewing
 import ./shoals { Shoals }
 import ./shapes { curve_of, radius, river_path, shore_path }
@@ -16,7 +17,7 @@ pub view FloodplainMap() {
         <ChannelLine plain={@plain} id={id} channel={channel}/>
       }
       for id, water in @plain.waters key id {
-        if water.kind is :river(course) { <River water={water} course={course}/> }
+        if water.kind is :river(course) { <River id={id} water={water} course={course}/> }
       }
       for id, water in @plain.waters key id {
         if not water.is_river() { <Pool plain={@plain} id={id} water={water}/> }
@@ -42,22 +43,44 @@ view Fields() {
   <rect x="-700" y="-700" width="2400" height="2000" fill="url(#paddy)"/>
 }
 
-view River(water: Water, course: Course) {
+// Something on the map that can be selected, with the pointer or the keys.
+view Piece(thing: Thing, label: Str, children: view(), ...g) {
+  <g
+    role="button"
+    tabindex="0"
+    aria-label={label}
+    class.selected={editing.selection == thing}
+    on.click={editing.select(thing)}
+    on.keydown.enter={editing.select(thing)}
+    on.keydown.space.prevent={editing.select(thing)}
+    ...
+  >
+    children()
+  </g>
+}
+
+view River(id: Id, water: Water, course: Course) {
   live path = river_path(water.at, course)
   live turn = if course == :north_south { 71 } else { 19 }
 
-  <g class="river">
+  <Piece class="river" thing={:water(id)} label="River {water.name}">
     <path class="bank" d={@path}/>
     <path class="stream" d={@path}/>
     <text transform="translate({water.at.x} {water.at.y}) rotate({@turn})">{water.name}</text>
-  </g>
+  </Piece>
 }
 
 view Pool(plain: Floodplain, id: Id, water: Water) {
   live size = radius(plain, water)
   live outcome = viewing.found?.fates.get(id).map(outcome_of)
 
-  <g class="pool" data-outcome={@outcome?.name} transform="translate({water.at.x} {water.at.y})">
+  <Piece
+    thing={:water(id)}
+    label="{kind_name(water.kind)} {water.name}"
+    class="pool"
+    data-outcome={@outcome?.name}
+    transform="translate({water.at.x} {water.at.y})"
+  >
     <path class="shore" d={shore_path(id, @size)}/>
     <g transform="translate(0 {0.85 * @size + 16.0})">
       <text class="name">{water.name}</text>
@@ -68,18 +91,21 @@ view Pool(plain: Floodplain, id: Id, water: Water) {
         </text>
       }
     </g>
-  </g>
+  </Piece>
 }
 
 view ChannelLine(plain: Floodplain, id: Id, channel: Channel) {
   live curve = curve_of(plain, id)
   live passage = channel.passage(plain.levels, viewing.week)
 
-  <g
+  <Piece
+    thing={:channel(id)}
+    label="Channel {channel.name}"
     class="channel"
     class.changed={viewing.today.channels.get(id) != channel}
     data-passage={@passage.name}
   >
+    <path class="reach" d={@curve.path()}/>
     <path class="bed" d={@curve.path()}/>
     <path class="flow-line" d={@curve.path()}/>
     <g transform="translate({@curve.middle.text()})">
@@ -91,7 +117,7 @@ view ChannelLine(plain: Floodplain, id: Id, channel: Channel) {
         {metres(channel.passable_at)}
       </text>
     </g>
-  </g>
+  </Piece>
 }
 
 view Gate(is_open: Bool) {

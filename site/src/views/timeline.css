@@ -15,3 +15,6 @@
 
 .seasons { position: relative; height: 1.15rem; margin: 2px 0; font-size: .72rem; font-weight: 600; line-height: 1.15rem; text-align: center; }
 .news { flex: 1 1 16rem; display: flex; align-items: center; min-height: 2.7em; margin: 0; font-size: .9rem; line-height: 1.3; }
+
+.sill { position: absolute; inset-inline: 0; border-top: 2px dashed var(--silt); }
+.sill small { position: absolute; right: 0; translate: 0 -50%; padding: 0 .3rem; border-radius: 4px; background: var(--card); font-size: .75rem; }

@@ -1,5 +1,6 @@
 // The year's river levels and the fish's seasons, with the controls that move through the weeks.
 import icons { Icon }
+import ../editing
 import ../rules/calendar { bangla_date, bangla_months, first_date, months }
 import ../rules/fish { Fish }
 import ../rules/words { metres }
@@ -21,6 +22,12 @@ pub view Timeline() {
     </div>
     <div class="chart">
       <LevelBars levels={@levels} scale={@scale} current={viewing.week}/>
+      if editing.selection is some(:channel(id))
+          and viewing.plain.channels.get(id) is some(channel) {
+        <div class="sill" style.bottom="{@scale.percent(channel.passable_at).round_to(1)}%">
+          <small>"{channel.name}, {metres(channel.passable_at)}"</small>
+        </div>
+      }
       <input
         type="range"
         aria-label="Week"

@@ -1,0 +1,25 @@
+// The tabs beside the map.
+import widgets/tabs
+import ../editing { Panel }
+import ./inspector { Inspector }
+import ./proposal_list { ProposalList }
+
+pub view SidePanel() {
+  <section class="side panel" aria-label="The plan">
+    <tabs.Tabs
+      id="side"
+      aria-label="Parts of the plan"
+      items={Panel.all}
+      selected={editing.panel}
+      on.select={editing.open_panel(value)}
+    >
+      view label(panel) { {panel.label} }
+    </tabs.Tabs>
+    <tabs.Panel id="side" class="side-body">
+      match editing.panel {
+        :proposals => <ProposalList/>
+        :map => <Inspector/>
+      }
+    </tabs.Panel>
+  </section>
+}
