@@ -50,7 +50,7 @@ html, body { background: var(--paper); }
 
 .report > header { display: flex; flex-wrap: wrap; align-items: baseline; justify-content: space-between; gap: .4rem 1rem; margin-bottom: .5rem; }
 .report h2 { font-size: 1.2rem; }
-.report { --background: var(--card); }
+.report { --background: var(--card); --row-background: var(--card); }
 
 .toolbar { --gap: .25rem; }
 

@@ -7,6 +7,7 @@ import ./views/side_panel { SidePanel }
 import ./views/summary { Summary }
 import ./views/timeline { Timeline }
 import ./views/toolbar { Toolbar }
+import ./views/tools { Tools }
 import ./views/wetlands { Wetlands }
 
 view Page() {
@@ -19,7 +20,7 @@ view Page() {
     <main>
       <div class="desk">
         <div class="overview panel"><Summary/></div>
-        <div class="stage panel"><FloodplainMap/><Timeline/></div>
+        <div class="stage panel"><Tools/><FloodplainMap/><Timeline/></div>
         <SidePanel/>
       </div>
       if viewing.fish is some(fish) and viewing.found is some(found) {

@@ -21,6 +21,17 @@ pub fn listed(items: [Text]) -> Text {
   "{items[..items.size - 1].join(", ")} and {items[items.size - 1]}"
 }
 
+// The stem itself, or else the stem with the first number that's free.
+pub fn unused_name(stem: Str, names: [Text]) -> Text {
+  var name: Text = stem, number = 1
+  while names.has(name) {
+    number += 1
+    name = "{stem} {number}"
+  }
+
+  name
+}
+
 pub fn names_of(plain: Floodplain, ids: [Id]) -> Text {
   listed(ids.map(id => plain.waters[id].name))
 }

@@ -1,5 +1,9 @@
 .map-frame { background: var(--land); }
-.map { display: block; width: 100%; overflow: visible; user-select: none; }
+/* In a low window the map shrinks to leave room for the year, and its fields fill the frame. */
+.map {
+  display: block; width: min(100%, max(44rem, (100dvh - 20.5rem) * 5 / 3)); margin: auto;
+  overflow: visible; user-select: none;
+}
 
 path { fill: none; stroke-linecap: round; stroke-linejoin: round; }
 text {
@@ -34,6 +38,11 @@ text {
 [role="button"] { cursor: pointer; outline: none; }
 .channel .reach { stroke: transparent; stroke-width: 36; }
 :is(.selected, :focus-visible) > :is(.shore, .bed, .bank) {
-  filter: drop-shadow(0 0 2px var(--map-ink)) drop-shadow(0 0 7px var(--card));
+  filter: drop-shadow(0 0 2px white) drop-shadow(0 0 3px var(--adults)) drop-shadow(0 0 6px var(--adults));
 }
-.selected .name { text-decoration: underline; }
+.selected .name { fill: var(--adults); font-weight: 700; }
+
+/* A finger scrolls the page, unless it has a tool or a selected water body to move. */
+.in-use { touch-action: none; }
+.map:not([data-tool="select"]) { cursor: crosshair; }
+.new-channel { stroke: var(--river); stroke-width: 6; stroke-dasharray: 10 10; pointer-events: none; }

@@ -1,21 +1,49 @@
 // The diagram of the floodplain, in the week that's on show.
 import extra/zoomable { Zoomable }
+import ../drawing
 import ../editing { Thing }
 import ../rules/floodplain { Channel, Course, Floodplain, Id, Water, map_height, map_width }
 import ../rules/words { hectares, kind_name, metres, outcome_of }
 import ../viewing
 import ./shoals { Shoals }
-import ./shapes { curve_of, radius, river_path, shore_path }
+import ../shapes { Spot, curve_of, mouth, radius, river_path, shore_path }
+
+// What the pointer went down on. A piece sets this, and then the event bubbles up to the map.
+var pressed: Thing? = none
+
+fn spot_under(event: PointerEvent) -> Spot {
+  scale = F64(map_width) / max(event.width, 1.0)
+  Spot { x: event.x * scale, y: event.y * scale }
+}
 
 pub view FloodplainMap() {
-  live plain = viewing.plain
+  live plain = drawing.shown
+
+  fn press(event: PointerEvent) {
+    water = if event.button == 0 and @pressed is some(:water(id)) { some(id) } else { none }
+    drawing.press(water, event.id, spot_under(event))
+
+    // The frame would otherwise take this press to pan the map.
+    if water is not none or drawing.tool != :select { event.stop_propagation() }
+  }
 
   <Zoomable label="Map of the floodplain" class="map-frame">
-    <svg class="map" viewBox="0 0 {map_width} {map_height}">
+    <svg
+      class="map"
+      class.in-use={drawing.tool != :select or editing.selection is some(:water(_))}
+      data-tool={drawing.tool.name}
+      viewBox="0 0 {map_width} {map_height}"
+      on.pointerdown={press(event)}
+      on.pointermove={drawing.move(event.id, spot_under(event))}
+      on.pointerup={drawing.release(spot_under(event))}
+      on.pointercancel={drawing.let_go()}
+      on.click={drawing.click(@pressed)}
+    >
       <Fields/>
       for id, channel in @plain.channels key id {
         <ChannelLine plain={@plain} id={id} channel={channel}/>
       }
+      <NewChannel/>
       for id, water in @plain.waters key id {
         if water.kind is :river(course) { <River id={id} water={water} course={course}/> }
       }
@@ -29,6 +57,12 @@ pub view FloodplainMap() {
   </Zoomable>
 }
 
+view NewChannel() {
+  if drawing.channel_start is some(water) and drawing.pointer is some(spot) {
+    <path class="new-channel" d="M {mouth(water, spot).text()} L {spot.text()}"/>
+  }
+}
+
 view Fields() {
   <pattern
     id="paddy"
@@ -40,19 +74,46 @@ view Fields() {
     <path class="bund" d="M0 0H84M0 28H84M0 0V28M50 28V56"/>
     <path class="rice" d="M22 18l-3-6m3 6v-8m0 8l3-6M68 47l-3-6m3 6v-8m0 8l3-6"/>
   </pattern>
-  <rect x="-700" y="-700" width="2400" height="2000" fill="url(#paddy)"/>
+  <rect
+    x="-700"
+    y="-700"
+    width="2400"
+    height="2000"
+    fill="url(#paddy)"
+    on.pointerdown={@pressed = none}
+  />
 }
 
 // Something on the map that can be selected, with the pointer or the keys.
 view Piece(thing: Thing, label: Str, children: view(), ...g) {
+  fn press_key(event: KeyEvent) {
+    match event.key {
+      "Enter" | " " => drawing.activate(thing)
+      "ArrowLeft" => nudge(-10.0, 0.0)
+      "ArrowRight" => nudge(10.0, 0.0)
+      "ArrowUp" => nudge(0.0, -10.0)
+      "ArrowDown" => nudge(0.0, 10.0)
+      else => return
+    }
+
+    event.prevent_default()
+    event.stop_propagation()
+  }
+
+  fn nudge(dx: F64, dy: F64) {
+    if thing is :water(id) { drawing.nudge(id, dx, dy) }
+  }
+
+  // The empty handler makes the piece follow the pointer, so that it gets its own click.
   <g
     role="button"
     tabindex="0"
     aria-label={label}
     class.selected={editing.selection == thing}
-    on.click={editing.select(thing)}
-    on.keydown.enter={editing.select(thing)}
-    on.keydown.space.prevent={editing.select(thing)}
+    on.pointerdown={@pressed = thing}
+    on.pointermove={}
+    on.click={@pressed = thing}
+    on.keydown={press_key(event)}
     ...
   >
     children()

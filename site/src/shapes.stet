@@ -1,6 +1,6 @@
 // The map's geometry: where rivers wind, how wetlands are outlined and how channels bend.
 import math
-import ../rules/floodplain { Channel, Course, Floodplain, Id, Point, Water, map_height, map_width }
+import ./rules/floodplain { Channel, Course, Floodplain, Id, Point, Water, map_height, map_width }
 
 pub data Spot { x: F64, y: F64 }
 
@@ -12,7 +12,7 @@ fn Spot.toward(self, other: Spot, part: F64) -> Spot {
   Spot { x: @x + (other.x - @x) * part, y: @y + (other.y - @y) * part }
 }
 
-fn Spot.distance_to(self, other: Spot) -> F64 {
+pub fn Spot.distance_to(self, other: Spot) -> F64 {
   (dx, dy) = (other.x - @x, other.y - @y)
   (dx * dx + dy * dy).sqrt()
 }
@@ -74,7 +74,7 @@ pub fn curve_of(plain: Floodplain, id: Id) -> Curve {
   channel = plain.channels[id]
   (from, to) = (plain.waters[channel.from], plain.waters[channel.to])
   lane = lane_of(plain, id)
-  (start, end) = (mouth(from, to, lane), mouth(to, from, lane))
+  (start, end) = (mouth(from, spot_of(to.at), lane: lane), mouth(to, spot_of(from.at), lane: lane))
   length = max(start.distance_to(end), 1.0)
 
   // Channels with the same ends have to bend apart, whichever way each was drawn.
@@ -87,15 +87,11 @@ pub fn curve_of(plain: Floodplain, id: Id) -> Curve {
   Curve { start, bend, end, middle: start.toward(bend, part).toward(bend.toward(end, part), part) }
 }
 
-// Where a channel meets `water`. It meets a river at the bank that's level with its other end.
-fn mouth(water: Water, other: Water, lane: F64) -> Spot {
+// Where a channel from `other` meets `water`. It meets a river at the bank that's level with it.
+pub fn mouth(water: Water, other: Spot, lane: F64 = 0.0) -> Spot {
   :river(course) = water.kind else return spot_of(water.at)
-  beside = Spot {
-    x: (F64(other.at.x) + lane * 200.0).clamp(15.0, F64(map_width - 15)),
-    y: (F64(other.at.y) + lane * 150.0).clamp(15.0, F64(map_height - 15)),
-  }
-
-  on_river(spot_of(water.at), course, beside)
+  beside = nearest_point(Spot { x: other.x + lane * 200.0, y: other.y + lane * 150.0 })
+  on_river(spot_of(water.at), course, spot_of(beside))
 }
 
 // Numbers the channels that have the same two ends, as -0.5 and 0.5 for a pair.
@@ -106,3 +102,32 @@ fn lane_of(plain: Floodplain, id: Id) -> F64 {
 }
 
 fn has_same_ends(a: Channel, b: Channel) -> Bool { a.touches(b.from) and a.touches(b.to) }
+
+// The nearest point that leaves room for a name inside the map's edges.
+pub fn nearest_point(spot: Spot) -> Point {
+  Point {
+    x: spot.x.round().to_int_clamped(25, map_width - 25),
+    y: spot.y.round().to_int_clamped(25, map_height - 45),
+  }
+}
+
+// How far a spot is outside a water body, which is negative inside it.
+fn gap(plain: Floodplain, water: Water, spot: Spot) -> Int {
+  (mouth(water, spot).distance_to(spot) - radius(plain, water)).to_int_clamped(
+    -map_width,
+    map_width,
+  )
+}
+
+pub fn water_at(plain: Floodplain, spot: Spot) -> Id? {
+  near = plain.waters.keys().filter(id => gap(plain, plain.waters[id], spot) < 25)
+  near.min_by(id => gap(plain, plain.waters[id], spot))
+}
+
+// The point of a coarse grid that's farthest from all the water.
+pub fn free_point(plain: Floodplain) -> Point {
+  grid = List.filled_by(45, i => Spot { x: F64(100 + i % 9 * 100), y: F64(80 + i / 9 * 105) })
+  roomiest =
+    grid.max_by(spot => plain.waters.values().map(water => gap(plain, water, spot)).min() else 0)
+  nearest_point(roomiest else panic("the grid isn't empty"))
+}

@@ -1,0 +1,117 @@
+import test_tabs { BrowserTab, css, open_tab }
+import ./views/steps { areas, enter }
+
+with test_tabs
+
+const map = css(".map")
+const wetland_tool = css(".tools button", text: "Wetland")
+
+fn click_at(tab: BrowserTab, x: F64, y: F64) {
+  tab.point_at(map, x, y)
+  tab.pointer_down()
+  tab.pointer_up()
+}
+
+fn start_drag(tab: BrowserTab, from: (F64, F64), to: (F64, F64)) {
+  tab.point_at(map, from.0, from.1)
+  tab.pointer_down()
+  tab.point_at(map, (from.0 + to.0) / 2.0, (from.1 + to.1) / 2.0)
+  tab.point_at(map, to.0, to.1)
+}
+
+fn is_at(tab: BrowserTab, label: Str, x: Int, y: Int) -> Bool {
+  tab.attribute(label, "transform") == "translate({x} {y})"
+}
+
+fn open_wide() -> BrowserTab {
+  tab = open_tab("/")
+  tab.resize(1500, 1100)
+  tab
+}
+
+test "a wetland is drawn, and becomes useful once a channel joins it to the river" {
+  tab = open_wide()
+  tab.click(wetland_tool)
+  click_at(tab, 230.0, 400.0)
+  expect is_at(tab, "Wetland New beel", 230, 400)
+  enter(tab, "Area in hectares", "42")
+  expect areas(tab) == ["205 ha", "305 ha", "342 ha"]
+
+  tab.click("Channel")
+  click_at(tab, 85.0, 300.0)
+  expect tab.texts(css(".hint")) == ["Now choose where the channel from Kajla River leads."]
+  click_at(tab, 230.0, 400.0)
+  expect tab.value("Name") == "New khal" and areas(tab) == ["247 ha", "305 ha", "300 ha"]
+}
+
+test "a channel can be dragged out, and a second way into a wetland adds no area" {
+  tab = open_wide()
+  tab.click("Channel")
+  start_drag(tab, (600.0, 80.0), (345.0, 115.0))
+  tab.pointer_up()
+  expect tab.value("Name") == "New khal" and tab.count(css(".channel")) == 10
+  expect areas(tab)[0] == "205 ha" and is_at(tab, "Wetland Kalmi Beel", 600, 80)
+}
+
+test "a channel that ends in a field, or where it began, isn't made" {
+  tab = open_wide()
+  tab.click("Channel")
+  start_drag(tab, (600.0, 80.0), (480.0, 220.0))
+  tab.pointer_up()
+  click_at(tab, 600.0, 80.0)
+  click_at(tab, 600.0, 80.0)
+  expect tab.count(css(".channel")) == 9 and tab.is_disabled("Undo")
+}
+
+test "a drag moves a wetland as one step, and can't take it off the map" {
+  tab = open_wide()
+  start_drag(tab, (610.0, 90.0), (510.0, 210.0))
+  expect is_at(tab, "Wetland Kalmi Beel", 500, 200) and tab.is_disabled("Undo")
+  tab.point_at(map, 1100.0, 210.0)
+  tab.pointer_up()
+  expect is_at(tab, "Wetland Kalmi Beel", 975, 200)
+  tab.click("Undo")
+  expect is_at(tab, "Wetland Kalmi Beel", 600, 80) and tab.is_disabled("Undo")
+}
+
+test "a click selects a channel, and a click on a field lets it go" {
+  tab = open_wide()
+  click_at(tab, 730.0, 118.0)
+  expect tab.value("Name") == "Mora Khal"
+  click_at(tab, 480.0, 220.0)
+  expect tab.count(css(".selected")) == 0
+}
+
+test "a wetland lands under the pointer when the map is zoomed in" {
+  tab = open_wide()
+  tab.click("Zoom in")
+  tab.click(wetland_tool)
+  click_at(tab, 480.0, 220.0)
+  expect is_at(tab, "Wetland New beel", 480, 220)
+}
+
+test "the map can be drawn with the keys alone" {
+  tab = open_tab("/")
+  for _ in 0..2 {
+    tab.click(wetland_tool)
+    tab.click("put it anywhere")
+  }
+
+  tab.click("Channel")
+  tab.press_in("Wetland New beel 2", "enter")
+  tab.press_in("River Kajla River", "enter")
+  expect areas(tab) == ["255 ha", "305 ha", "350 ha"]
+  tab.press_in("Wetland Kalmi Beel", "left")
+  expect is_at(tab, "Wetland Kalmi Beel", 590, 80)
+}
+
+test "a channel's first end is forgotten if Undo takes it away" {
+  tab = open_tab("/")
+  tab.click("Junction")
+  tab.click("put it anywhere")
+  tab.click("Channel")
+  tab.press_in("Junction New junction", "enter")
+  tab.click("Undo")
+  tab.press_in("River Kajla River", "enter")
+  expect tab.texts(css(".hint")) == ["Now choose where the channel from Kajla River leads."]
+}
