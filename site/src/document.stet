@@ -32,6 +32,7 @@ pub fn put_proposal(id: Id, proposal: Proposal) { change(it => it.put_proposal(i
 
 pub fn remove_water(id: Id) { change(it => it.remove_water(id)) }
 pub fn remove_channel(id: Id) { change(it => it.remove_channel(id)) }
+pub fn remove_proposal(id: Id) { change(it => it.remove_proposal(id)) }
 
 pub fn undo_change() {
   var restored = copy @plan

@@ -1,6 +1,8 @@
-// What's selected on the map, and which side panel is open.
+// What's selected on the map, and what's open in the side panel.
 import ./document
 import ./rules/floodplain { Id }
+import ./rules/plan { unused_id }
+import ./rules/proposals { Proposal }
 
 pub type Thing = water(Id) | channel(Id)
 
@@ -10,6 +12,8 @@ pub table Panel | label: Str {
 }
 
 pub var panel = Panel.proposals
+
+pub var open_proposal: Id? = none
 
 var picked: Thing? = none
 
@@ -39,4 +43,22 @@ pub fn remove_selection() {
   }
 
   deselect()
+}
+
+pub fn edit_proposal(id: Id?) { @open_proposal = id }
+
+// Adds a proposal, unless it's there already, and ticks it so that its effect shows at once.
+pub fn tick_new(proposal: Proposal) -> Id {
+  all = copy document.plan.proposals
+  same = all.keys()
+    .first_where(id => (all[id].channel, all[id].work) == (proposal.channel, proposal.work))
+  id = same else unused_id(all)
+  document.put_proposal(id, Proposal { ..proposal, is_ticked: true })
+  id
+}
+
+pub fn propose(proposal: Proposal) {
+  id = tick_new(proposal)
+  (@open_proposal, @panel) = (id, :proposals)
+  Window.scroll_into_view("proposal-{id}")
 }

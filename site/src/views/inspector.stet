@@ -7,6 +7,7 @@ import ../rules/floodplain { Channel, Course, Id, Water }
 import ../rules/reasons { explain }
 import ../rules/words { kind_name, weeks_named }
 import ../viewing
+import ./proposal_forms { ProposeButtons }
 import ./week_fields { PeriodsField }
 
 pub view Inspector() {
@@ -136,4 +137,5 @@ view ChannelForm(id: Id, channel: Channel) {
     />
   }
   <p class="finding">"As it is today, fish can cross in {weeks_named(@open_weeks)}."</p>
+  <ProposeButtons id={id} channel={channel}/>
 }

@@ -5,3 +5,5 @@
 
 .gain { margin: 0; font-size: .85rem; }
 .gain [data-outcome] { color: var(--outcome); }
+
+.form { display: grid; gap: .5rem; margin-top: .3rem; padding-top: .5rem; border-top: 1px solid var(--border); }

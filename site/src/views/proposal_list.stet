@@ -1,10 +1,13 @@
 // The proposals, each with what it would gain for the fish that's on show.
+import icons { Icon }
 import ../document
+import ../editing
 import ../rules/fish { Fish }
 import ../rules/floodplain { Id }
 import ../rules/proposals { Gain, Proposal, carry_out, gain }
 import ../rules/words { hectares, names_of, title_of, work_detail }
 import ../viewing
+import ./proposal_forms { NewProposal, ProposalForm }
 
 pub view ProposalList() {
   <p class="muted">"Tick proposals to try them on the map. Some only pay off together."</p>
@@ -13,14 +16,16 @@ pub view ProposalList() {
       <ProposalCard id={id} proposal={proposal}/>
     }
   </ul>
+  <NewProposal/>
 }
 
 view ProposalCard(id: Id, proposal: Proposal) {
   live title = title_of(viewing.today, proposal)
+  live is_open = editing.open_proposal == id
 
   fn save(changed: Proposal) { document.put_proposal(id, changed) }
 
-  <li class="proposal" class.ticked={proposal.is_ticked}>
+  <li id="proposal-{id}" class="proposal" class.ticked={proposal.is_ticked}>
     <div class="heading">
       <label>
         <input
@@ -30,9 +35,20 @@ view ProposalCard(id: Id, proposal: Proposal) {
         />
         <span>{@title}</span>
       </label>
+      <button
+        class="icon ghost small"
+        aria-label="Change: {@title}"
+        aria-expanded={@is_open}
+        on.click={editing.edit_proposal(if @is_open { none } else { id })}
+      >
+        <Icon name={icons.pencil}/>
+      </button>
     </div>
     <small class="detail">{work_detail(viewing.today, proposal)}</small>
     if viewing.fish is some(fish) { <Gains id={id} proposal={proposal} fish={fish}/> }
+    if @is_open {
+      <div class="form"><ProposalForm id={id} proposal={proposal}/></div>
+    }
   </li>
 }
 
