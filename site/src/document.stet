@@ -2,6 +2,7 @@
 import storage
 import extra/undo
 import ./rules/example { example_plan }
+import ./rules/fish { Fish }
 import ./rules/floodplain { Channel, Id, Name, Water }
 import ./rules/plan { Plan }
 import ./rules/proposals { Proposal }
@@ -28,10 +29,12 @@ fn change(make_change: pure fn(edit Plan)) {
 pub fn set_title(title: Name) { change(it => it.set_title(title)) }
 pub fn put_water(id: Id, water: Water) { change(it => it.put_water(id, water)) }
 pub fn put_channel(id: Id, channel: Channel) { change(it => it.put_channel(id, channel)) }
+pub fn put_fish(id: Id, fish: Fish) { change(it => it.put_fish(id, fish)) }
 pub fn put_proposal(id: Id, proposal: Proposal) { change(it => it.put_proposal(id, proposal)) }
 
 pub fn remove_water(id: Id) { change(it => it.remove_water(id)) }
 pub fn remove_channel(id: Id) { change(it => it.remove_channel(id)) }
+pub fn remove_fish(id: Id) { change(it => it.remove_fish(id)) }
 pub fn remove_proposal(id: Id) { change(it => it.remove_proposal(id)) }
 
 pub fn undo_change() {

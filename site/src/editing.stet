@@ -9,6 +9,7 @@ pub type Thing = water(Id) | channel(Id)
 pub table Panel | label: Str {
   proposals     | "Proposals"
   map           | "Map"
+  fish          | "Fish"
 }
 
 pub var panel = Panel.proposals

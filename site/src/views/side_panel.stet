@@ -1,6 +1,7 @@
 // The tabs beside the map.
 import widgets/tabs
 import ../editing { Panel }
+import ./fish_form { FishPanel }
 import ./inspector { Inspector }
 import ./proposal_list { ProposalList }
 
@@ -19,6 +20,7 @@ pub view SidePanel() {
       match editing.panel {
         :proposals => <ProposalList/>
         :map => <Inspector/>
+        :fish => <FishPanel/>
       }
     </tabs.Panel>
   </section>
