@@ -3,7 +3,7 @@ import storage
 import extra/undo
 import ./rules/example { example_plan }
 import ./rules/fish { Fish }
-import ./rules/floodplain { Channel, Id, Name, Water }
+import ./rules/floodplain { Channel, Id, Levels, Name, Water }
 import ./rules/plan { Plan }
 import ./rules/proposals { Proposal }
 
@@ -27,6 +27,7 @@ fn change(make_change: pure fn(edit Plan)) {
 }
 
 pub fn set_title(title: Name) { change(it => it.set_title(title)) }
+pub fn set_levels(levels: Levels) { change(it => it.set_levels(levels)) }
 pub fn put_water(id: Id, water: Water) { change(it => it.put_water(id, water)) }
 pub fn put_channel(id: Id, channel: Channel) { change(it => it.put_channel(id, channel)) }
 pub fn put_fish(id: Id, fish: Fish) { change(it => it.put_fish(id, fish)) }

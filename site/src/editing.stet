@@ -10,6 +10,7 @@ pub table Panel | label: Str {
   proposals     | "Proposals"
   map           | "Map"
   fish          | "Fish"
+  levels        | "Levels"
 }
 
 pub var panel = Panel.proposals

@@ -3,6 +3,7 @@ import widgets/tabs
 import ../editing { Panel }
 import ./fish_form { FishPanel }
 import ./inspector { Inspector }
+import ./levels_form { LevelsPanel }
 import ./proposal_list { ProposalList }
 
 pub view SidePanel() {
@@ -21,6 +22,7 @@ pub view SidePanel() {
         :proposals => <ProposalList/>
         :map => <Inspector/>
         :fish => <FishPanel/>
+        :levels => <LevelsPanel/>
       }
     </tabs.Panel>
   </section>

@@ -19,6 +19,12 @@ pub fn Scale.percent(self, level: Level) -> F64 {
   (F64(level.units - 100 * @low) / F64(@high - @low)).clamp(0.0, 100.0)
 }
 
+// The level that's this part of the way up, to the nearest 10 cm.
+pub fn Scale.level_at(self, part: F64) -> Level {
+  metres = F64(@low) + part.clamp(0.0, 1.0) * F64(@high - @low)
+  Level.units(10 * (metres * 10.0).round().to_int_clamped(-1000, 10_000))
+}
+
 // A bar for each week's river level.
 pub view LevelBars(levels: Levels, scale: Scale, current: Week? = none) {
   <div class="level-bars" aria-hidden="true">

@@ -1,0 +1,9 @@
+.sketchpad { position: relative; height: 9rem; border-radius: 4px; background: var(--muted); cursor: crosshair; touch-action: none; user-select: none; }
+.reading { position: absolute; top: .2rem; right: .4rem; font-weight: 600; }
+
+.pair { display: grid; grid-template-columns: 1fr 1fr; gap: .6rem; }
+.pair > label, .pair input { min-width: 0; }
+
+form { gap: .5rem; }
+form > button { justify-self: start; }
+textarea { max-height: 8rem; }

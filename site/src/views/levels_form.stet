@@ -1,0 +1,128 @@
+// Three ways to enter a typical year's river levels: by drawing, by the week, or by pasting.
+import ../document
+import ../rules/calendar { Week, first_date, months, weeks_in_year }
+import ../rules/floodplain { Level, Levels }
+import ../rules/gauge { Unreadable, draw_line, read_levels }
+import ../rules/words { metres }
+import ../viewing
+import ./year { LevelBars, MonthNames, Scale, scale_for }
+
+// This is kept here so that it's still there after a look at another tab.
+var pasted = ""
+
+pub view LevelsPanel() {
+  live week = viewing.week
+
+  fn set_level(level: Level) {
+    var levels = copy viewing.today.levels
+    levels[@week - 1] = level
+    document.set_levels(levels)
+  }
+
+  <p class="muted">"The river's level in a typical year. Drag across the bars to redraw it."</p>
+  <Sketchpad levels={viewing.today.levels}/>
+  <div class="pair">
+    <label>
+      "For the week"
+      <select value={@week} on.change={viewing.show_week(value)}>
+        for week in 1..=weeks_in_year {
+          <option value={week}>"Wk {week} · {first_date(week)}"</option>
+        }
+      </select>
+    </label>
+    <label>
+      "Level (m)"
+      <input
+        inputmode="decimal"
+        value={viewing.today.levels[@week - 1]}
+        on.focus={viewing.show_week(@week)}
+        on.change={set_level(value)}
+      />
+    </label>
+  </div>
+  <PasteForm/>
+}
+
+// A stroke is saved when it ends, so that it's one step for Undo.
+data Stroke { levels: Levels, last: (Week, Level) }
+
+view Sketchpad(levels: Levels) {
+  var stroke: Stroke? = none
+
+  live scale = Scale { ..scale_for(levels), high: scale_for(levels).high + 1 }
+
+  fn reading(event: PointerEvent) -> (Week, Level) {
+    week = (event.x / event.width * 52.0).floor().to_int_clamped(0, 51) + 1
+    (week, @scale.level_at(1.0 - event.y / event.height))
+  }
+
+  fn draw(event: PointerEvent) {
+    var next = copy (@stroke else return)
+    draw_line(edit next.levels, next.last, reading(event))
+    @stroke = Stroke { ..next, last: reading(event) }
+  }
+
+  fn start(event: PointerEvent) {
+    if event.button != 0 { return }
+    @stroke = Stroke { levels, last: reading(event) }
+    draw(event)
+  }
+
+  <div>
+    <div
+      class="sketchpad"
+      on.pointerdown={start(event)}
+      on.pointermove={draw(event)}
+      on.pointerup={
+        if replace(edit @stroke, none) is some(done) { document.set_levels(done.levels) }
+      }
+      on.pointercancel={@stroke = none}
+    >
+      <LevelBars
+        levels={@stroke?.levels else levels}
+        scale={@scale}
+        current={@stroke?.last.0 else viewing.week}
+      />
+      if @stroke is some(stroke) {
+        <small class="reading">"Week {stroke.last.0}: {metres(stroke.last.1)}"</small>
+      }
+    </div>
+    <MonthNames calendar={months}/>
+  </div>
+}
+
+fn explain(problem: Unreadable) -> Text {
+  match problem {
+    :not_a_level(word) => "“{word}” isn't a level in metres. Write just the numbers, such as 4.25."
+    :wrong_count(count) =>
+      "That's {count.with_noun("level", "levels")}. Give 12 for the months, or 52 for the weeks."
+  }
+}
+
+view PasteForm() {
+  var problem: Text? = none
+
+  fn submit() {
+    levels = read_levels(@pasted) catch failure {
+      @problem = explain(failure)
+      return
+    }
+
+    document.set_levels(levels)
+    (@pasted, @problem) = ("", none)
+  }
+
+  <form on.submit={submit()}>
+    <label>
+      "Or paste 12 monthly or 52 weekly levels, from January"
+      <textarea
+        rows="2"
+        placeholder="2.9 2.5 2.3 2.9 4.1 6.0 7.9 8.3 7.9 6.0 4.1 3.2"
+        value={edit @pasted}
+        on.input={@problem = none}
+      ></textarea>
+    </label>
+    if @problem is some(message) { <p class="danger" role="alert">{message}</p> }
+    <button disabled={@pasted.is_blank()}>"Use these levels"</button>
+  </form>
+}

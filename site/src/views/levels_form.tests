@@ -1,0 +1,56 @@
+import test_tabs { BrowserTab, css, open_tab }
+import ./steps { areas, enter }
+
+with test_tabs
+
+const paste_field = "Or paste 12 monthly or 52 weekly levels, from January"
+
+fn open_levels() -> BrowserTab {
+  tab = open_tab("/")
+  tab.click("Levels")
+  tab
+}
+
+test "one week's level can let the young out" {
+  tab = open_levels()
+  tab.type("For the week", "41")
+  expect tab.value("Level (m)") == "6.30"
+  enter(tab, "Level (m)", "7.4")
+  expect areas(tab)[0] == "415 ha"
+  expect tab.texts(css(".date strong")) == ["Week 41 · river at 7.4 m"]
+}
+
+test "pasted levels replace the year, and a mistake is kept for mending" {
+  tab = open_levels()
+  tab.type(paste_field, "4 4 4")
+  tab.click("Use these levels")
+  expect tab.is_visible("That's 3 levels. Give 12 for the months, or 52 for the weeks.")
+  tab.click("Map")
+  tab.click("Levels")
+  expect tab.value(paste_field) == "4 4 4" and tab.is_disabled("Undo")
+
+  tab.type(paste_field, "4 ".repeat(12))
+  tab.click("Use these levels")
+  expect areas(tab) == ["120 ha", "0 ha", "690 ha"] and tab.value(paste_field) == ""
+}
+
+test "a stroke across the bars sets each week that it passes, as one step" {
+  tab = open_levels()
+  pad = css(".sketchpad")
+  size = tab.bounding_box(pad)
+
+  // The pad runs from 1 m to 10 m, so a third of the way down is 7 m.
+  tab.point_at(pad, size.width * 1.5 / 52.0, size.height / 3.0)
+  tab.pointer_down()
+  tab.point_at(pad, size.width * 9.5 / 52.0, size.height / 3.0)
+  tab.pointer_up()
+  for (week, level) in [
+    ("1", "3.00"), ("2", "7.00"), ("6", "7.00"), ("10", "7.00"), ("11", "2.30"),
+  ] {
+    tab.type("For the week", week)
+    expect tab.value("Level (m)") == level
+  }
+
+  tab.click("Undo")
+  expect tab.is_disabled("Undo")
+}
