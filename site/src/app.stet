@@ -2,6 +2,7 @@
 import icons { Icon }
 import ./document
 import ./viewing
+import ./views/comparison { Comparison }
 import ./views/map { FloodplainMap }
 import ./views/side_panel { SidePanel }
 import ./views/summary { Summary }
@@ -26,6 +27,7 @@ view Page() {
       if viewing.fish is some(fish) and viewing.found is some(found) {
         <Wetlands plain={viewing.plain} fish={fish} found={found}/>
       }
+      <Comparison/>
     </main>
   </div>
 }

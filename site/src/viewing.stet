@@ -6,9 +6,11 @@ import ./rules/fish { Fish }
 import ./rules/floodplain { Id }
 import ./rules/proposals { carry_out }
 import ./rules/story
+import ./rules/years { Year, in_year }
 
 var chosen_fish: Id? = none
 
+pub var year = Year.typical
 pub var week: Week = 28
 
 // The first fish stands in if the chosen one has been removed.
@@ -20,9 +22,11 @@ pub live fish_id: Id? = if @chosen_fish is some(id) and document.plan.fish.has(i
 
 pub live fish: Fish? = if @fish_id is some(id) { document.plan.fish.get(id) } else { none }
 
-// The floodplain as it is today, and as it would be after the ticked proposals.
+// `today` is the floodplain as it was entered, and `baseline` is that in the chosen kind of year.
+// `plain` has the ticked proposals carried out too.
 pub live today = document.plan.plain
-pub live plain = carry_out(@today, document.plan.ticked())
+pub live baseline = in_year(@today, @year)
+pub live plain = carry_out(@baseline, document.plan.ticked())
 
 pub live found = @fish.map(each => survey(@plain, each))
 
@@ -33,6 +37,7 @@ pub live news: List<Text> = if @fish is some(fish) and @found is some(found) {
 }
 
 pub fn choose_fish(id: Id) { @chosen_fish = id }
+pub fn choose_year(chosen: Year) { @year = chosen }
 
 pub var is_playing = false
 

@@ -54,8 +54,8 @@ view ProposalCard(id: Id, proposal: Proposal) {
 
 view Gains(id: Id, proposal: Proposal, fish: Fish) {
   live others = document.plan.ticked(except: id)
-  live alone = gain(viewing.today, [proposal], fish)
-  live added = gain(carry_out(viewing.today, @others), [proposal], fish)
+  live alone = gain(viewing.baseline, [proposal], fish)
+  live added = gain(carry_out(viewing.baseline, @others), [proposal], fish)
 
   <GainLine label="Alone" gained={@alone}/>
   if @added != @alone { <GainLine label="With the others ticked" gained={@added}/> }

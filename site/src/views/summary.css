@@ -1,5 +1,9 @@
 .summary { display: grid; gap: .75rem; }
 
+.choices { display: flex; flex-wrap: wrap; align-items: start; justify-content: space-between; gap: .4rem; }
+.choices select { width: auto; font-size: .85rem; }
+.unusual { border-color: var(--young); box-shadow: 0 0 0 2px var(--young); }
+
 .fish-choice { display: flex; flex-wrap: wrap; gap: .4rem; }
 .fish-choice button { border-radius: 2rem; }
 .fish-choice [aria-pressed="true"] { background: var(--primary); color: var(--primary-foreground); }

@@ -4,17 +4,28 @@ import ../rules/fates { Survey }
 import ../rules/floodplain { Hectares }
 import ../rules/proposals { gain }
 import ../rules/words { Outcome, hectares }
+import ../rules/years { Year }
 import ../viewing
 import ./proposal_list { GainLine }
 
 pub view Summary() {
   <section class="summary" aria-label="Summary">
-    <div class="fish-choice" role="group" aria-label="Fish to follow">
-      for id, fish in document.plan.fish key id {
-        <button aria-pressed={viewing.fish_id == id} on.click={viewing.choose_fish(id)}>
-          {fish.name}
-        </button>
-      }
+    <div class="choices">
+      <div class="fish-choice" role="group" aria-label="Fish to follow">
+        for id, fish in document.plan.fish key id {
+          <button aria-pressed={viewing.fish_id == id} on.click={viewing.choose_fish(id)}>
+            {fish.name}
+          </button>
+        }
+      </div>
+      <select
+        aria-label="Kind of year"
+        class.unusual={viewing.year != :typical}
+        value={viewing.year}
+        on.change={viewing.choose_year(value)}
+      >
+        for year in Year.all { <option value={year.name}>{year.label}</option> }
+      </select>
     </div>
     if viewing.found is some(found) {
       <Areas found={found}/>
@@ -32,10 +43,12 @@ view Together() {
     if viewing.fish is some(fish) and not @ticked.is_empty() {
       <GainLine
         label={@ticked.size.with_noun("proposal ticked", "proposals ticked")}
-        gained={gain(viewing.today, @ticked, fish)}
+        gained={gain(viewing.baseline, @ticked, fish)}
       />
     } else {
-      <p class="muted">"This is the floodplain as it is today."</p>
+      <p class="muted">
+        "These are today's channels and gates, in {viewing.year.phrase}. No proposal is ticked."
+      </p>
     }
   </div>
 }

@@ -1,0 +1,41 @@
+import test_tabs { BrowserTab, css, open_tab }
+import ./steps { areas }
+
+with test_tabs
+
+// The gains for boal, tengra and puti.
+fn gains(tab: BrowserTab, row: Int) -> List<Text> {
+  tab.texts(css(".gain-cell b"))[3 * row..3 * row + 3]
+}
+
+test "the table has each proposal's gain for each fish" {
+  tab = open_tab("/")
+  expect tab.texts(css(".comparison th")) == ["Proposal", "Boal", "Tengra", "Puti"]
+  expect gains(tab, 0) == ["+210 ha", "No gain", "+210 ha"]
+  expect gains(tab, 1) == ["+160 ha", "No gain", "No gain"]
+  expect gains(tab, 2) == ["No gain", "+140 ha", "+140 ha"]
+  expect gains(tab, 3) == ["+95 ha", "+95 ha", "+60 ha"]
+  expect tab.texts(css(".gain-cell small")) == ["Strands young in 140 ha more"]
+}
+
+test "the ticked proposals get a row together, and the other rows stay as they were" {
+  tab = open_tab("/")
+  tab.click("Open Bazar Khal in weeks 23–25")
+  tab.click("Dig Bhanga Khal to 5.5 m")
+  expect tab.texts(css(".comparison .title")).last() == "The 2 ticked ones together"
+  expect gains(tab, 4) == ["+300 ha", "+140 ha", "+140 ha"]
+  expect gains(tab, 2) == ["No gain", "+140 ha", "+140 ha"]
+}
+
+test "a drier year changes every figure, but not the levels that were entered" {
+  tab = open_tab("/")
+  tab.type("Kind of year", "River 1 m lower")
+
+  // The boal don't reach Hijal Beel now, and Chhoto Beel is cut off before week 40.
+  expect areas(tab) == ["205 ha", "95 ha", "510 ha"]
+  expect gains(tab, 3)[0] == "+60 ha"
+  expect tab.texts(css(".proposal .gain")).last() == "Alone: +60 ha in Nali Beel."
+  expect tab.texts(css(".date strong")) == ["Week 28 · river at 6.7 m"]
+  tab.click("Levels")
+  expect tab.value("Level (m)") == "7.70"
+}
