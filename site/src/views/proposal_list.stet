@@ -7,6 +7,7 @@ import ../rules/floodplain { Id }
 import ../rules/proposals { Gain, Proposal, carry_out, gain }
 import ../rules/words { hectares, names_of, title_of, work_detail }
 import ../viewing
+import ./idea_list { IdeaFinder }
 import ./proposal_forms { NewProposal, ProposalForm }
 
 pub view ProposalList() {
@@ -16,6 +17,7 @@ pub view ProposalList() {
       <ProposalCard id={id} proposal={proposal}/>
     }
   </ul>
+  <IdeaFinder/>
   <NewProposal/>
 }
 

@@ -1,0 +1,55 @@
+// Searches for proposals: the least digging, or the fewest weeks of an open gate, that get the most
+// out of one channel.
+import ./calendar { Week, spans_where, week_of_year }
+import ./fates { survey }
+import ./fish { Fish }
+import ./floodplain { Floodplain, Hectares, Id }
+import ./proposals { Gain, Proposal, Work, carry_out, gain }
+
+pub data Idea { proposal: Proposal, gained: Gain }
+
+// The search itself isn't proved. What it finds is measured as any other proposal is.
+pub fn ideas_for(plain: Floodplain, channel: Id, fish: Fish) -> List<Idea> {
+  var ideas = List<Idea>()
+  for found in [least_digging(plain, channel, fish), fewest_weeks(plain, channel, fish)] {
+    proposal = Proposal { channel, work: found else continue }
+    ideas.push(Idea { proposal, gained: gain(plain, [proposal], fish) })
+  }
+
+  ideas
+}
+
+fn useful_after(plain: Floodplain, channel: Id, work: Work, fish: Fish) -> Hectares {
+  survey(carry_out(plain, [Proposal { channel, work }]), fish).useful
+}
+
+// Only the levels that the river takes can make a difference. Digging deeper never loses area, so a
+// binary search finds the highest of them that gains as much as the lowest.
+fn least_digging(plain: Floodplain, channel: Id, fish: Fish) -> Work? {
+  levels = plain.levels.filter(level => level < plain.channels[channel].passable_at).sorted()
+  most = useful_after(plain, channel, :dig(try levels.first()), fish)
+  if most == survey(plain, fish).useful { return none }
+
+  enough = levels.partition_point(level => useful_after(plain, channel, :dig(level), fish) == most)
+  :dig(levels[enough - 1])
+}
+
+// Opens the gate all year, and then shuts it again in each week that the fish can do without. The
+// latest weeks are tried first, so that the fish are let through early.
+fn fewest_weeks(plain: Floodplain, channel: Id, fish: Fish) -> Work? {
+  year = List.filled_by(52, i => week_of_year(fish.spawning.first + i))
+  shut = year.filter(week => plain.channels[channel].passage(plain.levels, week) == :gate_shut)
+  if shut.is_empty() { return none }
+  most = useful_after(plain, channel, opening(shut), fish)
+  if most == survey(plain, fish).useful { return none }
+
+  var needed = copy shut
+  for week in reverse shut {
+    without = needed.filter(other => other != week)
+    if useful_after(plain, channel, opening(without), fish) == most { needed = without }
+  }
+
+  opening(needed)
+}
+
+fn opening(weeks: [Week]) -> Work { :open_gate(spans_where(week => weeks.has(week))) }

@@ -1,0 +1,3 @@
+.stack { --gap: .5rem; }
+.idea { border-style: dashed; }
+.idea .row { flex-wrap: nowrap; }

@@ -1,0 +1,78 @@
+// Ideas for further proposals, which are looked for once someone asks.
+import icons { Icon }
+import ../editing
+import ../rules/fish { Fish }
+import ../rules/floodplain { Floodplain }
+import ../rules/ideas { Idea, ideas_for }
+import ../rules/words { title_of, work_detail }
+import ../viewing
+import ./proposal_list { GainLine }
+
+pub view IdeaFinder() {
+  var is_open = false
+
+  if viewing.fish is some(fish) {
+    <button aria-expanded={@is_open} on.click={@is_open = not @is_open}>
+      <Icon name={icons.lightbulb}/>
+      if @is_open { "Hide the ideas" } else { "Find ideas for {fish.name}" }
+    </button>
+    if @is_open { <IdeaList plain={viewing.plain} fish={fish}/> }
+  }
+}
+
+// The ideas are kept with what they were found for, so that none is shown once that has changed.
+data Search { plain: Floodplain, fish: Fish, ideas: List<Idea> }
+
+view IdeaList(plain: Floodplain, fish: Fish) {
+  var finished: Search? = none
+
+  task search {
+    restart on plain, fish
+
+    var ideas = List<Idea>()
+    for channel in plain.channels.keys() {
+      // A large map takes a while, so the page gets a turn between channels.
+      await sleep(1ms)
+      ideas.append(ideas_for(plain, channel, fish))
+    }
+
+    @finished = Search { plain, fish, ideas: ideas.sorted_by(idea => -idea.gained.area.units) }
+    Window.scroll_into_view("ideas")
+  }
+
+  <div id="ideas" class="stack">
+    if @finished is some(search) and search.plain == plain and search.fish == fish {
+      <p class="muted" role="status">
+        if search.ideas.is_empty() {
+          "No one change to a channel or a gate would gain {fish.name} any more."
+        } else {
+          "Each is the least that gets the most from one channel, on top of what's ticked."
+        }
+      </p>
+      <ul class="cards">
+        for i, idea in search.ideas key i { <IdeaCard plain={plain} idea={idea}/> }
+      </ul>
+    } else {
+      <p class="muted" role="status">"Trying each channel…"</p>
+    }
+  </div>
+}
+
+view IdeaCard(plain: Floodplain, idea: Idea) {
+  live title = title_of(plain, idea.proposal)
+
+  <li class="idea">
+    <div class="row">
+      <strong>{@title}</strong>
+      <button
+        class="small end"
+        aria-label="Propose: {@title}"
+        on.click={_ = editing.tick_new(idea.proposal)}
+      >
+        "Propose"
+      </button>
+    </div>
+    <small class="muted">{work_detail(viewing.today, idea.proposal)}</small>
+    <GainLine label="Gain" gained={idea.gained}/>
+  </li>
+}
