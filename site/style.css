@@ -69,3 +69,11 @@ html, body { background: var(--paper); }
   .desk { grid-template: "overview" "stage" "side" / minmax(0, 1fr); }
   .side { contain: none; min-height: 0; }
 }
+
+@media print {
+  html, body { background: none; }
+  .page { print-color-adjust: exact; }
+  .desk { display: flex; flex-direction: column; }
+  .toolbar, .side, .tools, .controls, .map-frame button { display: none !important; }
+  .stage, .comparison { break-inside: avoid; }
+}

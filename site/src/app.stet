@@ -1,5 +1,6 @@
 // Floodplain Fish Passages: in which weeks can fish reach spawning water, and get back again?
 import icons { Icon }
+import widgets/toasts
 import ./document
 import ./viewing
 import ./views/comparison { Comparison }
@@ -19,6 +20,11 @@ view Page() {
       <Toolbar/>
     </header>
     <main>
+      if document.is_unreadable {
+        <p class="alert warning" role="alert">
+          "The plan that was saved in this browser couldn't be read, so this is the example."
+        </p>
+      }
       <div class="desk">
         <div class="overview panel"><Summary/></div>
         <div class="stage panel"><Tools/><FloodplainMap/><Timeline/></div>
@@ -29,5 +35,6 @@ view Page() {
       }
       <Comparison/>
     </main>
+    <toasts.ToastList/>
   </div>
 }

@@ -13,6 +13,7 @@ var history = undo.History<Plan>.new(max_steps: 200)
 live store = storage.slot("plan", example_plan(), on.outside_change: @history.clear())
 
 pub live plan = @store.value
+pub live is_unreadable = @store.is_unreadable
 pub live can_undo = @history.can_undo()
 pub live can_redo = @history.can_redo()
 
@@ -26,6 +27,7 @@ fn change(make_change: pure fn(edit Plan)) {
   if @plan != before { @history.record(before) }
 }
 
+pub fn replace_plan(other: Plan) { change(it => it = copy other) }
 pub fn set_title(title: Name) { change(it => it.set_title(title)) }
 pub fn set_levels(levels: Levels) { change(it => it.set_levels(levels)) }
 pub fn put_water(id: Id, water: Water) { change(it => it.put_water(id, water)) }

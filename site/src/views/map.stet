@@ -30,6 +30,7 @@ pub view FloodplainMap() {
   <Zoomable label="Map of the floodplain" class="map-frame">
     <svg
       class="map"
+      role="presentation"
       class.in-use={drawing.tool != :select or editing.selection is some(:water(_))}
       data-tool={drawing.tool.name}
       viewBox="0 0 {map_width} {map_height}"

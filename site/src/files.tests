@@ -1,0 +1,50 @@
+import test_tabs { BrowserTab, css, open_tab }
+import ./views/steps { areas }
+
+with test_tabs
+
+fn choose(tab: BrowserTab, item: Str) {
+  tab.click("Plan")
+  tab.click(item)
+}
+
+fn open(tab: BrowserTab, bytes: [u8]) {
+  tab.add_file("plan.json", "application/json", bytes)
+  tab.type(css("input[type=file]"), "plan.json")
+}
+
+test "a plan that's saved to a file opens on another device" {
+  tab = open_tab("/")
+  tab.click("Dig Mora Khal to 5.8 m")
+  choose(tab, "Save to a file")
+
+  other = open_tab("/", browser: "phone")
+  expect areas(other)[0] == "205 ha"
+  open(other, tab.downloads()[0].body)
+  expect areas(other)[0] == "415 ha"
+}
+
+test "a file that isn't a plan changes nothing" {
+  tab = open_tab("/")
+  open(tab, `{"title": "Half a plan"}`)
+  expect tab.is_visible("That file isn't a plan from this page, so nothing was changed.")
+  expect tab.is_disabled("Undo")
+}
+
+test "starting afresh leaves a river and a fish, and can be undone" {
+  tab = open_tab("/")
+  choose(tab, "Start a new plan")
+  expect areas(tab) == ["0 ha", "0 ha", "0 ha"] and tab.count(css(".river")) == 1
+  expect tab.is_visible("Draw a wetland on the map to see its year.")
+  expect tab.is_visible("There are no proposals yet.")
+  tab.click("Undo")
+  expect areas(tab) == ["205 ha", "305 ha", "300 ha"]
+}
+
+test "the page says so if the saved plan can't be read" {
+  tab = open_tab("/")
+  expect tab.count(css(".alert")) == 0
+  tab.store(:local, "plan", "damaged")
+  tab.reload()
+  expect tab.has_text(css(".alert"), "couldn't be read")
+}
