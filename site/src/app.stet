@@ -1,10 +1,12 @@
 // Floodplain Fish Passages: in which weeks can fish reach spawning water, and get back again?
 import icons { Icon }
 import widgets/toasts
+import ./commands
 import ./document
 import ./viewing
 import ./views/comparison { Comparison }
 import ./views/map { FloodplainMap }
+import ./views/map_key { MapKey }
 import ./views/side_panel { SidePanel }
 import ./views/summary { Summary }
 import ./views/timeline { Timeline }
@@ -13,10 +15,15 @@ import ./views/tools { Tools }
 import ./views/wetlands { Wetlands }
 
 view Page() {
-  <div class="page">
+  <div class="page" on.keydown={commands.press(event)}>
     <header class="top">
       <Icon name={icons.fish}/>
-      <hgroup><h1>"Floodplain Fish Passages"</h1><p>{document.plan.title}</p></hgroup>
+      <hgroup>
+        <h1>"Floodplain Fish Passages"</h1>
+        <p>
+          "Can the fish get in to spawn, and their young get home? " <b>{document.plan.title}</b>
+        </p>
+      </hgroup>
       <Toolbar/>
     </header>
     <main>
@@ -27,7 +34,7 @@ view Page() {
       }
       <div class="desk">
         <div class="overview panel"><Summary/></div>
-        <div class="stage panel"><Tools/><FloodplainMap/><Timeline/></div>
+        <div class="stage panel"><Tools/><FloodplainMap/><MapKey/><Timeline/></div>
         <SidePanel/>
       </div>
       if viewing.fish is some(fish) and viewing.found is some(found) {

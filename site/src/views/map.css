@@ -1,7 +1,7 @@
 .map-frame { background: var(--land); }
 /* In a low window the map shrinks to leave room for the year, and its fields fill the frame. */
 .map {
-  display: block; width: min(100%, max(44rem, (100dvh - 20.5rem) * 5 / 3)); margin: auto;
+  display: block; width: min(100%, max(44rem, (100dvh - 22.5rem) * 5 / 3)); margin: auto;
   overflow: visible; user-select: none;
 }
 

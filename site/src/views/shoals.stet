@@ -7,7 +7,7 @@ import ../rules/floodplain { Floodplain, Id }
 import ../rules/story { Stage, Swim, stage_of, swims }
 import ../shapes { curve_of }
 
-const fish_outline = "M13 0C8-7-3-7-8-1.5L-14-6-12 0-14 6-8 1.5C-3 7 8 7 13 0Z"
+pub const fish_outline = "M13 0C8-7-3-7-8-1.5L-14-6-12 0-14 6-8 1.5C-3 7 8 7 13 0Z"
 
 pub view Shoals(plain: Floodplain, fish: Fish, found: Survey, week: Week) {
   live now = running_from(fish.spawning.first, week)

@@ -4,6 +4,7 @@ import uploads
 import widgets/menus { Menu, MenuItem }
 import ../document
 import ../files
+import ./help { HelpButton }
 
 pub view Toolbar() {
   <div class="row toolbar">
@@ -40,5 +41,6 @@ pub view Toolbar() {
       <MenuItem on.click={files.start_afresh()}>"Start a new plan"</MenuItem>
       <MenuItem on.click={files.show_example()}>"Open the example"</MenuItem>
     </Menu>
+    <HelpButton/>
   </div>
 }
