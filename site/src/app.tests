@@ -16,3 +16,17 @@ test "the summary and the map show what becomes of each fish" {
   tab.click("Puti")
   expect tab.texts(css(".areas .area")) == ["365 ha", "60 ha", "385 ha"]
 }
+
+test "each panel fits a phone" {
+  tab = open_tab("/")
+  tab.resize(360, 760)
+  for panel in ["Proposals", "Map", "Fish", "Levels"] {
+    tab.click(panel)
+    expect not tab.overflows_horizontally(css("html, .side-body, .wetlands table"))
+  }
+}
+
+test "no order of clicks and keys breaks the page" {
+  set_time_limit(120s)
+  open_tab("/").run_random_steps(150)
+}

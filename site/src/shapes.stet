@@ -41,7 +41,7 @@ pub fn river_path(at: Point, course: Course) -> Text {
 
 // A wetland is drawn larger the more area it has, beside the largest one.
 pub fn radius(plain: Floodplain, water: Water) -> F64 {
-  :wetland(area) = water.kind else return 13.0
+  :wetland(area) = water.kind else return 20.0
   largest = plain.waters.values().map(each => each.area()).max() else area
   22.0 + 36.0 * (F64(area.units) / F64(largest.units)).sqrt()
 }

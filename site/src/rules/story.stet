@@ -4,7 +4,7 @@ import ./fates { Fate, Survey }
 import ./fish { Fish }
 import ./floodplain { Floodplain, Id }
 import ./routes { Crossing }
-import ./words { listed }
+import ./words { names_of }
 
 // How far a wetland's brood has got. Grown young wait in `place` for the next channel to open.
 pub type Stage = empty | spawning | growing | waiting(place: Id) | home | stranded
@@ -63,28 +63,30 @@ pub fn swims(plain: Floodplain, fish: Fish, found: Survey, week: Week) -> List<S
 // A sentence for each thing that happens in this week.
 pub fn news(plain: Floodplain, fish: Fish, found: Survey, week: Week) -> List<Text> {
   now = running_from(fish.spawning.first, week)
-  var reached = List<Text>(), moved = List<Text>(), home = List<Text>(), stranded = List<Text>()
+  var reached = List<Id>(), home = List<Id>(), stranded = List<Id>()
+  var moved_to = Map<Id, List<Id>>()
   for id, fate in found.fates {
-    name = plain.waters[id].name
     stage = stage_of(fish, id, fate, now)
     before = if now == 1 { Stage.empty } else { stage_of(fish, id, fate, now - 1) }
     if stage == before { continue }
     match stage {
-      :spawning => reached.push(name)
-      :waiting(place) if place != id =>
-        moved.push("Young from {name} move on to {plain.waters[place].name}.")
-      :home => home.push(name)
-      :stranded => stranded.push(name)
+      :spawning => reached.push(id)
+      :waiting(place) if place != id => moved_to.get_or_insert(place, []).push(id)
+      :home => home.push(id)
+      :stranded => stranded.push(id)
       else => {}
     }
   }
 
-  sentence("{fish.name} reach", reached)
-    + moved
-    + sentence("Young are back in the river from", home)
-    + sentence("Young are left stranded in", stranded)
+  moves = moved_to.map(
+    (place, ids) => "Young from {names_of(plain, ids)} move on to {plain.waters[place].name}."
+  )
+  sentence("{fish.name} reach", plain, reached)
+    + moves
+    + sentence("Young are back in the river from", plain, home)
+    + sentence("Young are left stranded in", plain, stranded)
 }
 
-fn sentence(opening: Str, names: [Text]) -> List<Text> {
-  if names.is_empty() { [] } else { ["{opening} {listed(names)}."] }
+fn sentence(opening: Str, plain: Floodplain, ids: [Id]) -> List<Text> {
+  if ids.is_empty() { [] } else { ["{opening} {names_of(plain, ids)}."] }
 }

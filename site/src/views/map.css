@@ -46,3 +46,12 @@ text {
 .in-use { touch-action: none; }
 .map:not([data-tool="select"]) { cursor: crosshair; }
 .new-channel { stroke: var(--river); stroke-width: 6; stroke-dasharray: 10 10; pointer-events: none; }
+
+/* On a phone the whole map is small, so its names are drawn larger and its buttons stand below it. */
+@media (max-width: 40rem) {
+  .map { margin-bottom: 2.75rem; }
+  .pool .name, .river text { font-size: 26px; }
+  .pool .outcome { font-size: 23px; translate: 0 8px; }
+  .channel .name { display: none; }
+  .channel .level { font-size: 23px; translate: 0 8px; }
+}

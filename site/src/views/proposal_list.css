@@ -1,5 +1,6 @@
 .proposal.ticked { border-color: var(--primary); background: color-mix(in srgb, var(--primary) 7%, transparent); }
 .heading { display: flex; align-items: start; justify-content: space-between; gap: .25rem; }
+.heading button { margin: -.3rem -.4rem -.3rem 0; }
 .heading label { flex: 1; font-weight: 600; }
 .detail { color: var(--muted-foreground); }
 

@@ -11,7 +11,7 @@ import ./idea_list { IdeaFinder }
 import ./proposal_forms { NewProposal, ProposalForm }
 
 pub view ProposalList() {
-  <p class="muted">"Tick proposals to try them on the map. Some only pay off together."</p>
+  <p class="muted">"Tick proposals to try them. Some only pay off together."</p>
   <ul class="cards">
     for id, proposal in document.plan.proposals key id {
       <ProposalCard id={id} proposal={proposal}/>

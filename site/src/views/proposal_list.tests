@@ -14,7 +14,8 @@ test "each proposal says what it gains alone, and warns of a new trap" {
     "Alone: no gain.",
     "Alone: +95 ha in Nali Beel and Chhoto Beel.",
   ]
-  expect tab.texts(css(".detail"))[..2] == ["1.6 m deeper than today", "4 Jun – 24 Jun"]
+  expect tab.texts(css(".detail"))[..2]
+    == ["1.6 m deeper, so it's passable with the river at 5.8 m", "4 Jun – 24 Jun"]
 }
 
 test "ticked proposals are tried together" {

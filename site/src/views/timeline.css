@@ -18,3 +18,10 @@
 
 .sill { position: absolute; inset-inline: 0; border-top: 2px dashed var(--silt); }
 .sill small { position: absolute; right: 0; translate: 0 -50%; padding: 0 .3rem; border-radius: 4px; background: var(--card); font-size: .75rem; }
+
+@media (max-width: 30rem) {
+  .timeline { padding-inline: .5rem; }
+  .now { column-gap: .25rem; }
+  .date { min-width: 0; font-size: .8rem; }
+  .seasons { font-size: .62rem; }
+}

@@ -39,7 +39,7 @@ pub view Timeline() {
     </div>
     if viewing.fish is some(fish) { <Seasons fish={fish}/> }
     <MonthNames calendar={months}/>
-    <MonthNames calendar={bangla_months} class="wide-only"/>
+    <div class="wide-only"><MonthNames calendar={bangla_months}/></div>
   </section>
 }
 
@@ -63,7 +63,7 @@ view Controls() {
 
 view Seasons(fish: Fish) {
   <div class="seasons">
-    <Band weeks={fish.spawning} label="Spawning run" kind="spawning"/>
-    <Band weeks={fish.returning} label="Young return" kind="returning"/>
+    <Band weeks={fish.spawning} label="Spawning" kind="spawning"/>
+    <Band weeks={fish.returning} label="Return" kind="returning"/>
   </div>
 }

@@ -2,8 +2,16 @@
 .outcome b { color: var(--outcome); }
 .outcome small, .reason { color: var(--muted-foreground); font-size: .82rem; }
 
-.wetlands :global(.year-cell) { width: 42%; }
-.wetland-year { width: 100%; min-width: 17rem; }
+.wetland-year { width: 100%; }
+@media (min-width: 48rem) {
+  .wetlands :global(.year-cell) { width: 42%; }
+  .wetland-year { min-width: 17rem; }
+}
+@media (max-width: 40rem) {
+  .wetlands :global(.year-cell) { display: block; grid-column: 1 / -1; }
+  .wetlands :global(.year-cell)::before { display: none; }
+}
+
 .track { position: relative; height: 1.35rem; border-radius: 3px; background: var(--muted); }
 .brood-track { position: absolute; inset: .35rem 0; }
 

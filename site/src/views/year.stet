@@ -39,8 +39,8 @@ pub view LevelBars(levels: Levels, scale: Scale, current: Week? = none) {
   </div>
 }
 
-pub view MonthNames(calendar: [Month], ...div) {
-  <div class="month-names" aria-hidden="true" ...>
+pub view MonthNames(calendar: [Month]) {
+  <div class="month-names" aria-hidden="true">
     for i, month in calendar key i {
       start = max(month.first_day, 1)
       end = calendar.get(i + 1)?.first_day else 365
