@@ -70,11 +70,13 @@ pub fn Curve.reversed(self) -> Curve { Curve { ..self, start: @end, end: @start 
 
 pub fn Curve.heading(self) -> F64 { (@end.y - @start.y).atan2(@end.x - @start.x).to_degrees() }
 
+pub fn Curve.is_steep(self) -> Bool { (@end.y - @start.y).abs() > (@end.x - @start.x).abs() }
+
 pub fn curve_of(plain: Floodplain, id: Id) -> Curve {
   channel = plain.channels[id]
   (from, to) = (plain.waters[channel.from], plain.waters[channel.to])
   lane = lane_of(plain, id)
-  (start, end) = (mouth(from, spot_of(to.at), lane: lane), mouth(to, spot_of(from.at), lane: lane))
+  (start, end) = (end_at(from, to, lane), end_at(to, from, lane))
   length = max(start.distance_to(end), 1.0)
 
   // Channels with the same ends have to bend apart, whichever way each was drawn.
@@ -85,6 +87,11 @@ pub fn curve_of(plain: Floodplain, id: Id) -> Curve {
 
   part = (0.5 + 0.5 * (radius(plain, from) - radius(plain, to)) / length).clamp(0.2, 0.8)
   Curve { start, bend, end, middle: start.toward(bend, part).toward(bend.toward(end, part), part) }
+}
+
+// A channel between two rivers runs between their names, since they may cross anywhere else.
+fn end_at(water: Water, other: Water, lane: F64) -> Spot {
+  mouth(water, spot_of(if other.is_river() { water.at } else { other.at }), lane: lane)
 }
 
 // Where a channel from `other` meets `water`. It meets a river at the bank that's level with it.

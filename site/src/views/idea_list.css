@@ -1,3 +1,3 @@
 .stack { --gap: .5rem; }
-.idea { border-style: dashed; }
+.cards > .idea { border-style: dashed; }
 .idea .row { flex-wrap: nowrap; }

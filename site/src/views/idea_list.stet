@@ -36,8 +36,9 @@ view IdeaList(plain: Floodplain, fish: Fish) {
       ideas.append(ideas_for(plain, channel, fish))
     }
 
+    is_first = @finished is none
     @finished = Search { plain, fish, ideas: ideas.sorted_by(idea => -idea.gained.area.units) }
-    Window.scroll_into_view("ideas")
+    if is_first { Window.scroll_into_view("ideas") }
   }
 
   <div id="ideas" class="stack">

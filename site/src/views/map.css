@@ -14,7 +14,7 @@ text {
 .bund { stroke: var(--land-line); stroke-width: 1; }
 .rice { stroke: var(--land-line); stroke-width: 1.3; }
 
-.river .bank { stroke: var(--sand); stroke-width: 64; }
+.bank { stroke: var(--sand); stroke-width: 64; }
 .river .stream { stroke: var(--river); stroke-width: 48; }
 .river text { fill: white; stroke: var(--river); font-size: 17px; font-style: italic; dominant-baseline: central; }
 
@@ -28,8 +28,12 @@ text {
 .channel[data-passage="too_shallow"] .flow-line { stroke: var(--silt); stroke-width: 3; stroke-dasharray: 1 8; }
 .channel[data-passage="gate_shut"] .flow-line { stroke: var(--still-water); }
 .channel.changed .bed { stroke: var(--young); stroke-width: 19; }
-.channel .name { font-style: italic; }
-.channel .level { font-size: 13px; }
+.channel .name { font-style: italic; translate: 0 -17px; }
+.channel .level { font-size: 13px; translate: 0 27px; }
+.gated .name { translate: 0 -25px; }
+.gated .level { translate: 0 31px; }
+.steep .name { text-anchor: start; translate: 18px -2px; }
+.steep .level { text-anchor: start; translate: 18px 15px; }
 
 .gate .posts { stroke: var(--map-ink); stroke-width: 3.5; }
 .gate .leaf { fill: var(--shut); transition: transform .3s, fill .3s; }
@@ -37,7 +41,7 @@ text {
 
 [role="button"] { cursor: pointer; outline: none; }
 .channel .reach { stroke: transparent; stroke-width: 36; }
-:is(.selected, :focus-visible) > :is(.shore, .bed, .bank) {
+:is(.selected, :focus-visible) > :is(.shore, .bed, .stream) {
   filter: drop-shadow(0 0 2px white) drop-shadow(0 0 3px var(--adults)) drop-shadow(0 0 6px var(--adults));
 }
 .selected .name { fill: var(--adults); font-weight: 700; }
@@ -51,7 +55,8 @@ text {
 @media (max-width: 40rem) {
   .map { margin-bottom: 2.75rem; }
   .pool .name, .river text { font-size: 26px; }
-  .pool .outcome { font-size: 23px; translate: 0 8px; }
-  .channel .name { display: none; }
-  .channel .level { font-size: 23px; translate: 0 8px; }
+  .pool .name { translate: 0 8px; }
+  .pool .outcome { font-size: 22px; translate: 0 16px; }
+  .channel .name { font-size: 22px; }
+  .channel .level { display: none; }
 }

@@ -45,6 +45,10 @@ pub view FloodplainMap() {
         <ChannelLine plain={@plain} id={id} channel={channel}/>
       }
       <NewChannel/>
+      // The banks are drawn first, so that two rivers flow together where they meet.
+      for id, water in @plain.waters key id {
+        if water.kind is :river(course) { <path class="bank" d={river_path(water.at, course)}/> }
+      }
       for id, water in @plain.waters key id {
         if water.kind is :river(course) { <River id={id} water={water} course={course}/> }
       }
@@ -122,12 +126,10 @@ view Piece(thing: Thing, label: Str, children: view(), ...g) {
 }
 
 view River(id: Id, water: Water, course: Course) {
-  live path = river_path(water.at, course)
   live turn = if course == :north_south { 71 } else { 19 }
 
   <Piece class="river" thing={:water(id)} label="River {water.name}">
-    <path class="bank" d={@path}/>
-    <path class="stream" d={@path}/>
+    <path class="stream" d={river_path(water.at, course)}/>
     <text transform="translate({water.at.x} {water.at.y}) rotate({@turn})">{water.name}</text>
   </Piece>
 }
@@ -170,14 +172,14 @@ view ChannelLine(plain: Floodplain, id: Id, channel: Channel) {
     <path class="reach" d={@curve.path()}/>
     <path class="bed" d={@curve.path()}/>
     <path class="flow-line" d={@curve.path()}/>
-    <g transform="translate({@curve.middle.text()})">
+    <g
+      class.gated={channel.has_gate}
+      class.steep={@curve.is_steep()}
+      transform="translate({@curve.middle.text()})"
+    >
       if channel.has_gate { <Gate is_open={channel.is_gate_open(viewing.week)}/> }
-      <text class="name" y={if channel.has_gate { -25 } else { -15 }}>
-        {channel.name}
-      </text>
-      <text class="level" y={if channel.has_gate { 31 } else { 26 }}>
-        {metres(channel.passable_at)}
-      </text>
+      <text class="name">{channel.name}</text>
+      <text class="level">{metres(channel.passable_at)}</text>
     </g>
   </Piece>
 }

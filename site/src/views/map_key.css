@@ -10,3 +10,7 @@ li { display: flex; align-items: center; gap: .3rem; margin: 0; }
 svg { width: 1.4rem; height: .8rem; }
 .adult { fill: var(--adults); }
 .young { fill: var(--young); stroke: #5c4300; }
+
+@media (max-width: 40rem) {
+  .note { display: none; }
+}
