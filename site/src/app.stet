@@ -1,5 +1,6 @@
 // Floodplain Fish Passages: in which weeks can fish reach spawning water, and get back again?
 import icons { Icon }
+import widgets/dialog
 import widgets/toasts
 import ./commands
 import ./document
@@ -42,6 +43,7 @@ view Page() {
       }
       <Comparison/>
     </main>
+    <dialog.ConfirmDialog/>
     <toasts.ToastList/>
   </div>
 }

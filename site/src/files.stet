@@ -1,6 +1,7 @@
 // Keeps a plan in a file, and puts another plan in place of the one that's open.
 import browser
 import json
+import widgets/dialog
 import widgets/toasts
 import ./document
 import ./drawing
@@ -21,24 +22,43 @@ pub action open_file(file: File) {
     return
   }
 
-  switch_to(plan)
+  _ = await switch_to(plan)
 }
 
-pub fn start_afresh() {
-  switch_to(fresh_plan())
+pub action start_afresh() {
+  skip if running
+
+  if not await switch_to(fresh_plan()) { return }
   editing.open_panel(:map)
   drawing.choose_tool(:wetland)
+  toasts.show(
+    "The river's levels and the boal's seasons are made up. Enter your own under Levels and Fish.",
+    duration: 10s,
+  )
 }
 
-pub fn show_example() { switch_to(example_plan()) }
+pub action show_example() {
+  skip if running
 
-fn switch_to(plan: Plan) {
-  if plan != document.plan {
-    toasts.show("Opened “{plan.title}”. Undo brings back the plan before it.")
+  _ = await switch_to(example_plan())
+}
+
+// The browser keeps only one plan, so this asks before it replaces one that someone has worked on.
+fn switch_to(plan: Plan) -> Bool {
+  if not [plan, example_plan(), fresh_plan()].has(document.plan) {
+    detail = "Undo brings it back until this page is closed. To keep it, save it to a file first."
+    if not await dialog.confirm(
+      "Replace “{document.plan.title}”?",
+      detail: detail,
+      accept: "Replace",
+    ) {
+      return false
+    }
   }
 
   document.replace_plan(plan)
   drawing.choose_tool(:select)
   editing.deselect()
   editing.edit_proposal(none)
+  true
 }

@@ -48,3 +48,16 @@ test "the page says so if the saved plan can't be read" {
   tab.reload()
   expect tab.has_text(css(".alert"), "couldn't be read")
 }
+
+test "a plan that has been worked on is replaced only if that's confirmed" {
+  tab = open_tab("/")
+  tab.click("Dig Mora Khal to 5.8 m")
+  choose(tab, "Start a new plan")
+  tab.click("Cancel")
+  expect areas(tab)[0] == "415 ha"
+  choose(tab, "Open the example")
+  tab.click("Replace")
+  expect areas(tab)[0] == "205 ha"
+  tab.click("Undo")
+  expect areas(tab)[0] == "415 ha"
+}
