@@ -22,11 +22,14 @@ pub live fish_id: Id? = if @chosen_fish is some(id) and document.plan.fish.has(i
 
 pub live fish: Fish? = if @fish_id is some(id) { document.plan.fish.get(id) } else { none }
 
-// `today` is the floodplain as it was entered, and `baseline` is that in the chosen kind of year.
-// `plain` has the ticked proposals carried out too.
+// `today` is the floodplain as it was entered. `plain` is that in the chosen kind of year, with the
+// ticked proposals carried out.
 pub live today = document.plan.plain
-pub live baseline = in_year(@today, @year)
-pub live plain = carry_out(@baseline, document.plan.ticked())
+pub live plain = carry_out(in_year(@today, @year), document.plan.ticked())
+
+// Gains are measured against this. It has no labels, so that moving or renaming something doesn't
+// make the page work out every gain again.
+pub live baseline = in_year(@today.unlabelled(), @year)
 
 pub live found = @fish.map(each => survey(@plain, each))
 

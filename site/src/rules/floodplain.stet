@@ -86,3 +86,11 @@ pub fn Floodplain.wetland_area(self) -> Hectares {
 pub fn Floodplain.area_of(self, ids: [Id]) -> Hectares {
   @waters.entry_list().sum(entry => if ids.has(entry.key) { entry.value.area() } else { 0 })
 }
+
+// The same floodplain for the fish, without the names and the places on the map.
+pub fn Floodplain.unlabelled(self) -> Floodplain {
+  var bare = copy self
+  for _, edit water in bare.waters { (water.name, water.at) = ("-", Point { x: 0, y: 0 }) }
+  for _, edit channel in bare.channels { channel.name = "-" }
+  bare
+}

@@ -1,9 +1,7 @@
 .map-frame { background: var(--land); }
 /* In a low window the map shrinks to leave room for the year, and its fields fill the frame. */
-.map {
-  display: block; width: min(100%, max(44rem, (100dvh - 22.5rem) * 5 / 3)); margin: auto;
-  overflow: visible; user-select: none;
-}
+.layers { position: relative; width: min(100%, max(44rem, (100dvh - 22.5rem) * 5 / 3)); margin: auto; }
+.map { display: block; width: 100%; overflow: visible; user-select: none; }
 
 path { fill: none; stroke-linecap: round; stroke-linejoin: round; }
 text {
@@ -53,7 +51,7 @@ text {
 
 /* On a phone the whole map is small, so its names are drawn larger and its buttons stand below it. */
 @media (max-width: 40rem) {
-  .map { margin-bottom: 2.75rem; }
+  .layers { margin-bottom: 2.75rem; }
   .pool .name, .river text { font-size: 26px; }
   .pool .name { translate: 0 8px; }
   .pool .outcome { font-size: 22px; translate: 0 16px; }

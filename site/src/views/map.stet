@@ -28,37 +28,39 @@ pub view FloodplainMap() {
   }
 
   <Zoomable label="Map of the floodplain" class="map-frame">
-    <svg
-      class="map"
-      role="presentation"
-      class.in-use={drawing.tool != :select or editing.selection is some(:water(_))}
-      data-tool={drawing.tool.name}
-      viewBox="0 0 {map_width} {map_height}"
-      on.pointerdown={press(event)}
-      on.pointermove={drawing.move(event.id, spot_under(event))}
-      on.pointerup={drawing.release(spot_under(event))}
-      on.pointercancel={drawing.let_go()}
-      on.click={drawing.click(@pressed)}
-    >
-      <Fields/>
-      for id, channel in @plain.channels key id {
-        <ChannelLine plain={@plain} id={id} channel={channel}/>
-      }
-      <NewChannel/>
-      // The banks are drawn first, so that two rivers flow together where they meet.
-      for id, water in @plain.waters key id {
-        if water.kind is :river(course) { <path class="bank" d={river_path(water.at, course)}/> }
-      }
-      for id, water in @plain.waters key id {
-        if water.kind is :river(course) { <River id={id} water={water} course={course}/> }
-      }
-      for id, water in @plain.waters key id {
-        if not water.is_river() { <Pool plain={@plain} id={id} water={water}/> }
-      }
+    <div class="layers">
+      <svg
+        class="map"
+        role="presentation"
+        class.in-use={drawing.tool != :select or editing.selection is some(:water(_))}
+        data-tool={drawing.tool.name}
+        viewBox="0 0 {map_width} {map_height}"
+        on.pointerdown={press(event)}
+        on.pointermove={drawing.move(event.id, spot_under(event))}
+        on.pointerup={drawing.release(spot_under(event))}
+        on.pointercancel={drawing.let_go()}
+        on.click={drawing.click(@pressed)}
+      >
+        <Fields/>
+        for id, channel in @plain.channels key id {
+          <ChannelLine plain={@plain} id={id} channel={channel}/>
+        }
+        <NewChannel/>
+        // The banks are drawn first, so that two rivers flow together where they meet.
+        for id, water in @plain.waters key id {
+          if water.kind is :river(course) { <path class="bank" d={river_path(water.at, course)}/> }
+        }
+        for id, water in @plain.waters key id {
+          if water.kind is :river(course) { <River id={id} water={water} course={course}/> }
+        }
+        for id, water in @plain.waters key id {
+          if not water.is_river() { <Pool plain={@plain} id={id} water={water}/> }
+        }
+      </svg>
       if viewing.fish is some(fish) and viewing.found is some(found) {
         <Shoals plain={@plain} fish={fish} found={found} week={viewing.week}/>
       }
-    </svg>
+    </div>
   </Zoomable>
 }
 

@@ -1,4 +1,5 @@
-.shoals { pointer-events: none; }
+/* The fish have a layer of their own, so that the map isn't painted again as they swim. */
+.shoals { position: absolute; inset: 0; width: 100%; overflow: visible; pointer-events: none; transform: translateZ(0); }
 path { fill: #5b2d91; stroke: white; stroke-width: 1.2; stroke-linejoin: round; }
 .young path { fill: #ffd23f; stroke: #5c4300; }
 

@@ -3,7 +3,7 @@
 import ../rules/calendar { Week, running_from }
 import ../rules/fates { Survey }
 import ../rules/fish { Fish }
-import ../rules/floodplain { Floodplain, Id }
+import ../rules/floodplain { Floodplain, Id, map_height, map_width }
 import ../rules/story { Stage, Swim, stage_of, swims }
 import ../shapes { curve_of }
 
@@ -12,7 +12,7 @@ pub const fish_outline = "M13 0C8-7-3-7-8-1.5L-14-6-12 0-14 6-8 1.5C-3 7 8 7 13 
 pub view Shoals(plain: Floodplain, fish: Fish, found: Survey, week: Week) {
   live now = running_from(fish.spawning.first, week)
 
-  <g class="shoals" aria-hidden="true">
+  <svg class="shoals" viewBox="0 0 {map_width} {map_height}" aria-hidden="true">
     for swim in swims(plain, fish, found, week)
         key (swim.crossing.channel, swim.crossing.to, swim.is_young) {
       <Swimmers plain={plain} swim={swim}/>
@@ -20,7 +20,7 @@ pub view Shoals(plain: Floodplain, fish: Fish, found: Survey, week: Week) {
     for id, fate in found.fates key id {
       <Brood plain={plain} wetland={id} stage={stage_of(fish, id, fate, @now)}/>
     }
-  </g>
+  </svg>
 }
 
 view Swimmers(plain: Floodplain, swim: Swim) {
