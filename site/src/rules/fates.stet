@@ -64,6 +64,19 @@ pub spec fn is_true_fate(plain: Floodplain, fish: Fish, wetland: Id, fate: Fate)
   }
 }
 
+// No route gets the adults in, or their young home, sooner than the fate says.
+pub spec fn is_quickest(plain: Floodplain, fish: Fish, wetland: Id, fate: Fate) -> Bool {
+  way_in = fate.way_in() else return true
+  (every other: Arrival {
+    if is_way_in(plain, fish, wetland, other) { way_in.week <= other.week }
+  })
+    and (every other: Arrival {
+      if fate is :useful(_, way_home) and is_way_home(plain, fish, wetland, way_in.week, other) {
+        way_home.week <= other.week
+      }
+    })
+}
+
 // The first week in which the young can be back in a river, and their route.
 fn find_way_home(plain: Floodplain, fish: Fish, wetland: Id, spawned: RunningWeek) -> Arrival? {
   claim if result is some(way) { is_way_home(plain, fish, wetland, spawned, way) }
@@ -96,6 +109,7 @@ pub data Survey {
 pub fn survey(plain: Floodplain, fish: Fish) -> Survey {
   claim every id, water in plain.waters { result.fates.has(id) == water.is_wetland() }
   claim every id, fate in result.fates { is_true_fate(plain, fish, id, fate) }
+  claim every id, fate in result.fates { is_quickest(plain, fish, id, fate) }
 
   // The third rule: a wetland's area is counted once, however many channels reach it.
   claim result.useful
@@ -129,6 +143,7 @@ pub fn survey(plain: Floodplain, fish: Fish) -> Survey {
 fn fate_of(plain: Floodplain, fish: Fish, adults: Arrivals, wetland: Id) -> Fate {
   proved require are_first_arrivals(plain, fish.trip_in(plain), adults)
   claim is_true_fate(plain, fish, wetland, result)
+  claim is_quickest(plain, fish, wetland, result)
 
   way_in = adults.get(wetland) else return :unreached
   if find_way_home(plain, fish, wetland, way_in.week) is some(way_home) {
