@@ -30,3 +30,11 @@ test "no order of clicks and keys breaks the page" {
   set_time_limit(120s)
   open_tab("/").run_random_steps(150)
 }
+
+test "the bar's three parts are as long as the areas" {
+  tab = open_tab("/")
+  for (outcome, share) in [("useful", "20500"), ("stranded", "30500"), ("unreached", "30000")] {
+    expect tab.attribute(css(".shares [data-outcome={outcome}]"), "style") is some(style)
+      and style.contains(share)
+  }
+}

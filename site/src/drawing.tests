@@ -1,4 +1,4 @@
-import test_tabs { BrowserTab, css, open_tab }
+import test_tabs { BrowserTab, css, open_blank_tab, open_tab }
 import ./views/steps { areas, enter }
 
 with test_tabs
@@ -114,4 +114,29 @@ test "a channel's first end is forgotten if Undo takes it away" {
   tab.click("Undo")
   tab.press_in("River Kajla River", "enter")
   expect tab.texts(css(".hint")) == ["Now choose where the channel from Kajla River leads."]
+}
+
+test "a finger selects a wetland with a tap, and can then drag it" {
+  tab = open_blank_tab()
+  tab.add_touch_screen()
+  tab.visit("/")
+  tab.resize(1500, 1100)
+  tab.finger_down(map, 600.0, 80.0)
+  tab.finger_up()
+  expect tab.value("Name") == "Kalmi Beel"
+
+  tab.finger_down(map, 600.0, 80.0)
+  tab.finger_move(map, 550.0, 140.0)
+  tab.finger_move(map, 500.0, 200.0)
+  tab.finger_up()
+  expect is_at(tab, "Wetland Kalmi Beel", 500, 200)
+}
+
+test "a wetland that another tab removes during a drag stays removed" {
+  (tab, other) = (open_wide(), open_tab("/"))
+  start_drag(tab, (600.0, 80.0), (500.0, 200.0))
+  other.press_in("Wetland Kalmi Beel", "enter")
+  other.click("Remove")
+  tab.pointer_up()
+  expect tab.count(css(".pool")) == 7 and other.count(css(".pool")) == 7
 }

@@ -49,6 +49,11 @@ pub fn remove_selection() {
 
 pub fn edit_proposal(id: Id?) { @open_proposal = id }
 
+pub fn remove_proposal(id: Id) {
+  document.remove_proposal(id)
+  @open_proposal = none
+}
+
 // Adds a proposal, unless it's there already, and ticks it so that its effect shows at once.
 pub fn tick_new(proposal: Proposal) -> Id {
   all = copy document.plan.proposals

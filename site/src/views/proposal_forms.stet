@@ -69,7 +69,7 @@ pub view ProposalForm(id: Id, proposal: Proposal) {
   }
   <div class="row">
     <button class="small" on.click={editing.edit_proposal(none)}>"Done"</button>
-    <button class="ghost small danger end" on.click={document.remove_proposal(id)}>
+    <button class="ghost small danger end" on.click={editing.remove_proposal(id)}>
       <Icon name={icons.trash_2}/>"Remove"
     </button>
   </div>

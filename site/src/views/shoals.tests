@@ -55,3 +55,13 @@ test "playing lingers on a week that has news" {
   wait(2s)
   expect tab.value("Week") == "23"
 }
+
+test "the young swim toward the river, and the adults away from it" {
+  tab = open_tab("/")
+  tab.type("Week", "23")
+  adults = tab.attribute(css(".swimmers[data-to='Kalmi Beel']"), "style") else ""
+  expect adults.contains("--start-x: 345px") and adults.contains("--end-x: 600px")
+  tab.type("Week", "40")
+  young = tab.attribute(css(".swimmers[data-to='Shapla Beel']"), "style") else ""
+  expect young.contains("--start-x: 600px") and young.contains("--end-x: 345px")
+}

@@ -37,3 +37,10 @@ test "the year goes round, and playing stops when a week is chosen" {
   wait(5s)
   expect tab.value("Week") == "10" and tab.is_visible("Play")
 }
+
+test "a selected channel's level is drawn across the chart" {
+  tab = open_tab("/")
+  tab.press_in("Channel Mora Khal", "enter")
+  expect tab.texts(css(".sill")) == ["Mora Khal, 7.4 m"]
+  expect tab.attribute(css(".sill"), "style") is some(style) and style.contains("80%")
+}
