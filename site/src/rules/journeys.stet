@@ -33,6 +33,7 @@ pub proof fn round_trips_can_be_swum(
       and way_in.week < way_in.week + fish.growing_weeks <= crossing.week < fish.spawning.first + 52
   }
 
+  // The same induction over a route serves for the way in and for the way home.
   each_crossing_is_allowed(plain, fish.trip_in(plain), way_in.route, wetland, way_in.week)
   if fish.trip_home(wetland, way_in.week) is some(trip) {
     prove every river: Id {

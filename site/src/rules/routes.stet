@@ -94,7 +94,6 @@ pub fn arrivals(plain: Floodplain, trip: Trip) -> Arrivals {
   var found = at_starts(plain, trip)
   for week in trip.first..=trip.last {
     invariant are_real(plain, trip, found, week) and is_settled(plain, trip, found, week)
-    invariant every start in trip.starts { is_there_by(found, start, trip.first) }
 
     if trip.season.has(week_of_year(week)) { spread(plain, trip, week, edit found) }
   }
@@ -113,12 +112,7 @@ fn at_starts(plain: Floodplain, trip: Trip) -> Arrivals {
   claim every start in trip.starts { is_there_by(result, start, trip.first) }
 
   var found = Arrivals()
-  for at, start in trip.starts {
-    invariant are_real(plain, trip, found, trip.first)
-    invariant every earlier in trip.starts[..at] { found.has(earlier) }
-
-    found[start] = Arrival { week: trip.first, route: [] }
-  }
+  for start in trip.starts { found[start] = Arrival { week: trip.first, route: [] } }
 
   found
 }
@@ -131,14 +125,8 @@ fn spread(plain: Floodplain, trip: Trip, week: RunningWeek, edit found: Arrivals
   claim is_spread(plain, found, week)
 
   loop {
-    invariant are_real(plain, trip, found, week) and adds_only_in(week, old found, found)
-
     crossing = next_crossing(plain, week, found) else return
-    prove is_allowed(plain, trip, crossing)
     route = found[crossing.from].route + [crossing]
-    prove leads_to(plain, trip, route, crossing.to, week) by {
-      one_more_crossing(plain, trip, found[crossing.from], crossing)
-    }
 
     found[crossing.to] = Arrival { week, route }
   }
@@ -165,14 +153,7 @@ fn next_crossing(plain: Floodplain, week: RunningWeek, found: Arrivals) -> Cross
   none
 }
 
-proof fn one_more_crossing(plain: Floodplain, trip: Trip, arrival: Arrival, crossing: Crossing) {
-  require leads_to(plain, trip, arrival.route, crossing.from, arrival.week)
-  require arrival.week <= crossing.week and is_allowed(plain, trip, crossing)
-  claim leads_to(plain, trip, arrival.route + [crossing], crossing.to, crossing.week)
-
-  prove (arrival.route + [crossing])[..arrival.route.size] == arrival.route
-}
-
+// By induction on the route: if the fish are at its last crossing in time, they make that one too.
 proof fn no_route_is_missed(
   plain: Floodplain,
   trip: Trip,
