@@ -1,5 +1,5 @@
 import test_tabs { BrowserTab, css, open_tab }
-import ./steps { areas }
+import ./steps { areas, has_style }
 
 with test_tabs
 
@@ -36,6 +36,14 @@ test "a drier year changes every figure, but not the levels that were entered" {
   expect gains(tab, 3)[0] == "+60 ha"
   expect tab.texts(css(".proposal .gain")).last() == "Alone: +60 ha in Nali Beel."
   expect tab.texts(css(".date strong")) == ["Week 28 · river at 6.7 m"]
+  tab.click("Open Dakkhin Khal in weeks 41–43")
+  expect tab.texts(css(".together")) == ["1 proposal ticked: +60 ha in Nali Beel."]
   tab.click("Levels")
   expect tab.value("Level (m)") == "7.70"
+}
+
+test "a bar shows the gain and the trap as parts of all 810 ha" {
+  tab = open_tab("/")
+  expect has_style(tab, ".gain-cell:has(small) [data-outcome=useful]", "width: 19.7")
+  expect has_style(tab, ".gain-cell:has(small) [data-outcome=stranded]", "width: 17.2")
 }

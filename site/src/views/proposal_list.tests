@@ -26,6 +26,8 @@ test "ticked proposals are tried together" {
     == ["Alone: no gain.", "With the others ticked: +140 ha in Dhalia Beel."]
 
   tab.click(dig_bhanga)
+  expect tab.texts(css(".proposal:nth-child(3) .gain"))[1]
+    == "With the others ticked: +140 ha in Dhalia Beel."
   expect tab.texts(css(".areas .area")) == ["505 ha", "305 ha", "0 ha"]
   expect tab.texts(css(".together"))
     == ["2 proposals ticked: +300 ha in Boalia Beel and Dhalia Beel."]

@@ -8,3 +8,7 @@ pub fn enter(tab: BrowserTab, field: Str, text: Str) {
   tab.type(field, text)
   tab.press("enter")
 }
+
+pub fn has_style(tab: BrowserTab, selector: Str, part: Str) -> Bool {
+  tab.attribute(css(selector), "style") is some(style) and style.contains(part)
+}

@@ -58,7 +58,7 @@ pub view Wetlands(plain: Floodplain, fish: Fish, found: Survey) {
       view cell(row, field) {
         match field {
           "name" => <strong>{row.name}</strong>
-          "area" => "{hectares(row.area)}"
+          "area" => <span class="hectares">{hectares(row.area)}</span>
           "outcome" => <div class="outcome" data-outcome={row.outcome.name}>
             <b>{row.outcome.label}</b><small>{row.weeks}</small>
           </div>

@@ -1,4 +1,5 @@
 import test_tabs { BrowserTab, css, open_tab }
+import ./steps { has_style }
 
 with test_tabs
 
@@ -12,6 +13,8 @@ test "the table gives each wetland's weeks, and the reason" {
     "Shapla Beel", "Kalmi Beel", "Hijal Beel", "Boalia Beel", "Dhalia Beel", "Nali Beel",
     "Chhoto Beel",
   ]
+  expect tab.texts(css(".wetlands .hectares"))
+    == ["120 ha", "85 ha", "210 ha", "160 ha", "140 ha", "60 ha", "35 ha"]
   expect tab.texts(css(".wetlands .outcome b"))
     == ["Useful", "Useful", "Stranded", "Not reached", "Not reached", "Stranded", "Stranded"]
   expect tab.texts(css(".wetlands [data-outcome=useful] small"))
@@ -33,4 +36,10 @@ test "a wetland's year shows when it's open, and what its young are doing" {
   expect has_band(tab, 4, "open", "28-38") and has_band(tab, 4, "stranded", "49-52")
   expect has_band(tab, 6, "open", "21-21") and has_band(tab, 6, "open", "44-45")
   expect tab.count(css("[data-wetland='6'] .brood-track .band")) == 0
+}
+
+test "week 40 begins three quarters of the way along the year" {
+  tab = open_tab("/")
+  expect has_style(tab, "[data-wetland='3'] [data-kind=home]", "left: 75%")
+  expect has_style(tab, "[data-wetland='3'] [data-kind=home]", "width: 1.92")
 }
