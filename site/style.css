@@ -46,8 +46,6 @@ html, body { background: var(--paper); }
 .overview { grid-area: overview; }
 .stage { grid-area: stage; padding: 0; overflow: hidden; }
 
-
-
 .report > header { display: flex; flex-wrap: wrap; align-items: baseline; justify-content: space-between; gap: .4rem 1rem; margin-bottom: .5rem; }
 .report h2 { font-size: 1.2rem; }
 .report { --background: var(--card); --row-background: var(--card); }

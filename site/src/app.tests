@@ -38,3 +38,12 @@ test "the bar's three parts are as long as the areas" {
       and style.contains(share)
   }
 }
+
+test "the map takes the room that there is, and the fish lie exactly over it" {
+  tab = open_tab("/")
+  for (width, height, map_width) in [(1440, 900, 900.0), (1440, 1400, 982.0), (390, 800, 372.0)] {
+    tab.resize(width, height)
+    expect tab.bounding_box(css(".map")).width == map_width
+    expect tab.bounding_box(css(".shoals")) == tab.bounding_box(css(".map"))
+  }
+}

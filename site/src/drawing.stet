@@ -4,8 +4,8 @@ import ./editing { Thing }
 import ./rules/floodplain { Channel, Floodplain, Id, Kind, Point, Water }
 import ./rules/plan { unused_id }
 import ./rules/words { unused_name }
-import ./viewing
 import ./shapes { Spot, free_point, nearest_point, spot_of, water_at }
+import ./viewing
 
 pub table Tool | label: Str {
   select       | "Select"
@@ -50,10 +50,8 @@ pub live shown: Floodplain = {
 fn dragged_water() -> (Id, Water)? {
   (held, now) = (try @grip, try @pointer)
   if @tool != :select or not held.is_dragged { return none }
-  (
-    held.water,
-    shifted(try viewing.today.waters.get(held.water), now.x - held.from.x, now.y - held.from.y),
-  )
+  water = try viewing.today.waters.get(held.water)
+  (held.water, shifted(water, now.x - held.from.x, now.y - held.from.y))
 }
 
 fn shifted(water: Water, dx: F64, dy: F64) -> Water {

@@ -1,6 +1,6 @@
 .map-frame { background: var(--land); }
 /* In a low window the map shrinks to leave room for the year, and its fields fill the frame. */
-.layers { position: relative; width: min(100%, max(44rem, (100dvh - 22.5rem) * 5 / 3)); margin: auto; }
+.layers { position: relative; width: max(44rem, (100dvh - 22.5rem) * 5 / 3); max-width: 100%; margin: auto; }
 .map { display: block; width: 100%; overflow: visible; user-select: none; }
 
 path { fill: none; stroke-linecap: round; stroke-linejoin: round; }

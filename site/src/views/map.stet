@@ -4,9 +4,9 @@ import ../drawing
 import ../editing { Thing }
 import ../rules/floodplain { Channel, Course, Floodplain, Id, Water, map_height, map_width }
 import ../rules/words { hectares, kind_name, metres, outcome_of }
+import ../shapes { Spot, curve_of, mouth, radius, river_path, shore_path }
 import ../viewing
 import ./shoals { Shoals }
-import ../shapes { Spot, curve_of, mouth, radius, river_path, shore_path }
 
 // What the pointer went down on. A piece sets this, and then the event bubbles up to the map.
 var pressed: Thing? = none

@@ -8,7 +8,7 @@
   .wetland-year { min-width: 17rem; }
 }
 @media (max-width: 40rem) {
-  .wetlands :global(.year-cell) { display: block; grid-column: 1 / -1; }
+  .wetlands :global(.year-cell) { display: block; grid-column: 1 / -1; padding-inline: 0; }
   .wetlands :global(.year-cell)::before { display: none; }
 }
 

@@ -6,7 +6,7 @@
 .level-bars .low { bottom: 0; }
 
 .month-names { display: flex; font-size: .72rem; font-weight: 400; line-height: 1.35; color: var(--muted-foreground); }
-.month-names span { flex-basis: 0; min-width: 0; overflow: hidden; text-align: center; box-shadow: -1px 0 var(--border); }
+.month-names span { flex-basis: 0; min-width: 0; overflow: hidden; white-space: nowrap; text-align: center; box-shadow: -1px 0 var(--border); }
 
 .band { position: absolute; inset-block: 0; overflow: hidden; white-space: nowrap; }
 .band[data-kind="spawning"] { border-radius: 4px; background: var(--adults); color: var(--card); }
