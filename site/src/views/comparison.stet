@@ -46,6 +46,9 @@ pub view Comparison() {
           <GainCell proposals={proposals_in(row)} fish_id={fish_id}/>
         } else {
           <span class="title" class.total={row.id is none}>{row.title}</span>
+          if row.id is not none and proposals_in(row).any(proposal => proposal.is_ticked) {
+            " " <span class="badge primary">"Ticked"</span>
+          }
         }
       }
     </data_table.Table>

@@ -47,3 +47,12 @@ test "a bar shows the gain and the trap as parts of all 810 ha" {
   expect has_style(tab, ".gain-cell:has(small) [data-outcome=useful]", "width: 19.7")
   expect has_style(tab, ".gain-cell:has(small) [data-outcome=stranded]", "width: 17.2")
 }
+
+test "a printout has no controls, and still says which proposals are ticked" {
+  tab = open_tab("/")
+  tab.click("Dig Mora Khal to 5.8 m")
+  expect tab.is_visible("Play")
+  tab.set_printing(true)
+  expect not tab.is_visible("Play")
+  expect tab.texts(css(".comparison td:has(.badge) .title")) == ["Dig Mora Khal to 5.8 m"]
+}
