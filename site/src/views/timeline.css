@@ -13,6 +13,8 @@
 .chart input::-webkit-slider-thumb { appearance: none; width: calc(100cqw / 52); height: 4.5rem; }
 .chart input::-moz-range-thumb { width: calc(100cqw / 52); height: 4.5rem; border: 0; }
 
+.wide-only :global(.month-names span) { font-size: min(.72rem, 1.4cqw); }
+
 .seasons { position: relative; height: 1.15rem; margin: 2px 0; font-size: .72rem; font-weight: 600; line-height: 1.15rem; text-align: center; }
 .news { flex: 1 1 16rem; display: flex; align-items: center; min-height: 2.7em; margin: 0; font-size: .9rem; line-height: 1.3; }
 

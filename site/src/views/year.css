@@ -8,6 +8,13 @@
 .month-names { display: flex; font-size: .72rem; font-weight: 400; line-height: 1.35; color: var(--muted-foreground); }
 .month-names span { flex-basis: 0; min-width: 0; overflow: hidden; white-space: nowrap; text-align: center; box-shadow: -1px 0 var(--border); }
 
+/* A short year has room for just the months' initials. */
+.month-names { container-type: inline-size; }
+@container (max-width: 18rem) {
+  .month-names span { font-size: 0; }
+  .month-names span::first-letter { font-size: .72rem; }
+}
+
 .band { position: absolute; inset-block: 0; overflow: hidden; white-space: nowrap; }
 .band[data-kind="spawning"] { border-radius: 4px; background: var(--adults); color: var(--card); }
 .band[data-kind="returning"] { border-radius: 4px; background: var(--young); color: #2b2000; opacity: .9; }
