@@ -1,7 +1,42 @@
-import test_tabs { css, open_tab, wait }
-import ./steps { areas }
+import json
+import test_tabs { BrowserTab, css, open_tab, wait }
+import ../rules/example { fresh_plan }
+import ../rules/fish { Fish }
+import ../rules/floodplain { Channel, Point, Water }
+import ../rules/sketches { levels_with, sluice, weeks }
+import ./steps { areas, enter }
 
 with test_tabs
+
+fn edit_dakkhin_khal() -> BrowserTab {
+  tab = open_tab("/")
+  tab.click("Map")
+  tab.click("Edit Dakkhin Khal")
+  tab
+}
+
+fn with_dakkhin_khal_open(first: Int, last: Int) -> BrowserTab {
+  tab = edit_dakkhin_khal()
+  tab.type("Gate opening 1, from", "{first}")
+  tab.type("Gate opening 1, to", "{last}")
+  tab
+}
+
+// Returns the title and the gain of each idea whose title mentions the channel.
+fn find_ideas(tab: BrowserTab, channel: Str) -> List<(Text, Text)> {
+  tab.click("Proposals")
+  tab.click("Find ideas for Boal")
+  wait(1s)
+  gains = tab.texts(css(".idea .gain"))
+  var ideas = List<(Text, Text)>()
+  for i, title in tab.texts(css(".idea strong")) {
+    if title.contains(channel) { ideas.push((title, gains[i])) }
+  }
+
+  ideas
+}
+
+const both_beels = "Gain: +95 ha in Nali Beel and Chhoto Beel."
 
 test "the ideas come best first, and build on what's ticked" {
   tab = open_tab("/")
@@ -40,4 +75,59 @@ test "choosing another fish during the search shows only that fish's ideas" {
   wait(1s)
   expect tab.texts(css(".idea strong"))
     == ["Dig Bhanga Khal to 7.6 m", "Open Dakkhin Khal in week 38"]
+}
+
+test "one later week is offered where it gains as much as two earlier ones" {
+  tab = with_dakkhin_khal_open(29, 30)
+  expect find_ideas(tab, "Dakkhin Khal") == [("Open Dakkhin Khal in week 41", both_beels)]
+
+  tab.click("Propose: Open Dakkhin Khal in week 41")
+  expect areas(tab) == ["300 ha", "210 ha", "300 ha"]
+  expect tab.texts(css(".wetlands .outcome small"))[3..]
+    == ["In week 29, home week 41", "In week 29, home week 41"]
+}
+
+test "two weeks are offered in a drier year, when one would gain less" {
+  tab = with_dakkhin_khal_open(29, 30)
+  tab.type("Kind of year", "River 0.5 m lower")
+  expect find_ideas(tab, "Dakkhin Khal") == [("Open Dakkhin Khal in weeks 23 and 40", both_beels)]
+}
+
+test "two weeks are offered if the usual week lets the adults in too late" {
+  tab = with_dakkhin_khal_open(30, 30)
+  expect find_ideas(tab, "Dakkhin Khal") == [("Open Dakkhin Khal in weeks 23 and 40", both_beels)]
+}
+
+test "the one week waits for young that grow slowly" {
+  tab = with_dakkhin_khal_open(26, 30)
+  tab.click("Fish")
+  enter(tab, "Weeks before the young can travel", "15")
+  expect find_ideas(tab, "Dakkhin Khal") == [("Open Dakkhin Khal in week 41", both_beels)]
+}
+
+test "a ticked week serves as a usual one would" {
+  tab = edit_dakkhin_khal()
+  tab.click("Remove Gate opening 1")
+  tab.type("Week", "29")
+  tab.click("Propose opening")
+  expect tab.is_checked("Open Dakkhin Khal in week 29")
+  expect find_ideas(tab, "Dakkhin Khal") == [("Open Dakkhin Khal in week 41", both_beels)]
+}
+
+test "the one week may come after New Year" {
+  var plan = fresh_plan()
+  plan.set_levels(levels_with([(weeks(1, 52), 5)]))
+  plan.put_water(2, Water { name: "Beel", kind: :wetland(50), at: Point { x: 400, y: 300 } })
+  plan.put_channel(1, Channel { ..sluice(1, 2, 4, [weeks(50, 50)]), name: "Khal" })
+  plan.put_fish(1, Fish {
+    name: "Boal",
+    spawning: weeks(45, 50),
+    growing_weeks: 4,
+    returning: weeks(51, 6),
+  })
+
+  tab = open_tab("/")
+  tab.add_file("plan.json", "application/json", json.encode(plan))
+  tab.type(css("input[type=file]"), "plan.json")
+  expect find_ideas(tab, "Khal") == [("Open Khal in week 2", "Gain: +50 ha in Beel.")]
 }
