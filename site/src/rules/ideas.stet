@@ -1,6 +1,6 @@
 // Searches for proposals: the least digging, or the fewest weeks of an open gate, that get the most
 // out of one channel.
-import ./calendar { Week, spans_where, week_of_year }
+import ./calendar { Span, Week, spans_where, week_of_year, whole_year }
 import ./fates { survey }
 import ./fish { Fish }
 import ./floodplain { Floodplain, Hectares, Id }
@@ -8,8 +8,37 @@ import ./proposals { Gain, Proposal, Work, carry_out, gain }
 
 pub data Idea { proposal: Proposal, gained: Gain }
 
-// The search itself isn't proved. What it finds is measured as any other proposal is.
+// What the page would show as the gain of a proposal to open the gate in these weeks.
+spec fn gain_of_opening(plain: Floodplain, channel: Id, weeks: List<Span>, fish: Fish) -> Hectares {
+  gain(plain, [Proposal { channel, work: :open_gate(weeks) }], fish).area
+}
+
+spec fn week_count(weeks: [Span]) -> Int {
+  range_list(1, 53).count(week => weeks.any(span => span.has(week)))
+}
+
+// The search for digging isn't proved. What it finds is measured as any other proposal is.
 pub fn ideas_for(plain: Floodplain, channel: Id, fish: Fish) -> List<Idea> {
+  // A gate has an idea just if opening it would gain something, and the idea gains all of that.
+  spec most = gain_of_opening(plain, channel, [whole_year], fish)
+  claim result.any(idea => idea.proposal.work is :open_gate(_)) == (most > 0)
+  claim every idea in result {
+    if idea.proposal.work is :open_gate(weeks) {
+      idea.proposal.channel == channel
+        and idea.gained.area == most
+        and gain_of_opening(plain, channel, weeks, fish) == most
+    }
+  }
+
+  // Nobody is sent to ask for more weeks than the fish need.
+  claim every idea in result {
+    every fewer: List<Span> {
+      if idea.proposal.work is :open_gate(weeks) and week_count(fewer) < week_count(weeks) {
+        gain_of_opening(plain, channel, fewer, fish) < most
+      }
+    }
+  }
+
   var ideas = List<Idea>()
   for found in [least_digging(plain, channel, fish), fewest_weeks(plain, channel, fish)] {
     proposal = Proposal { channel, work: found else continue }

@@ -1,10 +1,12 @@
-// Compares the survey with a slow model that shares none of its code. The model tries every week
-// in which the adults might spawn, and keeps a plain list of where the fish are.
-import ./calendar { Span }
+// Compares the survey and the ideas with a slow model that shares none of their code. The model
+// tries every week in which the adults might spawn, and keeps a plain list of where the fish are.
+import random
+import ./calendar { Span, Week }
 import ./fates { survey }
 import ./fish { Fish, GrowingWeeks }
-import ./floodplain { Channel, Floodplain, Level }
-import ./sketches { levels_with, sketch }
+import ./floodplain { Channel, Floodplain, Hectares, Id, Level }
+import ./ideas { ideas_for }
+import ./sketches { canal, levels_with, sketch, sluice, weeks }
 
 type Place = Int where 0 <= it <= 3
 type Height = Int where 0 <= it <= 3
@@ -85,4 +87,79 @@ test "the survey agrees with the model" (
 
     expect found == first_weeks(plain, fish, wetland)
   }
+}
+
+fn useful_with(plain: Floodplain, id: Id, extra: [Week], fish: Fish) -> Hectares {
+  var opened = copy plain
+  for week in extra { opened.channels[id].gate_open.push(weeks(week, week)) }
+  [1, 2, 3]
+    .filter(wetland => first_weeks(opened, fish, wetland).1 is not none)
+    .sum(wetland => plain.waters[wetland].area())
+}
+
+// Tries every choice of the floods, of any size. No channel is passable in any other week.
+fn best_weeks(plain: Floodplain, id: Id, floods: [Week], fish: Fish) -> List<Week> {
+  var choices: List<List<Week>> = [[]]
+  for week in floods { choices.append(choices.map(choice => choice + [week])) }
+
+  // The fewest come first, then the one whose last week is soonest, then the week before that.
+  choices.sort_by(
+    choice => (
+      choice.size,
+      choice.reversed().map(week => (week - fish.spawning.first).floor_mod(52)),
+    )
+  )
+  most = useful_with(plain, id, List.filled_by(52, i => i + 1), fish)
+  choices.first_where(choice => useful_with(plain, id, choice, fish) == most)
+    else panic("the floods are all the weeks that matter")
+}
+
+// A year that has seven weeks of flood, among which the seasons begin and end. Weeks that are drawn
+// from the whole year seldom leave a gate anything to gain.
+fn draw_year(seed: u64) -> (Floodplain, List<Week>, Fish) {
+  var rng = random.new(seed)
+  (start, gap) = (rng.below(52), 1 + rng.below(8))
+  floods: List<Week> = List.filled_by(7, i => (start + i * gap) % 52 + 1)
+  levels = levels_with(floods.map(week => (weeks(week, week), metres(2 + rng.below(2)))))
+
+  var channels = List<Channel>()
+  for to in [1, 2, 3, 1 + rng.below(3)] {
+    (from, level) = (rng.below(to), metres(2 + rng.below(2)))
+    usual = floods.filter(_ => rng.below(4) == 0).map(week => weeks(week, week))
+    channels.push(
+      if rng.below(2) == 0 { canal(from, to, level) } else { sluice(to, from, level, usual) }
+    )
+  }
+
+  fish = Fish {
+    name: "Fish",
+    spawning: weeks(floods[0], floods[rng.below(7)]),
+    growing_weeks: gap * (1 + rng.below(3)),
+    returning: weeks(floods[rng.below(7)], floods[6 - rng.below(3)]),
+  }
+
+  (sketch([1, 2, 4], channels, levels), floods, fish)
+}
+
+fn check_gates(seed: u64) {
+  (plain, floods, fish) = draw_year(seed)
+  for id in plain.channels.keys() {
+    var offered = List<Week>()
+    for idea in ideas_for(plain, id, fish) {
+      :open_gate(spans) = idea.proposal.work else continue
+      for week in 1..=52 {
+        if spans.any(span => is_within(span, week)) { offered.push(week) }
+      }
+
+      expect idea.gained.area
+        == useful_with(plain, id, floods, fish) - useful_with(plain, id, [], fish)
+    }
+
+    expect offered == best_weeks(plain, id, floods, fish).sorted()
+  }
+}
+
+// Few years offer a choice between one week and two, so each run draws many.
+test "a gate's idea is the best of every choice of weeks" (seed: u64) {
+  for offset in 0..20 { check_gates(seed +% u64(offset)) }
 }
