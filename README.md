@@ -32,6 +32,12 @@ To run it, with Node 22.15 or later:
 1. Fish cross a channel only in a week when it's deep enough and its gate is open.
 2. A wetland counts as useful only if a return route opens afterward.
 3. A wetland's area is counted once, however many channels reach it.
+4. A gate's idea gains as much as opening that gate all year, for the fish and kind of year on show,
+   on top of what's ticked. No fewer extra weeks would gain as much.
+
+Of equally few weeks, the idea has those whose last week comes soonest, counting from the start of
+the spawning season, and then those whose week before that does. Two weeks are always enough, one for
+the adults and one for the young, so the search has no limit and never stops short.
 
 Where the brief is silent, the page decides as follows. The first two make its answers hopeful, and
 are the ones to check with people who know the water.

@@ -63,8 +63,8 @@ fn least_digging(plain: Floodplain, channel: Id, fish: Fish) -> Work? {
   :dig(levels[enough - 1])
 }
 
-// Opens the gate all year, and then shuts it again in each week that the fish can do without. The
-// latest weeks are tried first, so that the fish are let through early.
+// Two weeks are always enough: one to let the adults in, and one to let the young out. So this
+// looks for the soonest week that will do alone, and failing that, for the soonest pair.
 fn fewest_weeks(plain: Floodplain, channel: Id, fish: Fish) -> Work? {
   year = List.filled_by(52, i => week_of_year(fish.spawning.first + i))
   shut = year.filter(week => plain.channels[channel].passage(plain.levels, week) == :gate_shut)
@@ -72,13 +72,13 @@ fn fewest_weeks(plain: Floodplain, channel: Id, fish: Fish) -> Work? {
   most = useful_after(plain, channel, opening(shut), fish)
   if most == survey(plain, fish).useful { return none }
 
-  var needed = copy shut
-  for week in reverse shut {
-    without = needed.filter(other => other != week)
-    if useful_after(plain, channel, opening(without), fish) == most { needed = without }
-  }
-
-  opening(needed)
+  // The weeks before `late` aren't enough even together, so no choice can end sooner than it.
+  late =
+    shut.size.partition_point(i => useful_after(plain, channel, opening(shut[..=i]), fish) < most)
+  choices = shut[late..].map(week => opening([week]))
+    + shut[..late].map(week => opening([week, shut[late]]))
+  choices.first_where(work => useful_after(plain, channel, work, fish) == most)
+    else panic("two weeks are always enough")
 }
 
 fn opening(weeks: [Week]) -> Work { :open_gate(spans_where(week => weeks.has(week))) }

@@ -83,7 +83,7 @@ test "one later week is offered where it gains as much as two earlier ones" {
 
   tab.click("Propose: Open Dakkhin Khal in week 41")
   expect areas(tab) == ["300 ha", "210 ha", "300 ha"]
-  expect tab.texts(css(".wetlands .outcome small"))[3..]
+  expect tab.texts(css(".wetlands .outcome small"))[5..]
     == ["In week 29, home week 41", "In week 29, home week 41"]
 }
 
