@@ -36,11 +36,24 @@ pub fn Span.has(self, week: Week) -> Bool {
 
 pub const whole_year = Span { first: 1, last: weeks_in_year }
 
+const weeks_of_year: List<Week> = List.filled_by(weeks_in_year, i => i + 1)
+
 // Groups the weeks that pass a test into spans, none of which runs over New Year.
 pub fn spans_where(is_included: fn(Week) -> Bool) -> List<Span> {
+  spans_of(weeks_of_year.filter(week => is_included(week)))
+}
+
+pub fn spans_of(weeks: [Week]) -> List<Span> {
+  claim every week: Week { result.any(span => span.has(week)) == weeks.has(week) }
+
   var spans = List<Span>()
   for week in 1..=weeks_in_year {
-    if not is_included(week) { continue }
+    invariant every span in spans { span.first <= span.last < week }
+    invariant every other: Week {
+      spans.any(span => span.has(other)) == (other < week and weeks.has(other))
+    }
+
+    if not weeks.has(week) { continue }
     if spans.last()?.last == week - 1 {
       spans[spans.size - 1].last = week
     } else {

@@ -94,6 +94,10 @@ pub spec fn useful_area(plain: Floodplain, fish: Fish, id: Id, water: Water) -> 
   if can_be_used(plain, fish, id) { water.area() } else { 0 }
 }
 
+pub spec fn total_useful(plain: Floodplain, fish: Fish) -> Hectares {
+  plain.waters.entry_list().sum(entry => useful_area(plain, fish, entry.key, entry.value))
+}
+
 spec fn unreached_area(plain: Floodplain, fish: Fish, id: Id, water: Water) -> Hectares {
   if can_be_reached(plain, fish, id) { 0 } else { water.area() }
 }

@@ -1,51 +1,94 @@
 // Searches for proposals: the least digging, or the fewest weeks of an open gate, that get the most
 // out of one channel.
-import ./calendar { Span, Week, spans_where, week_of_year, whole_year }
+import ./calendar { Span, Week, running_from, spans_of, week_of_year, whole_year }
 import ./fates { survey }
 import ./fish { Fish }
 import ./floodplain { Floodplain, Hectares, Id }
+import ./openings {
+  both_are_needed, is_as_surveyed, is_opened, is_shut, more_weeks_gain_no_less, useful_with,
+}
 import ./proposals { Gain, Proposal, Work, carry_out, gain }
 
 pub data Idea { proposal: Proposal, gained: Gain }
 
-// What the page would show as the gain of a proposal to open the gate in these weeks.
-spec fn gain_of_opening(plain: Floodplain, channel: Id, weeks: List<Span>, fish: Fish) -> Hectares {
-  gain(plain, [Proposal { channel, work: :open_gate(weeks) }], fish).area
-}
+spec fn weeks_in(spans: [Span]) -> [Week] {
+  claim every week: Week { result.has(week) == spans.any(span => span.has(week)) }
+  claim result.all_distinct(week => week)
 
-spec fn week_count(weeks: [Span]) -> Int {
-  range_list(1, 53).count(week => weeks.any(span => span.has(week)))
+  prove every week: Week { range_list(1, 53)[week - 1] == week }
+
+  range_list(1, 53).filter(week => spans.any(span => span.has(week)))
 }
 
 // The search for digging isn't proved. What it finds is measured as any other proposal is.
 pub fn ideas_for(plain: Floodplain, channel: Id, fish: Fish) -> List<Idea> {
-  // A gate has an idea just if opening it would gain something, and the idea gains all of that.
-  spec most = gain_of_opening(plain, channel, [whole_year], fish)
-  claim result.any(idea => idea.proposal.work is :open_gate(_)) == (most > 0)
+  require plain.channels.has(channel)
+
   claim every idea in result {
-    if idea.proposal.work is :open_gate(weeks) {
-      idea.proposal.channel == channel
-        and idea.gained.area == most
-        and gain_of_opening(plain, channel, weeks, fish) == most
-    }
+    idea.proposal.channel == channel and idea.gained == gain(plain, [idea.proposal], fish)
+  }
+
+  // A gate has an idea just if opening it would gain something, and the idea gains all of that.
+  claim if gain(plain, [Proposal { channel, work: :open_gate([whole_year]) }], fish) returns most {
+    result.any(idea => idea.proposal.work is :open_gate(_)) == (most.area > 0)
+      and result.all(idea => idea.proposal.work is :dig(_) or idea.gained.area == most.area)
   }
 
   // Nobody is sent to ask for more weeks than the fish need.
   claim every idea in result {
     every fewer: List<Span> {
-      if idea.proposal.work is :open_gate(weeks) and week_count(fewer) < week_count(weeks) {
-        gain_of_opening(plain, channel, fewer, fish) < most
+      if idea.proposal.work is :open_gate(weeks)
+          and weeks_in(fewer).size < weeks_in(weeks).size
+          and gain(plain, [Proposal { channel, work: :open_gate(fewer) }], fish) returns less {
+        less.area < idea.gained.area
       }
     }
   }
 
   var ideas = List<Idea>()
-  for found in [least_digging(plain, channel, fish), fewest_weeks(plain, channel, fish)] {
-    proposal = Proposal { channel, work: found else continue }
-    ideas.push(Idea { proposal, gained: gain(plain, [proposal], fish) })
+  if least_digging(plain, channel, fish) is some(work) {
+    ideas.push(idea_of(plain, channel, work, fish))
   }
 
+  needed = fewest_weeks(plain, channel, fish)
+  prove every spans: List<Span> {
+    if gain(plain, [Proposal { channel, work: :open_gate(spans) }], fish) returns gained {
+      gained.area
+        == useful_with(plain, channel, weeks_in(spans), fish)
+          - useful_with(plain, channel, [], fish)
+    }
+  } by {
+    gain_is_the_added_area(plain, channel, spans, fish)
+  }
+
+  proof more_weeks_gain_no_less(plain, channel, needed, weeks_in([whole_year]), fish)
+  proof more_weeks_gain_no_less(plain, channel, [], needed, fish)
+  prove useful_with(plain, channel, weeks_in([whole_year]), fish)
+    == useful_with(plain, channel, needed, fish)
+  prove if needed.is_empty() { needed == [] }
+  prove if not needed.is_empty() {
+    useful_with(plain, channel, [], fish) < useful_with(plain, channel, needed, fish)
+  }
+
+  prove every spans: List<Span> {
+    if (every week: Week { spans.any(span => span.has(week)) == needed.has(week) }) {
+      weeks_in(spans).size <= needed.size
+        and useful_with(plain, channel, weeks_in(spans), fish)
+          == useful_with(plain, channel, needed, fish)
+    }
+  } by {
+    pigeonhole(weeks_in(spans), week => week, needed)
+    more_weeks_gain_no_less(plain, channel, needed, weeks_in(spans), fish)
+    more_weeks_gain_no_less(plain, channel, weeks_in(spans), needed, fish)
+  }
+
+  if not needed.is_empty() { ideas.push(idea_of(plain, channel, opening(needed), fish)) }
   ideas
+}
+
+fn idea_of(plain: Floodplain, channel: Id, work: Work, fish: Fish) -> Idea {
+  proposal = Proposal { channel, work }
+  Idea { proposal, gained: gain(plain, [proposal], fish) }
 }
 
 fn useful_after(plain: Floodplain, channel: Id, work: Work, fish: Fish) -> Hectares {
@@ -55,6 +98,8 @@ fn useful_after(plain: Floodplain, channel: Id, work: Work, fish: Fish) -> Hecta
 // Only the levels that the river takes can make a difference. Digging deeper never loses area, so a
 // binary search finds the highest of them that gains as much as the lowest.
 fn least_digging(plain: Floodplain, channel: Id, fish: Fish) -> Work? {
+  claim result is none or result is some(:dig(_))
+
   levels = plain.levels.filter(level => level < plain.channels[channel].passable_at).sorted()
   most = useful_after(plain, channel, :dig(try levels.first()), fish)
   if most == survey(plain, fish).useful { return none }
@@ -65,20 +110,140 @@ fn least_digging(plain: Floodplain, channel: Id, fish: Fish) -> Work? {
 
 // Two weeks are always enough: one to let the adults in, and one to let the young out. So this
 // looks for the soonest week that will do alone, and failing that, for the soonest pair.
-fn fewest_weeks(plain: Floodplain, channel: Id, fish: Fish) -> Work? {
+fn fewest_weeks(plain: Floodplain, channel: Id, fish: Fish) -> List<Week> {
+  claim every other: List<Week> {
+    useful_with(plain, channel, other, fish) <= useful_with(plain, channel, result, fish)
+  }
+
+  claim every fewer: List<Week> {
+    if fewer.size < result.size {
+      useful_with(plain, channel, fewer, fish) < useful_with(plain, channel, result, fish)
+    }
+  }
+
   year = List.filled_by(52, i => week_of_year(fish.spawning.first + i))
   shut = year.filter(week => plain.channels[channel].passage(plain.levels, week) == :gate_shut)
-  if shut.is_empty() { return none }
-  most = useful_after(plain, channel, opening(shut), fish)
-  if most == survey(plain, fish).useful { return none }
+  prove every week: Week {
+    year[running_from(fish.spawning.first, week) - fish.spawning.first] == week
+  }
+
+  prove every other: List<Week> {
+    useful_with(plain, channel, other, fish) <= useful_with(plain, channel, shut, fish)
+  } by {
+    more_weeks_gain_no_less(plain, channel, other, shut, fish)
+  }
+
+  if shut.is_empty() { return [] }
+  most = useful_if_open(plain, channel, shut, fish)
+  if most == useful_if_open(plain, channel, [], fish) { return [] }
 
   // The weeks before `late` aren't enough even together, so no choice can end sooner than it.
-  late =
-    shut.size.partition_point(i => useful_after(plain, channel, opening(shut[..=i]), fish) < most)
-  choices = shut[late..].map(week => opening([week]))
-    + shut[..late].map(week => opening([week, shut[late]]))
-  choices.first_where(work => useful_after(plain, channel, work, fish) == most)
-    else panic("two weeks are always enough")
+  proof more_weeks_gain_no_less(plain, channel, [], shut, fish)
+  prove shut + [] == shut
+  late = last_needed(plain, channel, shut, [], most, fish)
+  prove shut[..late] + [] == shut[..late]
+  for week in shut[late..] {
+    if useful_if_open(plain, channel, [week], fish) == most { return [week] }
+  }
+
+  prove every week: Week {
+    if is_shut(plain, channel, week) { shut.has(week) }
+  }
+
+  prove every fewer: List<Week> {
+    if fewer.size < 2 { useful_with(plain, channel, fewer, fish) < most }
+  } by {
+    if fewer.size == 1 and shut[late..].has(fewer[0]) {
+      more_weeks_gain_no_less(plain, channel, fewer, [fewer[0]], fish)
+    } else {
+      prove shut == shut[..late] + shut[late..]
+      more_weeks_gain_no_less(plain, channel, fewer, shut[..late], fish)
+    }
+  }
+
+  (before, last) = (shut[..late], shut[late])
+  prove before + [last] == shut[..=late] + []
+  early = last_needed(plain, channel, before, [last], most, fish)
+  proof both_are_needed(
+    plain,
+    channel,
+    before[..=early] + [last],
+    before[..early] + [last],
+    before,
+    before[early],
+    last,
+    fish,
+  )
+  [before[early], last]
 }
 
-fn opening(weeks: [Week]) -> Work { :open_gate(spans_where(week => weeks.has(week))) }
+// The first position at which the weeks so far, and those that are `given`, reach this area. It's a
+// binary search, written out because a proof can't tell that partition_point's surveys return.
+fn last_needed(
+  plain: Floodplain,
+  channel: Id,
+  weeks: [Week],
+  given: [Week],
+  area: Hectares,
+  fish: Fish,
+) -> Int {
+  proved require plain.channels.has(channel)
+  proved require useful_with(plain, channel, given, fish)
+    < area
+    <= useful_with(plain, channel, weeks + given, fish)
+  claim 0 <= result < weeks.size
+  claim useful_with(plain, channel, weeks[..result] + given, fish)
+    < area
+    <= useful_with(plain, channel, weeks[..=result] + given, fish)
+
+  var too_few = 0, enough = weeks.size
+  prove weeks[..0] + given == given and weeks[..weeks.size] == weeks
+  while enough - too_few > 1 {
+    invariant 0 <= too_few < enough <= weeks.size
+    invariant useful_with(plain, channel, weeks[..too_few] + given, fish)
+      < area
+      <= useful_with(plain, channel, weeks[..enough] + given, fish)
+
+    middle = (too_few + enough) / 2
+    if useful_if_open(plain, channel, weeks[..middle] + given, fish) < area {
+      too_few = middle
+    } else {
+      enough = middle
+    }
+  }
+
+  too_few
+}
+
+fn useful_if_open(plain: Floodplain, channel: Id, weeks: [Week], fish: Fish) -> Hectares {
+  proved require plain.channels.has(channel)
+  claim result == useful_with(plain, channel, weeks, fish)
+
+  opened = carry_out(plain, [Proposal { channel, work: opening(weeks) }])
+  proof is_as_surveyed(plain, channel, weeks, opened, fish)
+  survey(opened, fish).useful
+}
+
+fn opening(weeks: [Week]) -> Work { :open_gate(spans_of(weeks)) }
+
+proof fn gain_is_the_added_area(plain: Floodplain, channel: Id, spans: List<Span>, fish: Fish) {
+  require plain.channels.has(channel)
+  claim if gain(plain, [Proposal { channel, work: :open_gate(spans) }], fish) returns gained {
+    gained.area
+      == useful_with(plain, channel, weeks_in(spans), fish) - useful_with(plain, channel, [], fish)
+  }
+
+  is_as_surveyed(plain, channel, [], plain, fish)
+  if carry_out(plain, [Proposal { channel, work: :open_gate(spans) }]) returns opened {
+    prove every week: Week {
+      opened.channels[channel].is_gate_open(week)
+        == (plain.channels[channel].is_gate_open(week) or weeks_in(spans).has(week))
+    }
+
+    prove every id, before in plain.channels {
+      opened.channels[id].passable_at == before.passable_at
+    }
+
+    is_as_surveyed(plain, channel, weeks_in(spans), opened, fish)
+  }
+}

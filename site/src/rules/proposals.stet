@@ -1,9 +1,11 @@
 // Proposals to dig out a channel or to open a gate, and what they gain.
 import json { Json }
 import ./calendar { Span, Week }
-import ./fates { can_be_reached, can_be_used, is_round_trip, still_gets_home, survey }
+import ./fates {
+  can_be_reached, can_be_used, is_round_trip, still_gets_home, survey, total_useful, useful_area,
+}
 import ./fish { Fish }
-import ./floodplain { Channel, Floodplain, Hectares, Id, Level }
+import ./floodplain { Channel, Floodplain, Hectares, Id, Level, Water }
 import ./routes { Arrival, is_as_open, still_leads }
 
 // Digging makes a channel passable at a lower river level. A gate's weeks are added to its usual
@@ -87,12 +89,43 @@ pub fn gain(plain: Floodplain, proposals: [Proposal], fish: Fish) -> Gain {
 
   claim result.area == plain.waters.entry_list()
     .sum(entry => if result.won.has(entry.key) { entry.value.area() } else { 0 })
+  claim carry_out(plain, proposals) returns _
+  claim result.area == total_useful(after, fish) - total_useful(plain, fish)
 
   was = survey(plain, fish).fates
   now = survey(carry_out(plain, proposals), fish).fates
   won = now.keys().filter(id => now[id] is :useful(_, _) and was[id] is not :useful(_, _))
   traps = now.keys().filter(id => now[id] is :stranded(_) and was[id] is :unreached)
+  prove every id: Id {
+    if can_be_used(plain, fish, id) { can_be_used(after, fish, id) }
+  } by {
+    nothing_is_lost(plain, proposals, fish, id)
+  }
+
+  proof areas_add_up(plain.waters.entry_list(), plain, after, fish, won)
   Gain { won, area: plain.area_of(won), traps, trap_area: plain.area_of(traps) }
+}
+
+proof fn areas_add_up(
+  waters: [MapEntry<Id, Water>],
+  plain: Floodplain,
+  after: Floodplain,
+  fish: Fish,
+  won: [Id],
+) {
+  require every entry in waters {
+    (if won.has(entry.key) { entry.value.area() } else { 0 })
+      == useful_area(after, fish, entry.key, entry.value)
+        - useful_area(plain, fish, entry.key, entry.value)
+  }
+
+  claim waters.sum(entry => if won.has(entry.key) { entry.value.area() } else { 0 })
+    == waters.sum(entry => useful_area(after, fish, entry.key, entry.value))
+      - waters.sum(entry => useful_area(plain, fish, entry.key, entry.value))
+
+  if not waters.is_empty() {
+    areas_add_up(waters[..waters.size - 1], plain, after, fish, won)
+  }
 }
 
 // No digging and no opening of gates ever costs the fish a wetland that they could use before.
