@@ -62,13 +62,6 @@ pub fn ideas_for(plain: Floodplain, channel: Id, fish: Fish) -> List<Idea> {
   }
 
   proof more_weeks_gain_no_less(plain, channel, needed, weeks_in([whole_year]), fish)
-  proof more_weeks_gain_no_less(plain, channel, [], needed, fish)
-  prove useful_with(plain, channel, weeks_in([whole_year]), fish)
-    == useful_with(plain, channel, needed, fish)
-  prove if needed.is_empty() { needed == [] }
-  prove if not needed.is_empty() {
-    useful_with(plain, channel, [], fish) < useful_with(plain, channel, needed, fish)
-  }
 
   prove every spans: List<Span> {
     if (every week: Week { spans.any(span => span.has(week)) == needed.has(week) }) {
@@ -79,7 +72,6 @@ pub fn ideas_for(plain: Floodplain, channel: Id, fish: Fish) -> List<Idea> {
   } by {
     pigeonhole(weeks_in(spans), week => week, needed)
     more_weeks_gain_no_less(plain, channel, needed, weeks_in(spans), fish)
-    more_weeks_gain_no_less(plain, channel, weeks_in(spans), needed, fish)
   }
 
   if not needed.is_empty() { ideas.push(idea_of(plain, channel, opening(needed), fish)) }
@@ -139,9 +131,7 @@ fn fewest_weeks(plain: Floodplain, channel: Id, fish: Fish) -> List<Week> {
 
   // The weeks before `late` aren't enough even together, so no choice can end sooner than it.
   proof more_weeks_gain_no_less(plain, channel, [], shut, fish)
-  prove shut + [] == shut
   late = last_needed(plain, channel, shut, [], most, fish)
-  prove shut[..late] + [] == shut[..late]
   for week in shut[late..] {
     if useful_if_open(plain, channel, [week], fish) == most { return [week] }
   }
@@ -153,16 +143,12 @@ fn fewest_weeks(plain: Floodplain, channel: Id, fish: Fish) -> List<Week> {
   prove every fewer: List<Week> {
     if fewer.size < 2 { useful_with(plain, channel, fewer, fish) < most }
   } by {
-    if fewer.size == 1 and shut[late..].has(fewer[0]) {
-      more_weeks_gain_no_less(plain, channel, fewer, [fewer[0]], fish)
-    } else {
-      prove shut == shut[..late] + shut[late..]
+    if not (fewer.size == 1 and shut[late..].has(fewer[0])) {
       more_weeks_gain_no_less(plain, channel, fewer, shut[..late], fish)
     }
   }
 
   (before, last) = (shut[..late], shut[late])
-  prove before + [last] == shut[..=late] + []
   early = last_needed(plain, channel, before, [last], most, fish)
   proof both_are_needed(
     plain,
@@ -197,9 +183,7 @@ fn last_needed(
     <= useful_with(plain, channel, weeks[..=result] + given, fish)
 
   var too_few = 0, enough = weeks.size
-  prove weeks[..0] + given == given and weeks[..weeks.size] == weeks
   while enough - too_few > 1 {
-    invariant 0 <= too_few < enough <= weeks.size
     invariant useful_with(plain, channel, weeks[..too_few] + given, fish)
       < area
       <= useful_with(plain, channel, weeks[..enough] + given, fish)

@@ -130,11 +130,13 @@ proof fn cut_at_gate(
   require is_opened(plain, channel, weeks, opened) and leads_to(opened, trip, route, place, week)
   claim can_reach_with(plain, channel, weeks, trip, place, week)
 
-  can_set_out(plain, trip, place, week)
   last = route.last() else return
   cut_at_gate(plain, channel, weeks, opened, trip, route[..route.size - 1], last.from, last.week)
   can_cross(plain, trip, last, week)
   can_set_out(plain, onward(plain, channel, trip, last.week), place, week)
+
+  // Either this is the route's first crossing in an extra week, or the one before serves for it
+  // too.
   prove if can_reach(plain, trip, last.from, last.week) and not can_be_made(plain, last) {
     goes_through(plain, channel, weeks, trip, last.week, place, week)
   }
@@ -145,8 +147,6 @@ proof fn cut_at_gate(
     }
   } by {
     rest = onward(plain, channel, trip, crossed)
-    can_wait(plain, rest, last.from, last.week, week)
-    can_set_out(plain, rest, place, week)
     can_cross(plain, rest, last, week)
   }
 }
@@ -180,13 +180,11 @@ proof fn join_at_gate(
       last.from,
       last.week,
     )
-    can_wait(opened, trip, last.from, last.week, week)
     can_cross(opened, trip, last, week)
   } else {
     gate = plain.channels[channel]
     from = if can_reach(plain, trip, gate.from, crossed) { gate.from } else { gate.to }
     can_still_reach(plain, trip, opened, trip, from, crossed)
-    can_wait(opened, trip, from, crossed, week)
     can_cross(opened, trip, Crossing { channel, from, to: place, week: crossed }, week)
   }
 }

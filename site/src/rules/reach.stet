@@ -55,7 +55,6 @@ pub proof fn can_cross(plain: Floodplain, trip: Trip, crossing: Crossing, week: 
     short = without_loops(route + [crossing])
     loops_can_go(plain, trip, route + [crossing], crossing.to, week)
     pigeonhole(short, each => each.channel, plain.channels.keys())
-    prove leads_to(plain, trip, short, crossing.to, week)
   }
 }
 
