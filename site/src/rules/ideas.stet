@@ -5,12 +5,15 @@ import ./fates { survey }
 import ./fish { Fish }
 import ./floodplain { Floodplain, Hectares, Id }
 import ./openings {
-  both_are_needed, is_as_surveyed, is_opened, is_shut, more_weeks_gain_no_less, useful_with,
+  is_as_surveyed, is_shut, more_weeks_gain_no_less, two_weeks_are_enough, useful_with,
 }
 import ./proposals { Gain, Proposal, Work, carry_out, gain }
 
+part proofs/ideas
+
 pub data Idea { proposal: Proposal, gained: Gain }
 
+// The weeks that some spans ask for, each once.
 spec fn weeks_in(spans: [Span]) -> [Week] {
   claim every week: Week { result.has(week) == spans.any(span => span.has(week)) }
   claim result.all_distinct(week => week)
@@ -34,7 +37,11 @@ pub fn ideas_for(plain: Floodplain, channel: Id, fish: Fish) -> List<Idea> {
       and result.all(idea => idea.proposal.work is :dig(_) or idea.gained.area == most.area)
   }
 
-  // Nobody is sent to ask for more weeks than the fish need.
+  // Nobody is sent to ask for more weeks than the fish need, and that's never more than two.
+  claim every idea in result {
+    if idea.proposal.work is :open_gate(weeks) { weeks_in(weeks).size <= 2 }
+  }
+
   claim every idea in result {
     every fewer: List<Span> {
       if idea.proposal.work is :open_gate(weeks)
@@ -51,29 +58,8 @@ pub fn ideas_for(plain: Floodplain, channel: Id, fish: Fish) -> List<Idea> {
   }
 
   needed = fewest_weeks(plain, channel, fish)
-  prove every spans: List<Span> {
-    if gain(plain, [Proposal { channel, work: :open_gate(spans) }], fish) returns gained {
-      gained.area
-        == useful_with(plain, channel, weeks_in(spans), fish)
-          - useful_with(plain, channel, [], fish)
-    }
-  } by {
-    gain_is_the_added_area(plain, channel, spans, fish)
-  }
-
-  proof more_weeks_gain_no_less(plain, channel, needed, weeks_in([whole_year]), fish)
-
-  prove every spans: List<Span> {
-    if (every week: Week { spans.any(span => span.has(week)) == needed.has(week) }) {
-      weeks_in(spans).size <= needed.size
-        and useful_with(plain, channel, weeks_in(spans), fish)
-          == useful_with(plain, channel, needed, fish)
-    }
-  } by {
-    pigeonhole(weeks_in(spans), week => week, needed)
-    more_weeks_gain_no_less(plain, channel, needed, weeks_in(spans), fish)
-  }
-
+  proof gains_are_the_added_areas(plain, channel, fish)
+  proof spans_serve_as_weeks(plain, channel, needed, fish)
   if not needed.is_empty() { ideas.push(idea_of(plain, channel, opening(needed), fish)) }
   ideas
 }
@@ -101,8 +87,11 @@ fn least_digging(plain: Floodplain, channel: Id, fish: Fish) -> Work? {
 }
 
 // Two weeks are always enough: one to let the adults in, and one to let the young out. So this
-// looks for the soonest week that will do alone, and failing that, for the soonest pair.
+// looks for the soonest week that will do alone, and failing that, for the soonest pair. It's empty
+// if the gate has nothing to gain.
 fn fewest_weeks(plain: Floodplain, channel: Id, fish: Fish) -> List<Week> {
+  proved require plain.channels.has(channel)
+  claim result.size <= 2
   claim every other: List<Week> {
     useful_with(plain, channel, other, fish) <= useful_with(plain, channel, result, fish)
   }
@@ -113,54 +102,41 @@ fn fewest_weeks(plain: Floodplain, channel: Id, fish: Fish) -> List<Week> {
     }
   }
 
-  year = List.filled_by(52, i => week_of_year(fish.spawning.first + i))
-  shut = year.filter(week => plain.channels[channel].passage(plain.levels, week) == :gate_shut)
-  prove every week: Week {
-    year[running_from(fish.spawning.first, week) - fish.spawning.first] == week
-  }
-
-  prove every other: List<Week> {
-    useful_with(plain, channel, other, fish) <= useful_with(plain, channel, shut, fish)
-  } by {
-    more_weeks_gain_no_less(plain, channel, other, shut, fish)
-  }
-
+  shut = shut_weeks(plain, channel, fish)
   if shut.is_empty() { return [] }
   most = useful_if_open(plain, channel, shut, fish)
   if most == useful_if_open(plain, channel, [], fish) { return [] }
-
-  // The weeks before `late` aren't enough even together, so no choice can end sooner than it.
   proof more_weeks_gain_no_less(plain, channel, [], shut, fish)
+
+  // The weeks in `before` aren't enough even together, so no choice can end sooner than `last`.
   late = last_needed(plain, channel, shut, [], most, fish)
+  (before, last) = (shut[..late], shut[late])
   for week in shut[late..] {
     if useful_if_open(plain, channel, [week], fish) == most { return [week] }
   }
 
-  prove every week: Week {
-    if is_shut(plain, channel, week) { shut.has(week) }
-  }
-
-  prove every fewer: List<Week> {
-    if fewer.size < 2 { useful_with(plain, channel, fewer, fish) < most }
-  } by {
-    if not (fewer.size == 1 and shut[late..].has(fewer[0])) {
-      more_weeks_gain_no_less(plain, channel, fewer, shut[..late], fish)
-    }
-  }
-
-  (before, last) = (shut[..late], shut[late])
+  proof no_one_week_will_do(plain, channel, shut, late, most, fish)
   early = last_needed(plain, channel, before, [last], most, fish)
-  proof both_are_needed(
-    plain,
-    channel,
-    before[..=early] + [last],
-    before[..early] + [last],
-    before,
-    before[early],
-    last,
-    fish,
-  )
+  proof pair_will_do(plain, channel, before, early, last, most, fish)
   [before[early], last]
+}
+
+// The weeks in which only the gate stops the fish, in order from the start of the spawning season.
+fn shut_weeks(plain: Floodplain, channel: Id, fish: Fish) -> List<Week> {
+  proved require plain.channels.has(channel)
+  claim every week: Week { result.has(week) == is_shut(plain, channel, week) }
+  claim every other: List<Week> {
+    useful_with(plain, channel, other, fish) <= useful_with(plain, channel, result, fish)
+  } by {
+    more_weeks_gain_no_less(plain, channel, other, result, fish)
+  }
+
+  year = List.filled_by(52, i => week_of_year(fish.spawning.first + i))
+  prove every week: Week {
+    year[running_from(fish.spawning.first, week) - fish.spawning.first] == week
+  }
+
+  year.filter(week => plain.channels[channel].passage(plain.levels, week) == :gate_shut)
 }
 
 // The first position at which the weeks so far, and those that are `given`, reach this area. It's a
@@ -209,25 +185,3 @@ fn useful_if_open(plain: Floodplain, channel: Id, weeks: [Week], fish: Fish) -> 
 }
 
 fn opening(weeks: [Week]) -> Work { :open_gate(spans_of(weeks)) }
-
-proof fn gain_is_the_added_area(plain: Floodplain, channel: Id, spans: List<Span>, fish: Fish) {
-  require plain.channels.has(channel)
-  claim if gain(plain, [Proposal { channel, work: :open_gate(spans) }], fish) returns gained {
-    gained.area
-      == useful_with(plain, channel, weeks_in(spans), fish) - useful_with(plain, channel, [], fish)
-  }
-
-  is_as_surveyed(plain, channel, [], plain, fish)
-  if carry_out(plain, [Proposal { channel, work: :open_gate(spans) }]) returns opened {
-    prove every week: Week {
-      opened.channels[channel].is_gate_open(week)
-        == (plain.channels[channel].is_gate_open(week) or weeks_in(spans).has(week))
-    }
-
-    prove every id, before in plain.channels {
-      opened.channels[id].passable_at == before.passable_at
-    }
-
-    is_as_surveyed(plain, channel, weeks_in(spans), opened, fish)
-  }
-}

@@ -7,7 +7,7 @@ import ./fates { can_be_used, is_round_trip, total_useful }
 import ./fish { Fish }
 import ./floodplain { Floodplain, Hectares, Id }
 import ./reach { can_cross, can_reach, can_set_out, can_still_reach, can_wait }
-import ./routes { Arrival, Crossing, Trip, can_be_made, is_allowed, leads_to }
+import ./routes { Arrival, Crossing, Trip, can_be_made, leads_to }
 
 // The channel is deep enough in this week, so only its gate keeps the fish from crossing.
 pub spec fn is_shut(plain: Floodplain, channel: Id, week: Week) -> Bool {
@@ -15,7 +15,7 @@ pub spec fn is_shut(plain: Floodplain, channel: Id, week: Week) -> Bool {
 }
 
 // `opened` differs from `plain` just in that this gate is open in these weeks too.
-pub spec fn is_opened(plain: Floodplain, channel: Id, weeks: [Week], opened: Floodplain) -> Bool {
+spec fn is_opened(plain: Floodplain, channel: Id, weeks: [Week], opened: Floodplain) -> Bool {
   gate = plain.channels.get(channel) else return false
   identical(opened.waters, plain.waters)
     and (every crossing: Crossing {
@@ -31,7 +31,7 @@ pub spec fn is_opened(plain: Floodplain, channel: Id, weeks: [Week], opened: Flo
 }
 
 // This is one of the extra weeks, and fish on this trip could use it.
-pub spec fn is_extra(
+spec fn is_extra(
   plain: Floodplain,
   channel: Id,
   weeks: [Week],
@@ -44,19 +44,19 @@ pub spec fn is_extra(
     and week <= trip.last
 }
 
-pub spec fn is_at_gate(plain: Floodplain, channel: Id, trip: Trip, week: RunningWeek) -> Bool {
+spec fn is_at_gate(plain: Floodplain, channel: Id, trip: Trip, week: RunningWeek) -> Bool {
   gate = plain.channels.get(channel) else return false
   can_reach(plain, trip, gate.from, week) or can_reach(plain, trip, gate.to, week)
 }
 
 // The rest of the trip, for fish that are on both sides of the gate in this week.
-pub spec fn onward(plain: Floodplain, channel: Id, trip: Trip, week: RunningWeek) -> Trip {
+spec fn onward(plain: Floodplain, channel: Id, trip: Trip, week: RunningWeek) -> Trip {
   gate = plain.channels.get(channel) else return trip
   Trip { starts: [gate.from, gate.to], first: week, last: trip.last, season: trip.season }
 }
 
 // Fish that cross the gate in the week `crossed` can be in `place` by `week`.
-pub spec fn goes_through(
+spec fn goes_through(
   plain: Floodplain,
   channel: Id,
   weeks: [Week],
@@ -70,7 +70,8 @@ pub spec fn goes_through(
     and can_reach(plain, onward(plain, channel, trip, crossed), place, week)
 }
 
-pub spec fn can_reach_with(
+// Fish can be in `place` by `week`, with one crossing in an extra week or with none.
+spec fn can_reach_with(
   plain: Floodplain,
   channel: Id,
   weeks: [Week],
@@ -191,7 +192,7 @@ proof fn join_at_gate(
 
 // Adults can be in the wetland by the week `spawned`, and their young in the river by the week
 // `home`.
-pub spec fn is_round_trip_with(
+spec fn is_round_trip_with(
   plain: Floodplain,
   channel: Id,
   weeks: [Week],
@@ -207,7 +208,7 @@ pub spec fn is_round_trip_with(
     and can_reach_with(plain, channel, weeks, trip_home, river, home)
 }
 
-pub spec fn can_be_used_with(
+spec fn can_be_used_with(
   plain: Floodplain,
   channel: Id,
   weeks: [Week],
@@ -219,6 +220,7 @@ pub spec fn can_be_used_with(
   }
 }
 
+// The area that the fish could use if the gate were open in these weeks too.
 pub spec fn useful_with(plain: Floodplain, channel: Id, weeks: [Week], fish: Fish) -> Hectares {
   opaque
   plain.waters.entry_list()
@@ -290,7 +292,7 @@ pub proof fn is_as_surveyed(
 }
 
 // The first of the extra weeks in which adults are at the gate.
-pub spec fn adults_week(plain: Floodplain, channel: Id, weeks: [Week], fish: Fish) -> RunningWeek? {
+spec fn week_in(plain: Floodplain, channel: Id, weeks: [Week], fish: Fish) -> RunningWeek? {
   trip = fish.trip_in(plain)
   range_list(1, 105).first_where(
     week => is_extra(plain, channel, weeks, trip, week) and is_at_gate(plain, channel, trip, week)
@@ -298,7 +300,7 @@ pub spec fn adults_week(plain: Floodplain, channel: Id, weeks: [Week], fish: Fis
 }
 
 // The last of the extra weeks after which young can get home from the gate.
-pub spec fn youngs_week(plain: Floodplain, channel: Id, weeks: [Week], fish: Fish) -> RunningWeek? {
+spec fn week_out(plain: Floodplain, channel: Id, weeks: [Week], fish: Fish) -> RunningWeek? {
   range_list(1, 105).last_where(week => leads_home(plain, channel, weeks, fish, week))
 }
 
@@ -323,20 +325,20 @@ spec fn keeps(kept: [Week], needed: RunningWeek?) -> Bool {
 
 // Of any extra weeks, two do all the good. Adults that cross early can wait beyond the gate, and
 // young that are ready early can wait before it.
-proof fn two_weeks_are_enough(
+pub proof fn two_weeks_are_enough(
   plain: Floodplain,
   channel: Id,
   weeks: [Week],
   kept: [Week],
   fish: Fish,
 ) {
-  claim if keeps(kept, adults_week(plain, channel, weeks, fish))
-      and keeps(kept, youngs_week(plain, channel, weeks, fish)) {
+  claim if keeps(kept, week_in(plain, channel, weeks, fish))
+      and keeps(kept, week_out(plain, channel, weeks, fish)) {
     useful_with(plain, channel, weeks, fish) <= useful_with(plain, channel, kept, fish)
   }
 
-  if not keeps(kept, adults_week(plain, channel, weeks, fish)) { return }
-  if not keeps(kept, youngs_week(plain, channel, weeks, fish)) { return }
+  if not keeps(kept, week_in(plain, channel, weeks, fish)) { return }
+  if not keeps(kept, week_out(plain, channel, weeks, fish)) { return }
   prove every wetland: Id, spawned: RunningWeek, river: Id, home: RunningWeek {
     if is_round_trip_with(plain, channel, weeks, fish, wetland, spawned, river, home) {
       can_be_used_with(plain, channel, kept, fish, wetland)
@@ -363,19 +365,19 @@ proof fn adults_can_cross_first(
   wetland: Id,
   spawned: RunningWeek,
 ) {
-  require keeps(kept, adults_week(plain, channel, weeks, fish))
+  require keeps(kept, week_in(plain, channel, weeks, fish))
   require can_reach_with(plain, channel, weeks, fish.trip_in(plain), wetland, spawned)
   claim can_reach_with(plain, channel, kept, fish.trip_in(plain), wetland, spawned)
 
   trip = fish.trip_in(plain)
   prove every crossed: RunningWeek {
     if goes_through(plain, channel, weeks, trip, crossed, wetland, spawned) {
-      adults_week(plain, channel, weeks, fish) is some(first)
+      week_in(plain, channel, weeks, fish) is some(first)
         and goes_through(plain, channel, kept, trip, first, wetland, spawned)
     }
   } by {
     prove range_list(1, 105)[crossed - 1] == crossed
-    if adults_week(plain, channel, weeks, fish) is some(first) {
+    if week_in(plain, channel, weeks, fish) is some(first) {
       can_still_reach(
         plain,
         onward(plain, channel, trip, crossed),
@@ -398,7 +400,7 @@ proof fn young_can_cross_last(
   river: Id,
   home: RunningWeek,
 ) {
-  require keeps(kept, youngs_week(plain, channel, weeks, fish))
+  require keeps(kept, week_out(plain, channel, weeks, fish))
   require trip.last == fish.last_week() and trip.season == fish.returning
   require plain.is_river(river) and can_reach_with(plain, channel, weeks, trip, river, home)
   claim any other: Id, week: RunningWeek {
@@ -407,19 +409,18 @@ proof fn young_can_cross_last(
 
   prove every crossed: RunningWeek {
     if goes_through(plain, channel, weeks, trip, crossed, river, home) {
-      youngs_week(plain, channel, weeks, fish) is some(last)
-        and is_at_gate(plain, channel, trip, last)
+      week_out(plain, channel, weeks, fish) is some(last) and is_at_gate(plain, channel, trip, last)
     }
   } by {
     prove range_list(1, 105)[crossed - 1] == crossed
       and leads_home(plain, channel, weeks, fish, crossed)
-    if youngs_week(plain, channel, weeks, fish) is some(last) {
+    if week_out(plain, channel, weeks, fish) is some(last) {
       can_wait(plain, trip, plain.channels[channel].from, crossed, last)
       can_wait(plain, trip, plain.channels[channel].to, crossed, last)
     }
   }
 
-  if youngs_week(plain, channel, weeks, fish) is some(last)
+  if week_out(plain, channel, weeks, fish) is some(last)
       and is_at_gate(plain, channel, trip, last) {
     prove any other: Id, week: RunningWeek {
       plain.is_river(other) and goes_through(plain, channel, kept, trip, last, other, week)
@@ -442,28 +443,4 @@ pub proof fn more_weeks_gain_no_less(
   claim useful_with(plain, channel, weeks, fish) <= useful_with(plain, channel, more, fish)
 
   two_weeks_are_enough(plain, channel, weeks, more, fish)
-}
-
-// If the fish can't do without either of two weeks, they need no others.
-pub proof fn both_are_needed(
-  plain: Floodplain,
-  channel: Id,
-  weeks: [Week],
-  without_first: [Week],
-  without_last: [Week],
-  first: Week,
-  last: Week,
-  fish: Fish,
-) {
-  require first != last
-  require every week in weeks { week == first or without_first.has(week) }
-  require every week in weeks { week == last or without_last.has(week) }
-  require useful_with(plain, channel, without_first, fish)
-    < useful_with(plain, channel, weeks, fish)
-  require useful_with(plain, channel, without_last, fish) < useful_with(plain, channel, weeks, fish)
-  claim useful_with(plain, channel, weeks, fish) <= useful_with(plain, channel, [first, last], fish)
-
-  two_weeks_are_enough(plain, channel, weeks, without_first, fish)
-  two_weeks_are_enough(plain, channel, weeks, without_last, fish)
-  two_weeks_are_enough(plain, channel, weeks, [first, last], fish)
 }
