@@ -22,3 +22,18 @@ test "both are offered if either would do" {
 test "nothing is offered for a channel that already works" {
   expect works_for(canal(0, 1, 5)) == []
 }
+
+test "of equally few weeks, the soonest are counted from the start of the spawning season" {
+  fish = Fish { ..boal, spawning: weeks(50, 3), growing_weeks: 2, returning: weeks(52, 10) }
+  levels = levels_with([(weeks(1, 52), 5)])
+  cases: List<(Span, List<Span>)> = [
+    (weeks(50, 50), [weeks(52, 52)]),
+    (weeks(8, 8), [weeks(50, 50)]),
+    (weeks(20, 20), [weeks(50, 50), weeks(52, 52)]),
+  ]
+
+  for (usual, offered) in cases {
+    ideas = ideas_for(sketch([100], [sluice(0, 1, 5, [usual])], levels), 100, fish)
+    expect ideas.map(idea => idea.proposal.work) == [:open_gate(offered)]
+  }
+}

@@ -3,6 +3,7 @@ import test_tabs { BrowserTab, css, open_tab, wait }
 import ../rules/example { fresh_plan }
 import ../rules/fish { Fish }
 import ../rules/floodplain { Channel, Point, Water }
+import ../rules/plan { Plan }
 import ../rules/sketches { levels_with, sluice, weeks }
 import ./steps { areas, enter }
 
@@ -19,6 +20,13 @@ fn with_dakkhin_khal_open(first: Int, last: Int) -> BrowserTab {
   tab = edit_dakkhin_khal()
   tab.type("Gate opening 1, from", "{first}")
   tab.type("Gate opening 1, to", "{last}")
+  tab
+}
+
+fn open_plan(plan: Plan) -> BrowserTab {
+  tab = open_tab("/")
+  tab.add_file("plan.json", "application/json", json.encode(plan))
+  tab.type(css("input[type=file]"), "plan.json")
   tab
 }
 
@@ -126,8 +134,20 @@ test "the one week may come after New Year" {
     returning: weeks(51, 6),
   })
 
-  tab = open_tab("/")
-  tab.add_file("plan.json", "application/json", json.encode(plan))
-  tab.type(css("input[type=file]"), "plan.json")
-  expect find_ideas(tab, "Khal") == [("Open Khal in week 2", "Gain: +50 ha in Beel.")]
+  expect find_ideas(open_plan(plan), "Khal") == [("Open Khal in week 2", "Gain: +50 ha in Beel.")]
+}
+
+test "each of 40 gates that are always shut gets its two weeks" {
+  var plan = fresh_plan()
+  plan.set_levels(levels_with([(weeks(1, 52), 5)]))
+  for i in 1..=40 {
+    at = Point { x: 200 + i % 8 * 100, y: 50 + i / 8 * 100 }
+    plan.put_water(i + 1, Water { name: "Beel {i}", kind: :wetland(10), at })
+    plan.put_channel(i, Channel { ..sluice(1, i + 1, 4, []), name: "Khal {i}" })
+  }
+
+  expect find_ideas(open_plan(plan), "Khal") == List.filled_by(
+    40,
+    i => ("Open Khal {i + 1} in weeks 23 and 40", "Gain: +10 ha in Beel {i + 1}."),
+  )
 }
