@@ -68,31 +68,38 @@ These hold for every map, year of levels and fish. The claims are in site/src/ru
 - **Proposals** (proposals). They change a channel's level and its gate's weeks just as they ask, and
   never cost a fish a wetland that it could use. A gain is the area of exactly those wetlands that
   become useful, and the warning lists exactly those that are newly reached but strand their young.
+- **A gate's idea** (ideas). A gate gets an idea just if opening it all year would gain something. The
+  idea gains that same area, in at most two weeks, and no fewer weeks would gain as much. Which of
+  several equally short choices is offered is only tested.
 - **The plan** (plan). No edit leaves a channel without two ends, or a proposal without its channel.
   A file or a saved plan is checked for the same when it's read.
 
-The proofs are about calls that return. That the search ends, and doesn't panic, is only tested.
+The proofs are about calls that return. That the searches end, and don't panic, is only tested.
 
 ## What's only tested
 
 - All that the page draws and says, and that it gives the rules the right plan, fish and kind of year.
   Page tests read back the figures, lists and marks for the example, against answers worked out by hand.
-- The search for ideas, the reasons in the table, each week's news, and the drier and wetter years.
+- The ideas for digging, the order of the ideas, the reasons in the table, each week's news, and the
+  drier and wetter years.
 - Reading pasted levels, and the dates in both calendars.
 - Drawing by mouse, finger and keys, Undo, two tabs at once, files, and the layout on a phone.
 
-The outcomes and their weeks are also compared with a slow model, on generated floodplains.
+The outcomes and their weeks are also compared with a slow model, on generated floodplains. So are the
+gates' ideas, for which the model tries every choice of weeks and settles the ties.
 
 ## Limits
 
 The page is in English only, though it gives Bangla months and reads Bangla digits in pasted levels.
 It knows nothing of currents, pools that dry up, costs or crops. With 40 wetlands, 6 fish and 12
 proposals, working out every gain took about a second on a server's processor, and that's done again
-whenever a level, a gate or an area changes.
+whenever a level, a gate or an area changes. With 40 wetlands and 80 gates, finding the ideas took
+from one to four seconds.
 
 ## The code
 
 - site/src/rules has the rules, with no vars or views. Read floodplain, routes and fates first.
+  reach, openings and proofs/ideas are only proofs, of why a gate's idea has the fewest weeks.
 - site/src has the state (document, viewing, editing and drawing) and the map's geometry (shapes).
 - site/src/views has the parts of the page, each beside its styles and tests.
 
