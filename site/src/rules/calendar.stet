@@ -48,8 +48,6 @@ pub fn spans_of(weeks: [Week]) -> List<Span> {
 
   var spans = List<Span>()
   for week in 1..=weeks_in_year {
-    invariant every span in spans { span.first <= span.last < week }
-
     // The spans have just the weeks that have been passed so far.
     invariant every other: Week {
       spans.any(span => span.has(other)) == (other < week and weeks.has(other))

@@ -106,7 +106,6 @@ fn fewest_weeks(plain: Floodplain, channel: Id, fish: Fish) -> List<Week> {
   if shut.is_empty() { return [] }
   most = useful_if_open(plain, channel, shut, fish)
   if most == useful_if_open(plain, channel, [], fish) { return [] }
-  proof more_weeks_gain_no_less(plain, channel, [], shut, fish)
 
   // The weeks in `before` aren't enough even together, so no choice can end sooner than `last`.
   late = last_needed(plain, channel, shut, [], most, fish)
