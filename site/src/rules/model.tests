@@ -2,6 +2,7 @@
 // tries every week in which the adults might spawn, and keeps a plain list of where the fish are.
 import random
 import ./calendar { Span, Week }
+import ./draws { draw_floodplain }
 import ./fates { survey }
 import ./fish { Fish, GrowingWeeks }
 import ./floodplain { Channel, Floodplain, Hectares, Id, Level }
@@ -21,38 +22,84 @@ fn is_open(channel: Channel, plain: Floodplain, week: Int) -> Bool {
     and (not channel.has_gate or channel.gate_open.any(span => is_within(span, week)))
 }
 
-fn swim(plain: Floodplain, week: Int, edit has_fish: List<Bool>) {
-  for _ in 0..has_fish.size {
-    for _, channel in plain.channels {
-      if is_open(channel, plain, week) and (has_fish[channel.from] or has_fish[channel.to]) {
-        has_fish[channel.from] = true
-        has_fish[channel.to] = true
-      }
+fn is_river(plain: Floodplain, place: Id) -> Bool { plain.waters[place].kind is :river(_) }
+
+fn rivers(plain: Floodplain) -> List<Id> {
+  plain.waters.keys().filter(place => is_river(plain, place))
+}
+
+fn wetlands(plain: Floodplain) -> List<Id> {
+  plain.waters.keys().filter(place => plain.waters[place].kind is :wetland(_))
+}
+
+fn area_in(plain: Floodplain, places: [Id]) -> Hectares {
+  places.sum(place => if plain.waters[place].kind is :wetland(area) { area } else { 0 })
+}
+
+fn swim(plain: Floodplain, week: Int, edit with_fish: List<Id>) {
+  open = plain.channels.values().filter(channel => is_open(channel, plain, week))
+  for _ in 0..open.size {
+    for channel in open {
+      if with_fish.has(channel.from) == with_fish.has(channel.to) { continue }
+      with_fish.push(if with_fish.has(channel.from) { channel.to } else { channel.from })
     }
   }
 }
 
-fn week_home(plain: Floodplain, fish: Fish, wetland: Int, spawned: Int) -> Int? {
-  var has_young = List.filled_by(4, place => place == wetland)
+fn week_home(plain: Floodplain, fish: Fish, wetland: Id, spawned: Int) -> Int? {
+  var with_young: List<Id> = [wetland]
   for week in spawned + fish.growing_weeks..fish.spawning.first + 52 {
-    if is_within(fish.returning, week) { swim(plain, week, edit has_young) }
-    if has_young[0] { return week }
+    if is_within(fish.returning, week) { swim(plain, week, edit with_young) }
+    if with_young.any(place => is_river(plain, place)) { return week }
   }
 
   none
 }
 
 // The first week in which adults are in the wetland, and the first in which any young are home.
-fn first_weeks(plain: Floodplain, fish: Fish, wetland: Int) -> (Int?, Int?) {
-  var has_adults: List<Bool> = [true, false, false, false]
-  var spawned = List<Int>()
+fn first_weeks(plain: Floodplain, fish: Fish, wetland: Id) -> (Int?, Int?) {
+  var with_adults = rivers(plain), spawned = List<Int>()
   for week in fish.spawning.first..fish.spawning.first + 52 {
     if not is_within(fish.spawning, week) { break }
-    swim(plain, week, edit has_adults)
-    if has_adults[wetland] { spawned.push(week) }
+    swim(plain, week, edit with_adults)
+    if with_adults.has(wetland) { spawned.push(week) }
   }
 
   (spawned.first(), spawned.filter_map(week => week_home(plain, fish, wetland, week)).min())
+}
+
+// The wetlands that have each outcome.
+data Outcomes { useful: List<Id> = [], stranded: List<Id> = [], unreached: List<Id> = [] }
+
+fn outcomes(plain: Floodplain, fish: Fish) -> Outcomes {
+  var all = Outcomes {}
+  for wetland in wetlands(plain) {
+    match first_weeks(plain, fish, wetland) {
+      (_, some(_)) => all.useful.push(wetland)
+      (some(_), none) => all.stranded.push(wetland)
+      (none, none) => all.unreached.push(wetland)
+    }
+  }
+
+  all
+}
+
+fn check_survey(plain: Floodplain, fish: Fish) {
+  found = survey(plain, fish)
+  expect found.fates.keys() == wetlands(plain)
+  for wetland, fate in found.fates {
+    reported: (Int?, Int?) = match fate {
+      :unreached => (none, none)
+      :stranded(way_in) => (way_in.week, none)
+      :useful(way_in, way_home) => (way_in.week, way_home.week)
+    }
+
+    expect reported == first_weeks(plain, fish, wetland)
+  }
+
+  all = outcomes(plain, fish)
+  expect [found.useful, found.stranded, found.unreached]
+    == [all.useful, all.stranded, all.unreached].map(places => area_in(plain, places))
 }
 
 fn metres(height: Height) -> Level { Level.units(100 * height) }
@@ -77,24 +124,20 @@ test "the survey agrees with the model" (
 ) {
   levels = levels_with(floods.map(((span, height)) => (span, metres(height))))
   plain = sketch([1, 2, 4], links.map(channel_for), levels)
-  fish = Fish { name: "Fish", spawning, growing_weeks, returning }
-  for wetland, fate in survey(plain, fish).fates {
-    found: (Int?, Int?) = match fate {
-      :unreached => (none, none)
-      :stranded(way_in) => (way_in.week, none)
-      :useful(way_in, way_home) => (way_in.week, way_home.week)
-    }
+  check_survey(plain, Fish { name: "Fish", spawning, growing_weeks, returning })
+}
 
-    expect found == first_weeks(plain, fish, wetland)
+test "the survey agrees with the model among several rivers and junctions" (seed: u64) {
+  for offset in 0..10 {
+    drawn = draw_floodplain(seed +% u64(offset), flood_count: [7, 26][offset % 2])
+    check_survey(drawn.plain, drawn.fish)
   }
 }
 
 fn useful_with(plain: Floodplain, id: Id, extra: [Week], fish: Fish) -> Hectares {
   var opened = copy plain
   for week in extra { opened.channels[id].gate_open.push(weeks(week, week)) }
-  [1, 2, 3]
-    .filter(wetland => first_weeks(opened, fish, wetland).1 is not none)
-    .sum(wetland => plain.waters[wetland].area())
+  area_in(plain, outcomes(opened, fish).useful)
 }
 
 // Tries every choice of the floods, of any size. No channel is passable in any other week.
@@ -141,8 +184,7 @@ fn draw_year(seed: u64) -> (Floodplain, List<Week>, Fish) {
   (sketch([1, 2, 4], channels, levels), floods, fish)
 }
 
-fn check_gates(seed: u64) {
-  (plain, floods, fish) = draw_year(seed)
+fn check_gates(plain: Floodplain, floods: [Week], fish: Fish) {
   for id in plain.channels.keys() {
     var offered = List<Week>()
     for idea in ideas_for(plain, id, fish) {
@@ -161,5 +203,23 @@ fn check_gates(seed: u64) {
 
 // Few years offer a choice between one week and two, so each run draws many.
 test "a gate's idea is the best of every choice of weeks" (seed: u64) {
-  for offset in 0..20 { check_gates(seed +% u64(offset)) }
+  for offset in 0..20 {
+    (plain, floods, fish) = draw_year(seed +% u64(offset))
+    check_gates(plain, floods, fish)
+  }
+}
+
+test "a gate's idea is the best among several rivers and junctions too" (seed: u64) {
+  drawn = draw_floodplain(seed)
+  check_gates(drawn.plain, drawn.floods, drawn.fish)
+}
+
+// The comparisons would say little if the drawn fish seldom got anywhere, or always did.
+test "each outcome is common in the drawn floodplains" {
+  all = List
+    .filled_by(100, seed => draw_floodplain(u64(seed)))
+    .map(drawn => outcomes(drawn.plain, drawn.fish))
+  expect all.count(each => not each.useful.is_empty()) >= 30
+  expect all.count(each => not each.stranded.is_empty()) >= 30
+  expect all.count(each => not each.unreached.is_empty()) >= 30
 }

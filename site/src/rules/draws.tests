@@ -1,0 +1,60 @@
+// Floodplains that are drawn from a seed, with several rivers, junctions, loops and dead ends.
+import random
+import ./calendar { Week }
+import ./fish { Fish }
+import ./floodplain { Area, Channel, Floodplain, Id, Kind, Level, Point, Water }
+import ./sketches { canal, levels_with, sluice, weeks }
+
+// No channel is passable outside the weeks of flood, unless it's dug out.
+pub data Drawn { plain: Floodplain, floods: List<Week>, fish: Fish }
+
+// The levels are centimetres apart, so that a test can try every one.
+pub fn above_low_water(centimetres: Int) -> Level { Level.units(100 + centimetres) }
+
+pub fn draw_floodplain(seed: u64, flood_count: Int = 7) -> Drawn {
+  var rng = random.new(seed)
+  (start, gap) = (rng.below(52), 1 + rng.below(52 / flood_count))
+  floods: List<Week> = List.filled_by(flood_count, i => (start + i * gap) % 52 + 1)
+  levels = levels_with(floods.map(week => (weeks(week, week), above_low_water(1 + rng.below(9)))))
+  waters = draw_waters(edit rng)
+  channels = draw_channels(edit rng, waters.keys(), floods)
+  fish = Fish {
+    name: "Fish",
+    spawning: weeks(floods[0], floods[rng.below(flood_count)]),
+    growing_weeks: gap * (1 + rng.below(3)),
+    returning: weeks(floods[rng.below(flood_count)], floods[flood_count - 1 - rng.below(3)]),
+  }
+
+  Drawn { plain: Floodplain { waters, channels, levels }, floods, fish }
+}
+
+// No two choices of wetlands have the same area, and neither kinds nor ids come in any order.
+fn draw_waters(edit rng: random.Rng) -> Map<Id, Water> {
+  var kinds = List.filled(1 + rng.below(3), Kind.river(:east_west))
+  kinds.append(List.filled(rng.below(3), Kind.junction))
+  for i in 0..3 + rng.below(4) { kinds.push(:wetland(Area.units(125 << i))) }
+  var ids = List.filled_by(20, i => i)
+  rng.shuffle(edit kinds)
+  rng.shuffle(edit ids)
+
+  var waters = Map<Id, Water>()
+  for i, kind in kinds {
+    waters[ids[i]] = Water { name: "Water {ids[i]}", kind, at: Point { x: 80 * i, y: 50 * i } }
+  }
+
+  waters
+}
+
+fn draw_channels(edit rng: random.Rng, places: [Id], floods: [Week]) -> Map<Id, Channel> {
+  var channels = Map<Id, Channel>()
+  for id in reverse 0..places.size + rng.below(4) {
+    near = rng.below(places.size)
+    far = (near + 1 + rng.below(places.size - 1)) % places.size
+    (from, to, level) = (places[near], places[far], above_low_water(1 + rng.below(10)))
+    usual = floods.filter(_ => rng.below(4) == 0).map(week => weeks(week, week))
+    channel = if rng.below(2) == 0 { canal(from, to, level) } else { sluice(from, to, level, usual) }
+    channels[id] = Channel { ..channel, name: "Khal {id}" }
+  }
+
+  channels
+}
