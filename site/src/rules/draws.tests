@@ -3,6 +3,7 @@ import random
 import ./calendar { Week }
 import ./fish { Fish }
 import ./floodplain { Area, Channel, Floodplain, Id, Kind, Level, Point, Water }
+import ./proposals { Proposal, Work }
 import ./sketches { canal, levels_with, sluice, weeks }
 
 // No channel is passable outside the weeks of flood, unless it's dug out.
@@ -52,9 +53,31 @@ fn draw_channels(edit rng: random.Rng, places: [Id], floods: [Week]) -> Map<Id, 
     far = (near + 1 + rng.below(places.size - 1)) % places.size
     (from, to, level) = (places[near], places[far], above_low_water(1 + rng.below(10)))
     usual = floods.filter(_ => rng.below(4) == 0).map(week => weeks(week, week))
-    channel = if rng.below(2) == 0 { canal(from, to, level) } else { sluice(from, to, level, usual) }
+    channel = if rng.below(2) == 0 {
+      canal(from, to, level)
+    } else {
+      sluice(from, to, level, usual)
+    }
+
     channels[id] = Channel { ..channel, name: "Khal {id}" }
   }
 
   channels
+}
+
+// Some of these do nothing, such as digging to a higher level, and some share a channel.
+pub fn draw_proposals(seed: u64, drawn: Drawn) -> List<Proposal> {
+  var rng = random.new(~seed), proposals = List<Proposal>()
+  for _ in 0..2 + rng.below(4) {
+    work: Work = if rng.below(2) == 0 {
+      :dig(above_low_water(rng.below(7)))
+    } else {
+      :open_gate(drawn.floods.filter(_ => rng.below(2) == 0).map(week => weeks(week, week)))
+    }
+
+    channel = rng.below(drawn.plain.channels.size)
+    proposals.push(Proposal { channel, work, is_ticked: rng.below(2) == 0 })
+  }
+
+  proposals
 }

@@ -1,12 +1,14 @@
-// Compares the survey and the ideas with a slow model that shares none of their code. The model
-// tries every week in which the adults might spawn, and keeps a plain list of where the fish are.
+// Compares the survey, the gains and the ideas with a slow model that shares none of their code.
+// The model tries every week in which the adults might spawn, and keeps a plain list of where the
+// fish are.
 import random
 import ./calendar { Span, Week }
-import ./draws { draw_floodplain }
+import ./draws { above_low_water, draw_floodplain, draw_proposals }
 import ./fates { survey }
 import ./fish { Fish, GrowingWeeks }
 import ./floodplain { Channel, Floodplain, Hectares, Id, Level }
-import ./ideas { ideas_for }
+import ./ideas { Idea, ideas_for }
+import ./proposals { Gain, Proposal, gain }
 import ./sketches { canal, levels_with, sketch, sluice, weeks }
 
 type Place = Int where 0 <= it <= 3
@@ -134,6 +136,55 @@ test "the survey agrees with the model among several rivers and junctions" (seed
   }
 }
 
+fn changed_by(plain: Floodplain, proposals: [Proposal]) -> Floodplain {
+  var changed = copy plain
+  for proposal in proposals {
+    edit channel = changed.channels[proposal.channel]
+    match proposal.work {
+      :dig(level) => if level < channel.passable_at { channel.passable_at = level }
+      :open_gate(spans) => channel.gate_open.extend(spans)
+    }
+  }
+
+  changed
+}
+
+fn gain_from(plain: Floodplain, proposals: [Proposal], fish: Fish) -> Gain {
+  (was, now) = (outcomes(plain, fish), outcomes(changed_by(plain, proposals), fish))
+  won = now.useful.filter(wetland => not was.useful.has(wetland))
+  traps = now.stranded.filter(wetland => was.unreached.has(wetland))
+  Gain { won, area: area_in(plain, won), traps, trap_area: area_in(plain, traps) }
+}
+
+// Only about one draw in fourteen makes a trap, so each run has several.
+test "a gain agrees with the model" (seed: u64) {
+  for offset in 0..5 {
+    drawn = draw_floodplain(seed +% u64(offset))
+    proposals = draw_proposals(seed +% u64(offset), drawn)
+    expect gain(drawn.plain, proposals, drawn.fish) == gain_from(drawn.plain, proposals, drawn.fish)
+  }
+}
+
+// Tries every centimetre, from the channel's own level down to below the lowest water.
+fn best_digging(plain: Floodplain, channel: Id, fish: Fish) -> Idea? {
+  var best: Idea? = none
+  for centimetres in reverse -2..=10 {
+    proposal = Proposal { channel, work: :dig(above_low_water(centimetres)) }
+    gained = gain_from(plain, [proposal], fish)
+    if gained.area > (best?.gained.area else 0) { best = Idea { proposal, gained } }
+  }
+
+  best
+}
+
+test "an idea for digging is the best of every level" (seed: u64) {
+  drawn = draw_floodplain(seed)
+  for id in drawn.plain.channels.keys() {
+    offered = ideas_for(drawn.plain, id, drawn.fish).filter(idea => idea.proposal.work is :dig(_))
+    expect offered.size <= 1 and offered.first() == best_digging(drawn.plain, id, drawn.fish)
+  }
+}
+
 fn useful_with(plain: Floodplain, id: Id, extra: [Week], fish: Fish) -> Hectares {
   var opened = copy plain
   for week in extra { opened.channels[id].gate_open.push(weeks(week, week)) }
@@ -222,4 +273,19 @@ test "each outcome is common in the drawn floodplains" {
   expect all.count(each => not each.useful.is_empty()) >= 30
   expect all.count(each => not each.stranded.is_empty()) >= 30
   expect all.count(each => not each.unreached.is_empty()) >= 30
+}
+
+test "gains, traps and ideas for digging turn up in them too" {
+  var gains = 0, traps = 0, digs = 0
+  for seed in 0..100 {
+    drawn = draw_floodplain(u64(seed))
+    gained = gain_from(drawn.plain, draw_proposals(u64(seed), drawn), drawn.fish)
+    if gained.area > 0 { gains += 1 }
+    if gained.trap_area > 0 { traps += 1 }
+    if drawn.plain.channels.any((id, _) => best_digging(drawn.plain, id, drawn.fish) is not none) {
+      digs += 1
+    }
+  }
+
+  expect gains >= 10 and traps >= 5 and digs >= 30
 }
