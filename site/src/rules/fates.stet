@@ -98,6 +98,18 @@ pub spec fn total_useful(plain: Floodplain, fish: Fish) -> Hectares {
   plain.waters.entry_list().sum(entry => useful_area(plain, fish, entry.key, entry.value))
 }
 
+pub spec fn is_trap(plain: Floodplain, fish: Fish, wetland: Id) -> Bool {
+  can_be_reached(plain, fish, wetland) and not can_be_used(plain, fish, wetland)
+}
+
+pub spec fn stranded_area(plain: Floodplain, fish: Fish, id: Id, water: Water) -> Hectares {
+  if is_trap(plain, fish, id) { water.area() } else { 0 }
+}
+
+pub spec fn total_stranded(plain: Floodplain, fish: Fish) -> Hectares {
+  plain.waters.entry_list().sum(entry => stranded_area(plain, fish, entry.key, entry.value))
+}
+
 spec fn unreached_area(plain: Floodplain, fish: Fish, id: Id, water: Water) -> Hectares {
   if can_be_reached(plain, fish, id) { 0 } else { water.area() }
 }
@@ -111,13 +123,17 @@ pub data Survey {
 }
 
 pub fn survey(plain: Floodplain, fish: Fish) -> Survey {
+  claim are_first_arrivals(plain, fish.trip_in(plain), result.adults)
   claim every id, water in plain.waters { result.fates.has(id) == water.is_wetland() }
+  claim every id, _ in result.fates { plain.waters.has(id) }
   claim every id, fate in result.fates { is_true_fate(plain, fish, id, fate) }
   claim every id, fate in result.fates { is_quickest(plain, fish, id, fate) }
 
   // The third rule: a wetland's area is counted once, however many channels reach it.
   claim result.useful
     == plain.waters.entry_list().sum(entry => useful_area(plain, fish, entry.key, entry.value))
+  claim result.stranded
+    == plain.waters.entry_list().sum(entry => stranded_area(plain, fish, entry.key, entry.value))
   claim result.unreached
     == plain.waters.entry_list().sum(entry => unreached_area(plain, fish, entry.key, entry.value))
   claim result.useful + result.stranded + result.unreached == plain.wetland_area()

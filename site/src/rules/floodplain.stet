@@ -32,6 +32,9 @@ pub fn Water.is_wetland(self) -> Bool { @kind is :wetland(_) }
 
 // The area in which fish can spawn.
 pub fn Water.area(self) -> Hectares {
+  claim (result > 0) == @is_wetland()
+  claim if @is_wetland() { @kind is :wetland(area) and result == area } else { result == 0 }
+
   if @kind is :wetland(area) { area } else { 0 }
 }
 
@@ -84,6 +87,8 @@ pub fn Floodplain.wetland_area(self) -> Hectares {
 
 // A water body that's listed twice is still counted once.
 pub fn Floodplain.area_of(self, ids: [Id]) -> Hectares {
+  claim (result > 0) == (any id, water in @waters { ids.has(id) and water.is_wetland() })
+
   @waters.entry_list().sum(entry => if ids.has(entry.key) { entry.value.area() } else { 0 })
 }
 

@@ -2,11 +2,14 @@
 import json { Json }
 import ./calendar { Span, Week }
 import ./fates {
-  can_be_reached, can_be_used, is_round_trip, still_gets_home, survey, total_useful, useful_area,
+  can_be_reached, can_be_used, is_round_trip, still_gets_home, stranded_area, survey,
+  total_stranded, total_useful, useful_area,
 }
 import ./fish { Fish }
 import ./floodplain { Channel, Floodplain, Hectares, Id, Level, Water }
 import ./routes { Arrival, is_as_open, still_leads }
+
+part proofs/proposals
 
 // Digging makes a channel passable at a lower river level. A gate's weeks are added to its usual
 // ones.
@@ -87,15 +90,29 @@ pub fn gain(plain: Floodplain, proposals: [Proposal], fish: Fish) -> Gain {
         and not can_be_reached(plain, fish, id))
   }
 
+  // The page names each of these, and shows a figure just if there's one to name.
+  claim every id in result.won + result.traps { plain.waters.has(id) }
+  claim result.won.all_distinct(id => id) and result.traps.all_distinct(id => id)
+  claim (result.area > 0) == not result.won.is_empty()
+  claim (result.trap_area > 0) == not result.traps.is_empty()
+
   claim result.area == plain.waters.entry_list()
     .sum(entry => if result.won.has(entry.key) { entry.value.area() } else { 0 })
+  claim result.trap_area == plain.waters.entry_list()
+    .sum(entry => if result.traps.has(entry.key) { entry.value.area() } else { 0 })
   claim carry_out(plain, proposals) returns _
   claim result.area == total_useful(after, fish) - total_useful(plain, fish)
+
+  // The warning never understates how much more wetland would strand its young.
+  claim result.trap_area >= total_stranded(after, fish) - total_stranded(plain, fish)
 
   was = survey(plain, fish).fates
   now = survey(carry_out(plain, proposals), fish).fates
   won = now.keys().filter(id => now[id] is :useful(_, _) and was[id] is not :useful(_, _))
   traps = now.keys().filter(id => now[id] is :stranded(_) and was[id] is :unreached)
+  prove now.keys().all_distinct(id => id)
+  prove won.all_distinct(id => id)
+  prove traps.all_distinct(id => id)
   prove every id: Id {
     if can_be_used(plain, fish, id) { can_be_used(after, fish, id) }
   } by {
@@ -103,29 +120,16 @@ pub fn gain(plain: Floodplain, proposals: [Proposal], fish: Fish) -> Gain {
   }
 
   proof areas_add_up(plain.waters.entry_list(), plain, after, fish, won)
+  proof traps_add_up(plain.waters.entry_list(), plain, after, fish, traps)
+  prove if won.size > 0 {
+    plain.waters.has(won[0]) and plain.waters[won[0]].is_wetland()
+  }
+
+  prove if traps.size > 0 {
+    plain.waters.has(traps[0]) and plain.waters[traps[0]].is_wetland()
+  }
+
   Gain { won, area: plain.area_of(won), traps, trap_area: plain.area_of(traps) }
-}
-
-proof fn areas_add_up(
-  waters: [MapEntry<Id, Water>],
-  plain: Floodplain,
-  after: Floodplain,
-  fish: Fish,
-  won: [Id],
-) {
-  require every entry in waters {
-    (if won.has(entry.key) { entry.value.area() } else { 0 })
-      == useful_area(after, fish, entry.key, entry.value)
-        - useful_area(plain, fish, entry.key, entry.value)
-  }
-
-  claim waters.sum(entry => if won.has(entry.key) { entry.value.area() } else { 0 })
-    == waters.sum(entry => useful_area(after, fish, entry.key, entry.value))
-      - waters.sum(entry => useful_area(plain, fish, entry.key, entry.value))
-
-  if not waters.is_empty() {
-    areas_add_up(waters[..waters.size - 1], plain, after, fish, won)
-  }
 }
 
 // No digging and no opening of gates ever costs the fish a wetland that they could use before.

@@ -1,0 +1,46 @@
+// The lemmas that add up a gain's areas, one water body at a time.
+part of proposals
+
+proof fn areas_add_up(
+  waters: [MapEntry<Id, Water>],
+  plain: Floodplain,
+  after: Floodplain,
+  fish: Fish,
+  won: [Id],
+) {
+  require every entry in waters {
+    (if won.has(entry.key) { entry.value.area() } else { 0 })
+      == useful_area(after, fish, entry.key, entry.value)
+        - useful_area(plain, fish, entry.key, entry.value)
+  }
+
+  claim waters.sum(entry => if won.has(entry.key) { entry.value.area() } else { 0 })
+    == waters.sum(entry => useful_area(after, fish, entry.key, entry.value))
+      - waters.sum(entry => useful_area(plain, fish, entry.key, entry.value))
+
+  if not waters.is_empty() {
+    areas_add_up(waters[..waters.size - 1], plain, after, fish, won)
+  }
+}
+
+proof fn traps_add_up(
+  waters: [MapEntry<Id, Water>],
+  plain: Floodplain,
+  after: Floodplain,
+  fish: Fish,
+  traps: [Id],
+) {
+  require every entry in waters {
+    (if traps.has(entry.key) { entry.value.area() } else { 0 })
+      >= stranded_area(after, fish, entry.key, entry.value)
+        - stranded_area(plain, fish, entry.key, entry.value)
+  }
+
+  claim waters.sum(entry => if traps.has(entry.key) { entry.value.area() } else { 0 })
+    >= waters.sum(entry => stranded_area(after, fish, entry.key, entry.value))
+      - waters.sum(entry => stranded_area(plain, fish, entry.key, entry.value))
+
+  if not waters.is_empty() {
+    traps_add_up(waters[..waters.size - 1], plain, after, fish, traps)
+  }
+}
