@@ -87,7 +87,9 @@ fn find_way_home(plain: Floodplain, fish: Fish, wetland: Id, spawned: RunningWee
   }
 
   found = arrivals(plain, try fish.trip_home(wetland, spawned))
-  plain.rivers().filter_map(river => found.get(river)).min_by(way => way.week)
+
+  // Of two rivers that are reached in the same week, one may lie on the way to the other.
+  plain.rivers().filter_map(river => found.get(river)).min_by(way => (way.week, way.route.size))
 }
 
 pub spec fn useful_area(plain: Floodplain, fish: Fish, id: Id, water: Water) -> Hectares {

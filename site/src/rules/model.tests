@@ -97,6 +97,9 @@ fn check_survey(plain: Floodplain, fish: Fish) {
     }
 
     expect reported == first_weeks(plain, fish, wetland)
+    if fate is :useful(_, way_home) {
+      expect not way_home.route.any(crossing => is_river(plain, crossing.from))
+    }
   }
 
   all = outcomes(plain, fish)

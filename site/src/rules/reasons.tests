@@ -26,6 +26,12 @@ test "a channel that leads away from the river isn't blamed for a stranding" {
     == "Canal 0-1 needs 8.0 m, but the river is 5.0 m at most when the young would leave."
 }
 
+test "the young are home in the first river that they come to" {
+  var plain = sketch([1, 1], [canal(0, 2, 5), canal(2, 1, 5)], levels_with([(weeks(20, 45), 5)]))
+  plain.waters[2].kind = :river(:east_west)
+  expect explain(plain, boal, survey(plain, boal), 1) == "In by Canal 2-1. Home by Canal 2-1."
+}
+
 test "every fate has a reason" (first: Span, second: Span, third: Span, fish: Fish) {
   channels = [sluice(0, 2, 1, [first]), sluice(2, 1, 5, [second]), sluice(1, 0, 8, [third])]
   expect not reason(channels, fish: fish).is_empty()
