@@ -19,6 +19,25 @@ pub proof fn can_wait(plain: Floodplain, trip: Trip, place: Id, week: Int, later
   }
 }
 
+// Fish that follow a route can be at each place that it has come to by `now`.
+pub proof fn passes_through(
+  plain: Floodplain,
+  trip: Trip,
+  route: [Crossing],
+  place: Id,
+  week: Int,
+  now: Int,
+) {
+  require leads_to(plain, trip, route, place, week)
+  claim every crossing in route {
+    if crossing.week <= now { can_reach(plain, trip, crossing.to, now) }
+  }
+
+  last = route.last() else return
+  passes_through(plain, trip, route[..route.size - 1], last.from, last.week, now)
+  prove if last.week <= now { leads_to(plain, trip, route, last.to, now) }
+}
+
 // Fish can still get there if more channels are open, or they set out earlier.
 pub proof fn can_still_reach(
   plain: Floodplain,
