@@ -124,11 +124,16 @@ pub data Survey {
   unreached: Hectares,
 }
 
+// The routes and the fates are those of this fish in this floodplain.
+pub spec fn is_survey_of(plain: Floodplain, fish: Fish, found: Survey) -> Bool {
+  are_first_arrivals(plain, fish.trip_in(plain), found.adults)
+    and (every id, fate in found.fates { is_true_fate(plain, fish, id, fate) })
+}
+
 pub fn survey(plain: Floodplain, fish: Fish) -> Survey {
-  claim are_first_arrivals(plain, fish.trip_in(plain), result.adults)
+  claim is_survey_of(plain, fish, result)
   claim every id, water in plain.waters { result.fates.has(id) == water.is_wetland() }
   claim every id, _ in result.fates { plain.waters.has(id) }
-  claim every id, fate in result.fates { is_true_fate(plain, fish, id, fate) }
   claim every id, fate in result.fates { is_quickest(plain, fish, id, fate) }
 
   // The third rule: a wetland's area is counted once, however many channels reach it.

@@ -1,7 +1,7 @@
 // What a round trip means for the fish that make it, crossing by crossing. This is stated without
 // the trips that the search uses, so that a slip in those would show here.
-import ./calendar { week_of_year }
-import ./fates { is_round_trip }
+import ./calendar { RunningWeek, week_of_year }
+import ./fates { is_round_trip, is_way_home }
 import ./fish { Fish }
 import ./floodplain { Floodplain, Id }
 import ./routes { Arrival, Crossing, Trip, can_be_made, is_allowed, leads_to }
@@ -35,13 +35,31 @@ pub proof fn round_trips_can_be_swum(
 
   // The same induction over a route serves for the way in and for the way home.
   each_crossing_is_allowed(plain, fish.trip_in(plain), way_in.route, wetland, way_in.week)
-  if fish.trip_home(wetland, way_in.week) is some(trip) {
+  ways_home_can_be_swum(plain, fish, wetland, way_in.week, way_home)
+}
+
+pub proof fn ways_home_can_be_swum(
+  plain: Floodplain,
+  fish: Fish,
+  wetland: Id,
+  spawned: RunningWeek,
+  way: Arrival,
+) {
+  require is_way_home(plain, fish, wetland, spawned, way)
+  claim way.route.is_empty() or way.route[0].from == wetland
+  claim every crossing in way.route {
+    can_be_made(plain, crossing)
+      and fish.returning.has(week_of_year(crossing.week))
+      and spawned + fish.growing_weeks <= crossing.week < fish.spawning.first + 52
+  }
+
+  if fish.trip_home(wetland, spawned) is some(trip) {
     prove every river: Id {
-      if leads_to(plain, trip, way_home.route, river, way_home.week) {
-        keeps_to(plain, trip, way_home.route, way_home.week)
+      if leads_to(plain, trip, way.route, river, way.week) {
+        keeps_to(plain, trip, way.route, way.week)
       }
     } by {
-      each_crossing_is_allowed(plain, trip, way_home.route, river, way_home.week)
+      each_crossing_is_allowed(plain, trip, way.route, river, way.week)
     }
   }
 }

@@ -3,13 +3,15 @@
 // fish are.
 import random
 import ./calendar { Span, Week }
-import ./draws { above_low_water, draw_floodplain, draw_proposals }
+import ./draws { Drawn, above_low_water, draw_floodplain, draw_proposals }
 import ./fates { survey }
 import ./fish { Fish, GrowingWeeks }
 import ./floodplain { Channel, Floodplain, Hectares, Id, Level }
 import ./ideas { Idea, ideas_for }
 import ./proposals { Gain, Proposal, gain }
+import ./reasons { open_to_river }
 import ./sketches { canal, levels_with, sketch, sluice, weeks }
+import ./story { swims }
 
 type Place = Int where 0 <= it <= 3
 type Height = Int where 0 <= it <= 3
@@ -136,6 +138,23 @@ test "the survey agrees with the model among several rivers and junctions" (seed
   for offset in 0..10 {
     drawn = draw_floodplain(seed +% u64(offset), flood_count: [7, 26][offset % 2])
     check_survey(drawn.plain, drawn.fish)
+  }
+}
+
+test "the fish that are drawn, and the waters open to a river, agree with the model" (seed: u64) {
+  Drawn { plain, floods, fish } = draw_floodplain(seed)
+  found = survey(plain, fish)
+  for week in floods {
+    drawn = swims(plain, fish, found, week)
+    expect drawn.all(each => is_open(plain.channels[each.crossing.channel], plain, week))
+
+    // The map tells its shoals apart by these three.
+    expect Set.of(drawn.map(each => (each.crossing.channel, each.crossing.to, each.is_young))).size
+      == drawn.size
+
+    var joined = rivers(plain)
+    swim(plain, week, edit joined)
+    expect open_to_river(plain, week) == Set.of(joined)
   }
 }
 

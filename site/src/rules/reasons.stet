@@ -3,7 +3,7 @@ import ./calendar { RunningWeek, Week, week_of_year, whole_year }
 import ./fates { Survey }
 import ./fish { Fish }
 import ./floodplain { Channel, Floodplain, Id }
-import ./routes { Arrival, Arrivals, Trip, arrivals }
+import ./routes { Arrival, Arrivals, Crossing, Trip, arrivals, can_be_made, leads_to }
 import ./words { listed, metres }
 
 pub fn explain(plain: Floodplain, fish: Fish, found: Survey, wetland: Id) -> Text {
@@ -94,8 +94,51 @@ fn describe(plain: Floodplain, channel: Channel, weeks: [Week], time: Str) -> Te
   }
 }
 
+// The route goes from a river to `place`, and each of its channels lets fish through in this week.
+spec fn is_open_way(plain: Floodplain, week: Week, route: [Crossing], place: Id) -> Bool {
+  last = route.last() else return plain.is_river(place)
+  (last.to, last.week) == (place, week)
+    and can_be_made(plain, last)
+    and is_open_way(plain, week, route[..route.size - 1], last.from)
+}
+
 // The water bodies that have open channels all the way to a river in this one week.
 pub fn open_to_river(plain: Floodplain, week: Week) -> Set<Id> {
+  claim every place: Id {
+    result.has(place) == (any route: List<Crossing> { is_open_way(plain, week, route, place) })
+  }
+
   trip = Trip { starts: plain.rivers(), first: week, last: week, season: whole_year }
+  prove every route: List<Crossing>, place: Id {
+    if is_open_way(plain, week, route, place) { leads_to(plain, trip, route, place, week) }
+  } by {
+    is_one_weeks_trip(plain, week, trip, route, place, week)
+  }
+
+  prove every route: List<Crossing>, place: Id, by_week: Int {
+    leads_to(plain, trip, route, place, by_week)
+      == (week <= by_week and is_open_way(plain, week, route, place))
+  } by {
+    is_one_weeks_trip(plain, week, trip, route, place, by_week)
+  }
+
   Set.of(arrivals(plain, trip).keys())
+}
+
+proof fn is_one_weeks_trip(
+  plain: Floodplain,
+  week: Week,
+  trip: Trip,
+  route: [Crossing],
+  place: Id,
+  by_week: Int,
+) {
+  require every id: Id { trip.starts.has(id) == plain.is_river(id) }
+  require trip.first == week and trip.last == week and trip.season.has(week)
+  claim leads_to(plain, trip, route, place, by_week)
+    == (week <= by_week and is_open_way(plain, week, route, place))
+
+  if route.last() is some(last) {
+    is_one_weeks_trip(plain, week, trip, route[..route.size - 1], last.from, last.week)
+  }
 }

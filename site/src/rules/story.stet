@@ -1,12 +1,14 @@
 // Where the fish are in a given week, and what happens to them in it.
 import ./calendar { RunningWeek, Week, running_from, week_of_year }
 import ./fates {
-  Fate, Survey, can_be_used, is_quickest, is_trap, is_true_fate, is_way_home, is_way_in,
+  Fate, Survey, can_be_used, is_quickest, is_survey_of, is_trap, is_true_fate, is_way_home,
+  is_way_in,
 }
 import ./fish { Fish }
 import ./floodplain { Floodplain, Id }
+import ./journeys { ways_home_can_be_swum }
 import ./reach { can_reach, passes_through }
-import ./routes { Arrival, Crossing, leads_to }
+import ./routes { Arrival, Crossing, can_be_made, is_there_by, leads_to }
 import ./words { names_of }
 
 // How far a wetland's brood has got. Grown young wait in `place` for the next channel to open.
@@ -122,23 +124,136 @@ pub fn stranding_week(fish: Fish, spawned: RunningWeek) -> Int {
 
 pub data Swim { crossing: Crossing, is_young: Bool }
 
-// Adults keep coming along their routes for as long as those are open. The young go once.
+// The fish that are drawn in the channels this week.
 pub fn swims(plain: Floodplain, fish: Fish, found: Survey, week: Week) -> List<Swim> {
-  now = running_from(fish.spawning.first, week)
-  var all = List<Swim>()
-  for _, arrival in found.adults {
-    last = arrival.route.last() else continue
-    is_open = plain.channels[last.channel].passage(plain.levels, week) == :passable
-    if arrival.week <= now and fish.spawning.has(week) and is_open {
-      all.push(Swim { crossing: Crossing { ..last, week: now }, is_young: false })
+  spec this_week = running_from(fish.spawning.first, week)
+
+  // The first rule holds for the fish that are drawn, and each kind is drawn only in its season.
+  claim if is_survey_of(plain, fish, found) {
+    every swim in result {
+      can_be_made(plain, swim.crossing)
+        and swim.crossing.week == this_week
+        and (if swim.is_young { fish.returning } else { fish.spawning }).has(week)
     }
   }
 
+  // Adults never appear in a channel that they can't have got to.
+  claim if is_survey_of(plain, fish, found) {
+    every swim in result {
+      swim.is_young or is_there_by(found.adults, swim.crossing.from, this_week)
+    }
+  }
+
+  // These are just the fish that are on their way.
+  claim if is_survey_of(plain, fish, found) {
+    every crossing: Crossing {
+      result.has(Swim { crossing, is_young: false })
+          == are_adults_in(plain, fish, found, this_week, crossing)
+        and result.has(Swim { crossing, is_young: true })
+          == are_young_in(found, this_week, crossing)
+    }
+  }
+
+  now = running_from(fish.spawning.first, week)
+  prove every wetland, fate in found.fates {
+    if is_survey_of(plain, fish, found) and fate is :useful(_, way_home) {
+      every crossing in way_home.route {
+        can_be_made(plain, crossing) and fish.returning.has(week_of_year(crossing.week))
+      }
+    }
+  } by {
+    if fate is :useful(way_in, way_home) {
+      ways_home_can_be_swum(plain, fish, wetland, way_in.week, way_home)
+    }
+  }
+
+  adults_crossing(plain, fish, found, now).map(crossing => Swim { crossing, is_young: false })
+    + young_crossing(found, now).map(crossing => Swim { crossing, is_young: true })
+}
+
+// Adults keep coming along their routes for as long as those are open.
+spec fn are_adults_in(
+  plain: Floodplain,
+  fish: Fish,
+  found: Survey,
+  now: RunningWeek,
+  crossing: Crossing,
+) -> Bool {
+  can_be_made(plain, crossing)
+    and fish.spawning.has(week_of_year(now))
+    and (any _, arrival in found.adults {
+      arrival.week <= now
+        and arrival.route.last() is some(last)
+        and crossing == Crossing { ..last, week: now }
+    })
+}
+
+// The young go once.
+spec fn are_young_in(found: Survey, now: RunningWeek, crossing: Crossing) -> Bool {
+  crossing.week == now
+    and (any _, fate in found.fates { fate is :useful(_, way) and way.route.has(crossing) })
+}
+
+fn adults_crossing(
+  plain: Floodplain,
+  fish: Fish,
+  found: Survey,
+  now: RunningWeek,
+) -> List<Crossing> {
+  claim if is_survey_of(plain, fish, found) {
+    every crossing: Crossing {
+      result.has(crossing) == are_adults_in(plain, fish, found, now, crossing)
+    }
+  }
+
+  week = week_of_year(now)
+  var all = List<Crossing>()
+  for _, arrival in found.adults {
+    invariant if is_survey_of(plain, fish, found) {
+      every crossing in all { are_adults_in(plain, fish, found, now, crossing) }
+    }
+
+    invariant every place, done in found.adults {
+      if not _rest.has(place)
+          and done.week <= now
+          and done.route.last() is some(crossing)
+          and fish.spawning.has(week)
+          and can_be_made(plain, Crossing { ..crossing, week: now }) {
+        all.has(Crossing { ..crossing, week: now })
+      }
+    }
+
+    last = arrival.route.last() else continue
+    is_open = plain.channels[last.channel].passage(plain.levels, week) == :passable
+    if arrival.week <= now and fish.spawning.has(week) and is_open {
+      all.push(Crossing { ..last, week: now })
+    }
+  }
+
+  all
+}
+
+// Broods that share a channel are drawn as one.
+fn young_crossing(found: Survey, now: RunningWeek) -> List<Crossing> {
+  claim every crossing: Crossing { result.has(crossing) == are_young_in(found, now, crossing) }
+
+  var all = List<Crossing>()
   for _, fate in found.fates {
+    invariant every crossing in all { are_young_in(found, now, crossing) }
+    invariant every id, done in found.fates {
+      if not _rest.has(id) and done is :useful(_, way) {
+        every crossing in way.route { crossing.week != now or all.has(crossing) }
+      }
+    }
+
     :useful(_, way_home) = fate else continue
-    for crossing in way_home.route {
-      swim = Swim { crossing, is_young: true }
-      if crossing.week == now and not all.has(swim) { all.push(swim) }
+    spec before = all
+    for at, crossing in way_home.route {
+      invariant every other in all { are_young_in(found, now, other) }
+      invariant every other in before { all.has(other) }
+      invariant every other in way_home.route[..at] { other.week != now or all.has(other) }
+
+      if crossing.week == now and not all.has(crossing) { all.push(crossing) }
     }
   }
 
