@@ -1,7 +1,7 @@
 // What becomes of a fish in each wetland, and how much area that adds up to.
 import ./calendar { RunningWeek }
 import ./fish { Fish }
-import ./floodplain { Floodplain, Hectares, Id, Water }
+import ./floodplain { Floodplain, Hectares, Id, Water, has_same_waters }
 import ./routes {
   Arrival, Arrivals, are_first_arrivals, arrivals, is_as_open, leads_to, still_leads,
 }
@@ -197,7 +197,7 @@ pub proof fn still_gets_home(
   earlier: RunningWeek,
   way: Arrival,
 ) {
-  require is_as_open(plain, opened) and identical(plain.waters, opened.waters)
+  require is_as_open(plain, opened) and has_same_waters(plain, opened)
   claim if earlier <= spawned and is_way_home(plain, fish, wetland, spawned, way) {
     is_way_home(opened, fish, wetland, earlier, way)
   }

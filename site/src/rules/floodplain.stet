@@ -92,8 +92,25 @@ pub fn Floodplain.area_of(self, ids: [Id]) -> Hectares {
   @waters.entry_list().sum(entry => if ids.has(entry.key) { entry.value.area() } else { 0 })
 }
 
+// The water bodies are in the same order, and differ only in their names and places on the map.
+pub spec fn has_same_waters(a: Floodplain, b: Floodplain) -> Bool {
+  a.waters.keys() == b.waters.keys()
+    and (every id: Id { a.waters.get(id)?.kind == b.waters.get(id)?.kind })
+}
+
+pub spec fn differs_only_in_labels(a: Floodplain, b: Floodplain) -> Bool {
+  has_same_waters(a, b)
+    and a.levels == b.levels
+    and (every id: Id { a.channels.has(id) == b.channels.has(id) })
+    and (every id, channel in a.channels {
+      b.channels[id] == Channel { ..channel, name: b.channels[id].name }
+    })
+}
+
 // The same floodplain for the fish, without the names and the places on the map.
 pub fn Floodplain.unlabelled(self) -> Floodplain {
+  claim differs_only_in_labels(self, result)
+
   var bare = copy self
   for _, edit water in bare.waters { (water.name, water.at) = ("-", Point { x: 0, y: 0 }) }
   for _, edit channel in bare.channels { channel.name = "-" }

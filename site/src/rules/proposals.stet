@@ -2,12 +2,12 @@
 import json { Json }
 import ./calendar { Span, Week }
 import ./fates {
-  can_be_reached, can_be_used, is_round_trip, still_gets_home, stranded_area, survey,
-  total_stranded, total_useful, useful_area,
+  can_be_reached, can_be_used, stranded_area, survey, total_stranded, total_useful, useful_area,
 }
 import ./fish { Fish }
 import ./floodplain { Channel, Floodplain, Hectares, Id, Level, Water }
-import ./routes { Arrival, is_as_open, still_leads }
+import ./likeness { keeps_every_wetland }
+import ./routes { is_as_open }
 
 part proofs/proposals
 
@@ -138,21 +138,5 @@ pub proof fn nothing_is_lost(plain: Floodplain, proposals: [Proposal], fish: Fis
     can_be_used(carry_out(plain, proposals), fish, wetland)
   }
 
-  after = carry_out(plain, proposals)
-  prove every way_in: Arrival, way_home: Arrival {
-    if is_round_trip(plain, fish, wetland, way_in, way_home) {
-      is_round_trip(after, fish, wetland, way_in, way_home)
-    }
-  } by {
-    still_leads(
-      plain,
-      fish.trip_in(plain),
-      after,
-      fish.trip_in(after),
-      way_in.route,
-      wetland,
-      way_in.week,
-    )
-    still_gets_home(plain, after, fish, wetland, way_in.week, way_in.week, way_home)
-  }
+  keeps_every_wetland(plain, carry_out(plain, proposals), fish)
 }
