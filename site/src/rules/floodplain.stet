@@ -11,6 +11,8 @@ pub type Metres = Decimal(2)
 pub type Level = Metres where -100 <= it <= 1000, "Give a level from -100 to 1000 m."
 pub type Levels = List<Level> where it.size == weeks_in_year, "There have to be 52 levels."
 
+pub fn nearest_level(height: Metres) -> Level { max(-100, min(height, 1000)) }
+
 pub type Hectares = Decimal(2)
 pub type Area = Hectares where 0 < it <= 1_000_000, "Give an area from 0.01 to 1,000,000 ha."
 
