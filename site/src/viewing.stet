@@ -4,9 +4,9 @@ import ./rules/calendar { Week, week_of_year, weeks_in_year }
 import ./rules/fates { survey }
 import ./rules/fish { Fish }
 import ./rules/floodplain { Id }
-import ./rules/proposals { carry_out }
+import ./rules/showing { as_shown, baseline_for }
 import ./rules/story
-import ./rules/years { Year, in_year }
+import ./rules/years { Year }
 
 var chosen_fish: Id? = none
 
@@ -23,13 +23,10 @@ pub live fish_id: Id? = if @chosen_fish is some(id) and document.plan.fish.has(i
 pub live fish: Fish? = if @fish_id is some(id) { document.plan.fish.get(id) } else { none }
 
 // `today` is the floodplain as it was entered. `plain` is that in the chosen kind of year, with the
-// ticked proposals carried out.
+// ticked proposals carried out. Gains are measured against `baseline`.
 pub live today = document.plan.plain
-pub live plain = carry_out(in_year(@today, @year), document.plan.ticked())
-
-// Gains are measured against this. It has no labels, so that moving or renaming something doesn't
-// make the page work out every gain again.
-pub live baseline = in_year(@today.unlabelled(), @year)
+pub live plain = as_shown(@today, @year, document.plan.ticked())
+pub live baseline = baseline_for(@today, @year)
 
 pub live found = @fish.map(each => survey(@plain, each))
 

@@ -5,7 +5,7 @@ import ./fates {
   can_be_reached, can_be_used, stranded_area, survey, total_stranded, total_useful, useful_area,
 }
 import ./fish { Fish }
-import ./floodplain { Channel, Floodplain, Hectares, Id, Level, Water }
+import ./floodplain { Channel, Floodplain, Hectares, Id, Level, Water, has_same_waters }
 import ./likeness { keeps_every_wetland }
 import ./routes { is_as_open }
 
@@ -48,14 +48,20 @@ spec fn is_just_as_asked(id: Id, before: Channel, proposals: [Proposal], after: 
     })
 }
 
+// Labels aside, `after` is `plain` with just these proposals carried out.
+pub spec fn is_after(plain: Floodplain, proposals: [Proposal], after: Floodplain) -> Bool {
+  has_same_waters(plain, after)
+    and after.levels == plain.levels
+    and (every id: Id { after.channels.has(id) == plain.channels.has(id) })
+    and (every id, channel in plain.channels {
+      is_just_as_asked(id, channel, proposals, after.channels[id])
+    })
+}
+
 // The floodplain as it would be after all of these proposals.
 pub fn carry_out(plain: Floodplain, proposals: [Proposal]) -> Floodplain {
-  claim identical(result.waters, plain.waters) and result.levels == plain.levels
+  claim is_after(plain, proposals, result) and identical(result.waters, plain.waters)
   claim is_as_open(plain, result)
-  claim every id: Id { result.channels.has(id) == plain.channels.has(id) }
-  claim every id, channel in plain.channels {
-    is_just_as_asked(id, channel, proposals, result.channels[id])
-  }
 
   var after = plain
   for at, proposal in proposals {
