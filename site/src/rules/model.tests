@@ -32,11 +32,11 @@ fn rivers(plain: Floodplain) -> List<Id> {
   plain.waters.keys().filter(place => is_river(plain, place))
 }
 
-fn wetlands(plain: Floodplain) -> List<Id> {
+pub fn wetlands(plain: Floodplain) -> List<Id> {
   plain.waters.keys().filter(place => plain.waters[place].kind is :wetland(_))
 }
 
-fn area_in(plain: Floodplain, places: [Id]) -> Hectares {
+pub fn area_in(plain: Floodplain, places: [Id]) -> Hectares {
   places.sum(place => if plain.waters[place].kind is :wetland(area) { area } else { 0 })
 }
 
@@ -73,9 +73,9 @@ fn first_weeks(plain: Floodplain, fish: Fish, wetland: Id) -> (Int?, Int?) {
 }
 
 // The wetlands that have each outcome.
-data Outcomes { useful: List<Id> = [], stranded: List<Id> = [], unreached: List<Id> = [] }
+pub data Outcomes { useful: List<Id> = [], stranded: List<Id> = [], unreached: List<Id> = [] }
 
-fn outcomes(plain: Floodplain, fish: Fish) -> Outcomes {
+pub fn outcomes(plain: Floodplain, fish: Fish) -> Outcomes {
   var all = Outcomes {}
   for wetland in wetlands(plain) {
     match first_weeks(plain, fish, wetland) {
@@ -158,7 +158,7 @@ test "the fish that are drawn, and the waters open to a river, agree with the mo
   }
 }
 
-fn changed_by(plain: Floodplain, proposals: [Proposal]) -> Floodplain {
+pub fn changed_by(plain: Floodplain, proposals: [Proposal]) -> Floodplain {
   var changed = copy plain
   for proposal in proposals {
     edit channel = changed.channels[proposal.channel]
@@ -171,7 +171,7 @@ fn changed_by(plain: Floodplain, proposals: [Proposal]) -> Floodplain {
   changed
 }
 
-fn gain_from(plain: Floodplain, proposals: [Proposal], fish: Fish) -> Gain {
+pub fn gain_from(plain: Floodplain, proposals: [Proposal], fish: Fish) -> Gain {
   (was, now) = (outcomes(plain, fish), outcomes(changed_by(plain, proposals), fish))
   won = now.useful.filter(wetland => not was.useful.has(wetland))
   traps = now.stranded.filter(wetland => was.unreached.has(wetland))

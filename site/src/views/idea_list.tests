@@ -1,11 +1,9 @@
-import json
 import test_tabs { BrowserTab, css, open_tab, wait }
 import ../rules/example { fresh_plan }
 import ../rules/fish { Fish }
 import ../rules/floodplain { Channel, Point, Water }
-import ../rules/plan { Plan }
 import ../rules/sketches { levels_with, sluice, weeks }
-import ./steps { areas, enter }
+import ./steps { areas, enter, open_plan }
 
 with test_tabs
 
@@ -20,13 +18,6 @@ fn with_dakkhin_khal_open(first: Int, last: Int) -> BrowserTab {
   tab = edit_dakkhin_khal()
   tab.type("Gate opening 1, from", "{first}")
   tab.type("Gate opening 1, to", "{last}")
-  tab
-}
-
-fn open_plan(plan: Plan) -> BrowserTab {
-  tab = open_tab("/")
-  tab.add_file("plan.json", "application/json", json.encode(plan))
-  tab.type(css("input[type=file]"), "plan.json")
   tab
 }
 

@@ -1,5 +1,14 @@
 // Steps that several of the page's tests take.
-import test_tabs { BrowserTab, css }
+import json
+import test_tabs { BrowserTab, css, open_tab }
+import ../rules/plan { Plan }
+
+pub fn open_plan(plan: Plan) -> BrowserTab {
+  tab = open_tab("/")
+  tab.add_file("plan.json", "application/json", json.encode(plan))
+  tab.type(css("input[type=file]"), "plan.json")
+  tab
+}
 
 // The areas that are useful, stranded and not reached.
 pub fn areas(tab: BrowserTab) -> List<Text> { tab.texts(css(".areas .area")) }
