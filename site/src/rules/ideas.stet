@@ -1,9 +1,10 @@
 // Searches for proposals: the least digging, or the fewest weeks of an open gate, that get the most
 // out of one channel.
 import ./calendar { Span, Week, running_from, spans_of, week_of_year, whole_year }
-import ./fates { survey }
+import ./digging { gains_no_more, is_as_dug, useful_at }
+import ./fates { survey, total_useful }
 import ./fish { Fish }
-import ./floodplain { Floodplain, Hectares, Id }
+import ./floodplain { Floodplain, Hectares, Id, Level }
 import ./openings {
   is_as_surveyed, is_shut, more_weeks_gain_no_less, two_weeks_are_enough, useful_with,
 }
@@ -23,12 +24,26 @@ spec fn weeks_in(spans: [Span]) -> [Week] {
   range_list(1, 53).filter(week => spans.any(span => span.has(week)))
 }
 
-// The search for digging isn't proved. What it finds is measured as any other proposal is.
+// What it finds is measured as any other proposal is.
 pub fn ideas_for(plain: Floodplain, channel: Id, fish: Fish) -> List<Idea> {
   require plain.channels.has(channel)
 
   claim every idea in result {
     idea.proposal.channel == channel and idea.gained == gain(plain, [idea.proposal], fish)
+  }
+
+  // Every idea gains something. A channel has one for digging if any level would gain something, no
+  // level gains more than the idea's, and any less digging gains less.
+  claim every idea in result { idea.gained.area > 0 }
+  claim every level: Level {
+    if gain(plain, [Proposal { channel, work: :dig(level) }], fish) returns other {
+      (other.area == 0 or result.any(idea => idea.proposal.work is :dig(_)))
+        and (every idea in result {
+          if idea.proposal.work is :dig(depth) {
+            other.area <= idea.gained.area and (level <= depth or other.area < idea.gained.area)
+          }
+        })
+    }
   }
 
   // A gate has an idea just if opening it would gain something, and the idea gains all of that.
@@ -53,8 +68,9 @@ pub fn ideas_for(plain: Floodplain, channel: Id, fish: Fish) -> List<Idea> {
   }
 
   var ideas = List<Idea>()
-  if least_digging(plain, channel, fish) is some(work) {
-    ideas.push(idea_of(plain, channel, work, fish))
+  proof digging_gains_the_added_area(plain, channel, fish)
+  if least_digging(plain, channel, fish) is some(level) {
+    ideas.push(idea_of(plain, channel, :dig(level), fish))
   }
 
   needed = fewest_weeks(plain, channel, fish)
@@ -69,21 +85,54 @@ fn idea_of(plain: Floodplain, channel: Id, work: Work, fish: Fish) -> Idea {
   Idea { proposal, gained: gain(plain, [proposal], fish) }
 }
 
-fn useful_after(plain: Floodplain, channel: Id, work: Work, fish: Fish) -> Hectares {
-  survey(carry_out(plain, [Proposal { channel, work }]), fish).useful
+fn useful_if_dug(plain: Floodplain, channel: Id, level: Level, fish: Fish) -> Hectares {
+  proved require plain.channels.has(channel)
+  claim result == useful_at(plain, channel, level, fish)
+
+  dug = carry_out(plain, [Proposal { channel, work: :dig(level) }])
+  proof is_as_dug(plain, channel, level, dug, fish)
+  survey(dug, fish).useful
 }
 
 // Only the levels that the river takes can make a difference. Digging deeper never loses area, so a
-// binary search finds the highest of them that gains as much as the lowest.
-fn least_digging(plain: Floodplain, channel: Id, fish: Fish) -> Work? {
-  claim result is none or result is some(:dig(_))
+// binary search finds the highest of them that gains as much as the lowest. It's written out for
+// the same reason as the one in `last_needed`.
+fn least_digging(plain: Floodplain, channel: Id, fish: Fish) -> Level? {
+  proved require plain.channels.has(channel)
+  claim every level: Level {
+    if result is some(depth) {
+      useful_at(plain, channel, level, fish) <= useful_at(plain, channel, depth, fish)
+        and (level <= depth
+          or useful_at(plain, channel, level, fish) < useful_at(plain, channel, depth, fish))
+    } else {
+      useful_at(plain, channel, level, fish) == total_useful(plain, fish)
+    }
+  }
+
+  claim if result is some(depth) {
+    useful_at(plain, channel, depth, fish) > total_useful(plain, fish)
+  }
 
   levels = plain.levels.filter(level => level < plain.channels[channel].passable_at).sorted()
-  most = useful_after(plain, channel, :dig(try levels.first()), fish)
+  proof only_these_levels_matter(plain, channel, levels, fish)
+  most = useful_if_dug(plain, channel, try levels.first(), fish)
   if most == survey(plain, fish).useful { return none }
 
-  enough = levels.partition_point(level => useful_after(plain, channel, :dig(level), fish) == most)
-  :dig(levels[enough - 1])
+  var enough = 0, too_high = levels.size
+  while too_high - enough > 1 {
+    invariant 0 <= enough < too_high <= levels.size
+    invariant useful_at(plain, channel, levels[enough], fish) == most
+    invariant too_high == levels.size or useful_at(plain, channel, levels[too_high], fish) < most
+
+    middle = (enough + too_high) / 2
+    if useful_if_dug(plain, channel, levels[middle], fish) == most {
+      enough = middle
+    } else {
+      too_high = middle
+    }
+  }
+
+  levels[enough]
 }
 
 // Two weeks are always enough: one to let the adults in, and one to let the young out. So this

@@ -1,5 +1,49 @@
-// The lemmas that tie the search for a gate's weeks to the gains that the page shows.
+// The lemmas that tie the searches for a level and for a gate's weeks to the gains that the page
+// shows.
 part of ideas
+
+proof fn digging_gains_the_added_area(plain: Floodplain, channel: Id, fish: Fish) {
+  require plain.channels.has(channel)
+  claim every level: Level {
+    if gain(plain, [Proposal { channel, work: :dig(level) }], fish) returns gained {
+      gained.area == useful_at(plain, channel, level, fish) - total_useful(plain, fish)
+    }
+  } by {
+    if carry_out(plain, [Proposal { channel, work: :dig(level) }]) returns dug {
+      is_as_dug(plain, channel, level, dug, fish)
+    }
+  }
+}
+
+// `levels` are those of the river that are too low for the channel, from the lowest up. Digging to
+// any other level gains no more than digging to the next of these above it.
+proof fn only_these_levels_matter(plain: Floodplain, channel: Id, levels: [Level], fish: Fish) {
+  require plain.channels.has(channel)
+  require every river in plain.levels {
+    river >= plain.channels[channel].passable_at or levels.has(river)
+  }
+
+  require every i in 0..levels.size {
+    every j in i..levels.size { levels[i] <= levels[j] }
+  }
+
+  claim every level: Level, i: Int {
+    if 0 <= i < levels.size and (i == 0 or levels[i - 1] < level) {
+      useful_at(plain, channel, level, fish) <= useful_at(plain, channel, levels[i], fish)
+    }
+  } by {
+    gains_no_more(plain, channel, level, levels[i], fish)
+  }
+
+  claim every level: Level {
+    total_useful(plain, fish) <= useful_at(plain, channel, level, fish)
+      and (if levels.is_empty() or levels[levels.size - 1] < level {
+        useful_at(plain, channel, level, fish) == total_useful(plain, fish)
+      })
+  } by {
+    gains_no_more(plain, channel, level, level, fish)
+  }
+}
 
 proof fn gains_are_the_added_areas(plain: Floodplain, channel: Id, fish: Fish) {
   require plain.channels.has(channel)
