@@ -1,7 +1,7 @@
 // What a round trip means for the fish that make it, crossing by crossing. This is stated without
 // the trips that the search uses, so that a slip in those would show here.
 import ./calendar { RunningWeek, week_of_year }
-import ./fates { is_round_trip, is_way_home }
+import ./fates { can_be_reached, can_be_used, is_round_trip, is_way_home, is_way_in }
 import ./fish { Fish }
 import ./floodplain { Floodplain, Id }
 import ./routes { Arrival, Crossing, Trip, can_be_made, is_allowed, leads_to }
@@ -36,6 +36,67 @@ pub proof fn round_trips_can_be_swum(
   // The same induction over a route serves for the way in and for the way home.
   each_crossing_is_allowed(plain, fish.trip_in(plain), way_in.route, wetland, way_in.week)
   ways_home_can_be_swum(plain, fish, wetland, way_in.week, way_home)
+}
+
+// Each crossing begins where the one before it ended, and is no earlier than that one.
+spec fn is_unbroken(route: [Crossing]) -> Bool {
+  every i in 1..route.size {
+    route[i - 1].to == route[i].from and route[i - 1].week <= route[i].week
+  }
+}
+
+// The other way round: no journey that the fish could make is ruled out.
+pub proof fn every_journey_counts(
+  plain: Floodplain,
+  fish: Fish,
+  wetland: Id,
+  route_in: List<Crossing>,
+  route_home: List<Crossing>,
+) {
+  require is_unbroken(route_in) and route_in.size > 0
+
+  spec arrival = route_in[route_in.size - 1]
+
+  require plain.is_river(route_in[0].from) and arrival.to == wetland
+  require every crossing in route_in {
+    can_be_made(plain, crossing)
+      and fish.spawning.has(week_of_year(crossing.week))
+      and fish.spawning.first <= crossing.week < fish.spawning.first + 52
+  }
+
+  spec gets_home = is_unbroken(route_home)
+    and route_home.first()?.from == wetland
+    and (route_home.last() is some(last) and plain.is_river(last.to))
+    and (every crossing in route_home {
+      can_be_made(plain, crossing)
+        and fish.returning.has(week_of_year(crossing.week))
+        and arrival.week + fish.growing_weeks <= crossing.week < fish.spawning.first + 52
+    })
+
+  claim can_be_reached(plain, fish, wetland)
+  claim if gets_home { can_be_used(plain, fish, wetland) }
+
+  way_in = Arrival { week: arrival.week, route: route_in }
+  leads_on(plain, fish.trip_in(plain), route_in)
+  prove is_way_in(plain, fish, wetland, way_in)
+  if gets_home and route_home.last() is some(last) {
+    prove arrival.week + fish.growing_weeks <= last.week <= fish.last_week()
+    if fish.trip_home(wetland, arrival.week) is some(trip) { leads_on(plain, trip, route_home) }
+    prove is_round_trip(plain, fish, wetland, way_in, Arrival {
+      week: last.week,
+      route: route_home,
+    })
+  }
+}
+
+proof fn leads_on(plain: Floodplain, trip: Trip, route: [Crossing]) {
+  require route.size > 0 and is_unbroken(route) and trip.starts.has(route[0].from)
+  require every crossing in route { is_allowed(plain, trip, crossing) }
+
+  spec last = route[route.size - 1]
+  claim leads_to(plain, trip, route, last.to, last.week)
+
+  if route.size > 1 { leads_on(plain, trip, route[..route.size - 1]) }
 }
 
 pub proof fn ways_home_can_be_swum(
