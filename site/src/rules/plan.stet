@@ -41,22 +41,64 @@ pub fn Plan.put_fish(edit self, id: Id, fish: Fish) { @fish[id] = fish }
 
 // This does nothing unless the channel joins two water bodies of the plan.
 pub fn Plan.put_channel(edit self, id: Id, channel: Channel) {
+  spec joins_two = channel.from != channel.to
+    and (old @plain).waters.has(channel.from)
+    and (old @plain).waters.has(channel.to)
+  claim if joins_two { @plain.channels.get(id) == channel } else { identical(self, old self) }
+  claim every other: Id {
+    other == id or @plain.channels.get(other) == (old @plain).channels.get(other)
+  }
+
   if fits(channel, @plain.waters) { @plain.channels[id] = channel }
 }
 
 // This does nothing unless the proposal's channel is in the plan.
 pub fn Plan.put_proposal(edit self, id: Id, proposal: Proposal) {
+  claim if @plain.channels.has(proposal.channel) {
+    @proposals.get(id) == proposal
+  } else {
+    identical(self, old self)
+  }
+
+  claim every other: Id {
+    other == id or @proposals.get(other) == (old @proposals).get(other)
+  }
+
   if @plain.channels.has(proposal.channel) { @proposals[id] = proposal }
+}
+
+// No proposal is lost or changed while its channel is still there.
+spec fn keeps_its_proposals(before: Plan, after: Plan) -> Bool {
+  every id, proposal in before.proposals {
+    if after.plain.channels.has(proposal.channel) { after.proposals.get(id) == proposal }
+  }
 }
 
 // Its channels go with it, and so do their proposals.
 pub fn Plan.remove_water(edit self, id: Id) {
+  claim every other: Id {
+    @plain.waters.get(other) == if other == id { none } else { (old @plain).waters.get(other) }
+  }
+
+  claim every other, channel in (old @plain).channels {
+    @plain.channels.get(other)
+      == if channel.from == id or channel.to == id { none } else { some(channel) }
+  }
+
+  claim keeps_its_proposals(old self, self)
+
   @plain.channels.retain((_, channel) => not channel.touches(id))
   @plain.waters.retain((other, _) => other != id)
   @proposals.retain((_, proposal) => @plain.channels.has(proposal.channel))
 }
 
 pub fn Plan.remove_channel(edit self, id: Id) {
+  claim every other: Id {
+    @plain.channels.get(other) == if other == id { none } else { (old @plain).channels.get(other) }
+  }
+
+  claim keeps_its_proposals(old self, self)
+
   @plain.channels.retain((other, _) => other != id)
   @proposals.retain((_, proposal) => proposal.channel != id)
 }
@@ -65,6 +107,14 @@ pub fn Plan.remove_fish(edit self, id: Id) { @fish.retain((other, _) => other !=
 pub fn Plan.remove_proposal(edit self, id: Id) { @proposals.retain((other, _) => other != id) }
 
 pub fn Plan.ticked(self, except: Id? = none) -> List<Proposal> {
+  claim every id, proposal in @proposals {
+    if proposal.is_ticked and id != except { result.has(proposal) }
+  }
+
+  claim every proposal in result {
+    proposal.is_ticked and (any id, other in @proposals { id != except and other == proposal })
+  }
+
   @proposals.keys()
     .filter(id => id != except and @proposals[id].is_ticked)
     .map(id => @proposals[id])
