@@ -131,6 +131,8 @@ pub spec fn is_survey_of(plain: Floodplain, fish: Fish, found: Survey) -> Bool {
 }
 
 pub fn survey(plain: Floodplain, fish: Fish) -> Survey {
+  claim terminates
+  claim never panics
   claim is_survey_of(plain, fish, result)
   claim every id, water in plain.waters { result.fates.has(id) == water.is_wetland() }
   claim every id, _ in result.fates { plain.waters.has(id) }

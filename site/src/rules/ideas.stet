@@ -27,6 +27,8 @@ spec fn weeks_in(spans: [Span]) -> [Week] {
 // What it finds is measured as any other proposal is.
 pub fn ideas_for(plain: Floodplain, channel: Id, fish: Fish) -> List<Idea> {
   require plain.channels.has(channel)
+  claim terminates
+  claim never panics
 
   claim every idea in result {
     idea.proposal.channel == channel and idea.gained == gain(plain, [idea.proposal], fish)

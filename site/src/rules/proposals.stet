@@ -82,6 +82,8 @@ pub fn carry_out(plain: Floodplain, proposals: [Proposal]) -> Floodplain {
 pub data Gain { won: List<Id>, area: Hectares, traps: List<Id>, trap_area: Hectares }
 
 pub fn gain(plain: Floodplain, proposals: [Proposal], fish: Fish) -> Gain {
+  claim terminates
+  claim never panics
   spec after = carry_out(plain, proposals)
   claim every id, water in plain.waters {
     result.won.has(id)

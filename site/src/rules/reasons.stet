@@ -104,6 +104,8 @@ spec fn is_open_way(plain: Floodplain, week: Week, route: [Crossing], place: Id)
 
 // The water bodies that have open channels all the way to a river in this one week.
 pub fn open_to_river(plain: Floodplain, week: Week) -> Set<Id> {
+  claim terminates
+  claim never panics
   claim every place: Id {
     result.has(place) == (any route: List<Crossing> { is_open_way(plain, week, route, place) })
   }

@@ -90,6 +90,8 @@ pub spec fn are_first_arrivals(plain: Floodplain, trip: Trip, found: Arrivals) -
 
 pub fn arrivals(plain: Floodplain, trip: Trip) -> Arrivals {
   claim are_first_arrivals(plain, trip, result)
+  claim terminates
+  claim never panics
 
   var found = at_starts(plain, trip)
   for week in trip.first..=trip.last {
@@ -125,11 +127,34 @@ fn spread(plain: Floodplain, trip: Trip, week: RunningWeek, edit found: Arrivals
   claim is_spread(plain, found, week)
 
   loop {
+    decreases channels_left(plain.channels.values(), found)
+
     crossing = next_crossing(plain, week, found) else return
     route = found[crossing.from].route + [crossing]
 
+    spec before = found
     found[crossing.to] = Arrival { week, route }
+    proof fewer_are_left(plain.channels.values(), before, found)
   }
+}
+
+spec fn is_left(channel: Channel, found: Arrivals) -> Bool {
+  not (found.has(channel.from) and found.has(channel.to))
+}
+
+// How many channels don't yet have fish at both ends.
+spec fn channels_left(channels: [Channel], found: Arrivals) -> Int {
+  channels.count(channel => is_left(channel, found))
+}
+
+proof fn fewer_are_left(channels: [Channel], before: Arrivals, after: Arrivals) {
+  require every place, _ in before { after.has(place) }
+  claim channels_left(channels, after) <= channels_left(channels, before)
+  claim if (any channel in channels { is_left(channel, before) and not is_left(channel, after) }) {
+    channels_left(channels, after) < channels_left(channels, before)
+  }
+
+  if not channels.is_empty() { fewer_are_left(channels[..channels.size - 1], before, after) }
 }
 
 // Looks for an open channel that has fish at just one end.

@@ -15,6 +15,8 @@ import ./words { names_of }
 pub type Stage = empty | spawning | growing | waiting(place: Id) | home | stranded
 
 pub fn stage_of(fish: Fish, wetland: Id, fate: Fate, week: RunningWeek) -> Stage {
+  claim terminates
+  claim never panics
   claim (result is :empty) == not (fate.way_in() is some(way_in) and way_in.week <= week)
   claim (result is :spawning) == (fate.way_in()?.week == week)
   claim (result is :home)
@@ -126,6 +128,7 @@ pub data Swim { crossing: Crossing, is_young: Bool }
 
 // The fish that are drawn in the channels this week.
 pub fn swims(plain: Floodplain, fish: Fish, found: Survey, week: Week) -> List<Swim> {
+  claim terminates
   spec this_week = running_from(fish.spawning.first, week)
 
   // The first rule holds for the fish that are drawn, and each kind is drawn only in its season.
