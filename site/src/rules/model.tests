@@ -9,9 +9,10 @@ import ./fish { Fish, GrowingWeeks }
 import ./floodplain { Channel, Floodplain, Hectares, Id, Level }
 import ./ideas { Idea, ideas_for }
 import ./proposals { Gain, Proposal, gain }
-import ./reasons { open_to_river }
+import ./reasons { explain, open_to_river }
 import ./sketches { canal, levels_with, sketch, sluice, weeks }
-import ./story { swims }
+import ./story { news, swims }
+import ./words { names_of }
 
 type Place = Int where 0 <= it <= 3
 type Height = Int where 0 <= it <= 3
@@ -155,6 +156,44 @@ test "the fish that are drawn, and the waters open to a river, agree with the mo
     var joined = rivers(plain)
     swim(plain, week, edit joined)
     expect open_to_river(plain, week) == Set.of(joined)
+  }
+}
+
+test "the news tells of each arrival and each return in the model's week" (seed: u64) {
+  Drawn { plain, fish, .. } = draw_floodplain(seed)
+  found = survey(plain, fish)
+  firsts = Map.of(wetlands(plain), wetland => (wetland, first_weeks(plain, fish, wetland)))
+  for week in fish.spawning.first..fish.spawning.first + 52 {
+    told = news(plain, fish, found, (week - 1) % 52 + 1)
+    for (opening, places) in [
+      ("Fish reach", wetlands(plain).filter(wetland => firsts[wetland].0 == week)),
+      (
+        "Young are back in the river from",
+        wetlands(plain).filter(wetland => firsts[wetland].1 == week),
+      ),
+    ] {
+      expect told.filter(sentence => sentence.starts_with(opening))
+        == if places.is_empty() { [] } else { ["{opening} {names_of(plain, places)}."] }
+    }
+  }
+}
+
+// Clearing some other channel may help too, by getting the adults to one of these before it shuts.
+test "the reason for a miss names channels that the adults come to and can't cross" (seed: u64) {
+  Drawn { plain, fish, .. } = draw_floodplain(seed)
+  found = survey(plain, fish)
+  cleared = changed_by(plain, plain.channels.keys().flat_map(channel => [
+    Proposal { channel, work: :dig(0) },
+    Proposal { channel, work: :open_gate([weeks(1, 52)]) },
+  ]))
+
+  for wetland in outcomes(plain, fish).unreached {
+    reason = explain(plain, fish, found, wetland)
+    named = plain.channels.values().filter(channel => reason.contains("{channel.name} "))
+    expect named.is_empty() == (first_weeks(cleared, fish, wetland).0 is none)
+    for channel in named {
+      expect [channel.from, channel.to].count(end => first_weeks(plain, fish, end).0 is none) == 1
+    }
   }
 }
 
