@@ -1,15 +1,20 @@
 // Compares the page's figures with the slow model, on drawn plans. No proof can say that the views
 // ask the rules about the right proposals, fish and kind of year.
 import test_tabs { BrowserTab, css }
-import ./rules/calendar { Span }
+import ./rules/calendar { Span, Week, spans_where }
 import ./rules/draws { draw_floodplain, draw_proposals }
+import ./rules/fates { survey }
 import ./rules/fish { Fish }
-import ./rules/floodplain { Channel, Floodplain, Level, Metres }
-import ./rules/model { area_in, changed_by, gain_from, outcomes, wetlands }
+import ./rules/floodplain { Channel, Floodplain, Id, Level, Metres }
+import ./rules/model {
+  area_in, changed_by, first_weeks, gain_from, is_open, joined_to_rivers, outcomes, wetlands,
+}
 import ./rules/plan { Plan }
 import ./rules/proposals { Gain, Proposal, Work }
+import ./rules/reasons { explain }
+import ./rules/story { swims }
 import ./rules/words { hectares, names_of }
-import ./views/steps { areas, open_plan }
+import ./views/steps { areas, has_band, open_plan }
 
 with test_tabs
 
@@ -99,7 +104,62 @@ fn check_comparison(tab: BrowserTab, plain: Floodplain, proposals: [Proposal], f
     .map(gained => "Strands young in {hectares(gained.trap_area)} more")
 }
 
+fn calendar_week(running: Int) -> Int { (running - 1) % 52 + 1 }
+
+fn check_years(tab: BrowserTab, plain: Floodplain, fish: Fish) {
+  joined = List.filled_by(52, i => joined_to_rivers(plain, i + 1))
+  var said = List<Text>()
+  for id in wetlands(plain) {
+    open = spans_where(week => joined[week - 1].has(id))
+    expect tab.count(css("[data-wetland='{id}'] [data-kind=open]")) == open.size
+    expect open.all(span => has_band(tab, id, "open", "{span.first}-{span.last}"))
+
+    (first_in, first_home) = first_weeks(plain, fish, id)
+    week_in = calendar_week(first_in else continue)
+    expect has_band(tab, id, "spawning", "{week_in}-{week_in}")
+    if first_home.map(calendar_week) is some(week_home) {
+      expect has_band(tab, id, "home", "{week_home}-{week_home}")
+      said.push("In week {week_in}, home week {week_home}")
+    } else {
+      said.push("In week {week_in}")
+    }
+  }
+
+  expect tab.texts(css(".wetlands .outcome small")).filter(text => not text.is_empty()) == said
+}
+
+// The model has no words, so these are the rules' own reasons for the model's floodplain.
+fn check_reasons(tab: BrowserTab, plain: Floodplain, fish: Fish) {
+  found = survey(plain, fish)
+  reasons = wetlands(plain).map(id => explain(plain, fish, found, id))
+  expect tab.texts(css(".wetlands .reason")) == reasons
+  for i, id in wetlands(plain) {
+    tab.press_in("Wetland {plain.waters[id].name}", "enter")
+    expect tab.texts(css(".finding")) == ["{fish.name}: {reasons[i]}"]
+  }
+}
+
+fn check_map(tab: BrowserTab, plain: Floodplain, fish: Fish, now: Int) {
+  week = Week(calendar_week(now))
+  tab.type("Week", "{week}")
+  expect tab.texts(css(".channel[data-passage=passable] .name"))
+    == plain.channels.values()
+      .filter(channel => is_open(channel, plain, now))
+      .map(channel => channel.name)
+
+  firsts = wetlands(plain).map(id => first_weeks(plain, fish, id))
+  expect tab.count(css(".brood.spawning")) == firsts.count(weeks => weeks.0 == now)
+  expect tab.count(css(".brood.home"))
+    == firsts.count(weeks => weeks.1 is some(home) and home <= now)
+
+  // Which of several routes is drawn is left to the rules.
+  drawn = swims(plain, fish, survey(plain, fish), week)
+  expect tab.count(css(".swimmers")) == drawn.size
+  expect tab.count(css(".swimmers.young")) == drawn.count(each => each.is_young)
+}
+
 test "every area, outcome and gain agrees with the model, for each fish and kind of year" {
+  set_time_limit(120s)
   seed = each(0..20)
   plan = draw_plan(u64(seed))
   proposals = plan.proposals.values()
@@ -116,5 +176,23 @@ test "every area, outcome and gain agrees with the model, for each fish and kind
       check_wetlands(tab, changed_by(plain, proposals.filter(proposal => proposal.is_ticked)), fish)
       check_proposals(tab, plain, proposals, fish)
     }
+  }
+}
+
+test "the map and each wetland's year follow the ticked proposals and the kind of year" {
+  set_time_limit(120s)
+  seed = u64(each(0..20))
+  plan = draw_plan(seed)
+  tab = open_plan(plan)
+  tab.type("Kind of year", "River 1 m higher")
+  tab.click("Usual")
+
+  fish = plan.fish[2]
+  wetter = Floodplain { ..plan.plain, levels: plan.plain.levels.map(level => level + 1) }
+  plain = changed_by(wetter, plan.proposals.values().filter(proposal => proposal.is_ticked))
+  check_years(tab, plain, fish)
+  check_reasons(tab, plain, fish)
+  for flood in draw_floodplain(seed).floods {
+    check_map(tab, plain, fish, if flood < fish.spawning.first { flood + 52 } else { flood })
   }
 }

@@ -22,7 +22,7 @@ fn is_within(span: Span, running_week: Int) -> Bool {
   (running_week - span.first).floor_mod(52) <= (span.last - span.first).floor_mod(52)
 }
 
-fn is_open(channel: Channel, plain: Floodplain, week: Int) -> Bool {
+pub fn is_open(channel: Channel, plain: Floodplain, week: Int) -> Bool {
   plain.levels[(week - 1) % 52] >= channel.passable_at
     and (not channel.has_gate or channel.gate_open.any(span => is_within(span, week)))
 }
@@ -51,6 +51,12 @@ fn swim(plain: Floodplain, week: Int, edit with_fish: List<Id>) {
   }
 }
 
+pub fn joined_to_rivers(plain: Floodplain, week: Int) -> List<Id> {
+  var joined = rivers(plain)
+  swim(plain, week, edit joined)
+  joined
+}
+
 fn week_home(plain: Floodplain, fish: Fish, wetland: Id, spawned: Int) -> Int? {
   var with_young: List<Id> = [wetland]
   for week in spawned + fish.growing_weeks..fish.spawning.first + 52 {
@@ -62,7 +68,7 @@ fn week_home(plain: Floodplain, fish: Fish, wetland: Id, spawned: Int) -> Int? {
 }
 
 // The first week in which adults are in the wetland, and the first in which any young are home.
-fn first_weeks(plain: Floodplain, fish: Fish, wetland: Id) -> (Int?, Int?) {
+pub fn first_weeks(plain: Floodplain, fish: Fish, wetland: Id) -> (Int?, Int?) {
   var with_adults = rivers(plain), spawned = List<Int>()
   for week in fish.spawning.first..fish.spawning.first + 52 {
     if not is_within(fish.spawning, week) { break }
@@ -153,9 +159,7 @@ test "the fish that are drawn, and the waters open to a river, agree with the mo
     expect Set.of(drawn.map(each => (each.crossing.channel, each.crossing.to, each.is_young))).size
       == drawn.size
 
-    var joined = rivers(plain)
-    swim(plain, week, edit joined)
-    expect open_to_river(plain, week) == Set.of(joined)
+    expect open_to_river(plain, week) == Set.of(joined_to_rivers(plain, week))
   }
 }
 

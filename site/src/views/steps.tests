@@ -21,3 +21,7 @@ pub fn enter(tab: BrowserTab, field: Str, text: Str) {
 pub fn has_style(tab: BrowserTab, selector: Str, part: Str) -> Bool {
   tab.attribute(css(selector), "style") is some(style) and style.contains(part)
 }
+
+pub fn has_band(tab: BrowserTab, wetland: Int, kind: Str, weeks: Str) -> Bool {
+  tab.count(css("[data-wetland='{wetland}'] [data-kind={kind}][data-weeks='{weeks}']")) == 1
+}

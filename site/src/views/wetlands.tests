@@ -1,11 +1,7 @@
-import test_tabs { BrowserTab, css, open_tab }
-import ./steps { has_style }
+import test_tabs { css, open_tab }
+import ./steps { has_band, has_style }
 
 with test_tabs
-
-fn has_band(tab: BrowserTab, wetland: Int, kind: Str, weeks: Str) -> Bool {
-  tab.count(css("[data-wetland='{wetland}'] [data-kind={kind}][data-weeks='{weeks}']")) == 1
-}
 
 test "the table gives each wetland's weeks, and the reason" {
   tab = open_tab("/")
