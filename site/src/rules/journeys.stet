@@ -78,10 +78,15 @@ pub proof fn every_journey_counts(
 
   way_in = Arrival { week: arrival.week, route: route_in }
   leads_on(plain, fish.trip_in(plain), route_in)
+
+  // Each route is taken with the week of its last crossing.
   prove is_way_in(plain, fish, wetland, way_in)
   if gets_home and route_home.last() is some(last) {
+    // The young cross within the fish's year, so they're grown in time to have a trip home.
     prove arrival.week + fish.growing_weeks <= last.week <= fish.last_week()
     if fish.trip_home(wetland, arrival.week) is some(trip) { leads_on(plain, trip, route_home) }
+
+    // The two routes together are the round trip that `can_be_used` asks for.
     prove is_round_trip(plain, fish, wetland, way_in, Arrival {
       week: last.week,
       route: route_home,

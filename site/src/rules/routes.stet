@@ -132,9 +132,7 @@ fn spread(plain: Floodplain, trip: Trip, week: RunningWeek, edit found: Arrivals
     crossing = next_crossing(plain, week, found) else return
     route = found[crossing.from].route + [crossing]
 
-    spec before = found
     found[crossing.to] = Arrival { week, route }
-    proof fewer_are_left(plain.channels.values(), before, found)
   }
 }
 
@@ -145,16 +143,6 @@ spec fn is_left(channel: Channel, found: Arrivals) -> Bool {
 // How many channels don't yet have fish at both ends.
 spec fn channels_left(channels: [Channel], found: Arrivals) -> Int {
   channels.count(channel => is_left(channel, found))
-}
-
-proof fn fewer_are_left(channels: [Channel], before: Arrivals, after: Arrivals) {
-  require every place, _ in before { after.has(place) }
-  claim channels_left(channels, after) <= channels_left(channels, before)
-  claim if (any channel in channels { is_left(channel, before) and not is_left(channel, after) }) {
-    channels_left(channels, after) < channels_left(channels, before)
-  }
-
-  if not channels.is_empty() { fewer_are_left(channels[..channels.size - 1], before, after) }
 }
 
 // Looks for an open channel that has fish at just one end.

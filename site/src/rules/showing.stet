@@ -80,7 +80,6 @@ pub proof fn gains_match_the_table(
   claim is_the_difference(today, gain(as_shown(today, year, ticked), more, fish), was, now)
 
   plain = in_year(today, year)
-  prove is_after(plain, [], baseline)
   one_after_another(plain, [], baseline, ticked, carry_out(baseline, ticked), ticked)
   if ticked.is_empty() {
     is_measured_truly(today, year, fish, ticked, more, all, baseline)

@@ -114,8 +114,6 @@ pub fn stranding_week(fish: Fish, spawned: RunningWeek) -> Int {
   var week: Int = fish.last_week()
   if fish.returning.has(week_of_year(week)) { return week }
   while week > spawned + fish.growing_weeks and not fish.returning.has(week_of_year(week - 1)) {
-    invariant every later in week..=fish.last_week() { not may_return(fish, later) }
-
     week -= 1
   }
 
@@ -242,7 +240,6 @@ fn young_crossing(found: Survey, now: RunningWeek) -> List<Crossing> {
 
   var all = List<Crossing>()
   for _, fate in found.fates {
-    invariant every crossing in all { are_young_in(found, now, crossing) }
     invariant every id, done in found.fates {
       if not _rest.has(id) and done is :useful(_, way) {
         every crossing in way.route { crossing.week != now or all.has(crossing) }
