@@ -93,6 +93,7 @@ pub fn Plan.remove_water(edit self, id: Id) {
 }
 
 pub fn Plan.remove_channel(edit self, id: Id) {
+  claim identical(@plain.waters, (old @plain).waters)
   claim every other: Id {
     @plain.channels.get(other) == if other == id { none } else { (old @plain).channels.get(other) }
   }
