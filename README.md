@@ -46,9 +46,12 @@ are the ones to check with people who know the water.
 - They can wait in any water body, so a journey may be made in stages, weeks apart.
 - One gauge serves the whole map. A channel is deep enough at its level or above, for every fish.
 - Adults set out from every river in their spawning season, and spawn as soon as they arrive.
-- The young grow for at least a week, and then move only in their season to return. Any river is home.
+- The young grow for at least a week, and then move only in their season to return. The first river
+  that they come to is home.
 - A fish is followed for 52 weeks from the start of its spawning season, so seasons may run over New Year.
-- Stranded young are shown in the wetland where they hatched. The table names the channel that stops them.
+- Stranded young are shown in the wetland where they hatched, once they've grown and their season to
+  return is over, or else in the last week of their year. The table names the channel that stops them.
+- A drier or wetter year moves every week's level alike, though never beyond -100 m or 1000 m.
 - A proposal only deepens a channel or adds open weeks. It can still lure fish into a wetland that
   has no way out, and the page warns of that beside the gain.
 - Areas are given for each fish, and are never added up across fish.
@@ -59,34 +62,66 @@ These hold for every map, year of levels and fish. The claims are in site/src/ru
 
 - **Routes** (routes, journeys). Each route that's found goes from channel to channel in order of
   time, in season, and only when the channel is deep enough and its gate is open. The young leave
-  only after they've been spawned and have grown.
+  only after they've been spawned and have grown. No journey that keeps to this, within the fish's
+  year, is ruled out.
 - **Outcomes** (fates). A wetland is useful if and only if there's a way in and a later way home. It's
   stranded just if there's a way in but no such round trip, and not reached just if there's no way in.
-  No route gets the adults in sooner than the week that's found, or their young home sooner.
-- **Areas** (fates). The useful area is the sum of the useful wetlands, each once. With the stranded
-  and the unreached areas, it makes up all the wetland on the map.
+  No route gets the adults in sooner than the week that's found, or their young home sooner. Which of
+  several equally quick routes is given is only tested.
+- **Areas** (fates). The useful, stranded and unreached areas are each the sum of those wetlands, each
+  once. Together they make up all the wetland on the map.
 - **Proposals** (proposals). They change a channel's level and its gate's weeks just as they ask, and
-  never cost a fish a wetland that it could use. A gain is the area of exactly those wetlands that
-  become useful, and the warning lists exactly those that are newly reached but strand their young.
+  never cost a fish a wetland that it could use. A gain names exactly those wetlands that become
+  useful, and the warning exactly those that are newly reached but strand their young. Each names a
+  wetland once, and its figure is their area. The stranded area never grows by more than the warning says.
+- **Gains and the table agree** (showing, likeness). Names and places on the map make no difference to
+  any outcome. Each gain and warning, whether alone, together, with the others ticked or for an idea,
+  is just the difference between the table of wetlands without those proposals and the table with them.
+- **Other years** (years). They change only the levels, each by that year's amount if that leaves it
+  in range. A drier year never has more useful area than a wetter one.
+- **An idea for digging** (ideas). A channel gets one just if digging to some level would gain
+  something. No level gains more than the idea's, and any less digging gains less.
 - **A gate's idea** (ideas). A gate gets an idea just if opening it all year would gain something. The
   idea gains that same area, in at most two weeks, and no fewer weeks would gain as much. Which of
   several equally short choices is offered is only tested.
+- **The fish in the channels** (story). They're put only in a channel that's deep enough and open that
+  week, and only in their season. Adults are in the last channel of each route that they've found by
+  then, whenever it's open, and young in each channel of their way home in the week that they cross it.
+- **Broods** (story). Young are at home from the first week in which they can be, and never before.
+  They're stranded just if they have no way home and it's too late, as above. In the year's last week
+  every brood is at home or stranded, but for one that's spawned in that very week. Young wait only
+  where they can have got to. That it's the last place on their route so far is only tested.
+- **Open to the river** (reasons). A water body is marked so in a week just if channels that all let
+  fish through in that week lead to it from a river.
 - **The plan** (plan). No edit leaves a channel without two ends, or a proposal without its channel.
-  A file or a saved plan is checked for the same when it's read.
+  A channel or a proposal that fits is accepted. Removing a water body or a channel takes no other
+  water body, channel or proposal with it than those that depend on it.
 
-The proofs are about calls that return. That the searches end, and don't panic, is only tested.
+The searches for routes, outcomes, gains and ideas are also proved to end without a panic, unless
+memory runs out. The other proofs are about calls that return.
+
+The proofs stop at the rules' answers. None says what a view draws, or that it asks about the right
+plan, proposals, fish and kind of year. Those about the fish in the channels and the broods take it
+that they're given the survey of that same floodplain and fish.
+
+## What's checked as it runs
+
+A file or a saved plan is checked when it's read, for channels without two ends, proposals without a
+channel, and figures out of range. If it fails, it isn't used.
 
 ## What's only tested
 
 - All that the page draws and says, and that it gives the rules the right plan, fish and kind of year.
   Page tests read back the figures, lists and marks for the example, against answers worked out by hand.
-- The ideas for digging, the order of the ideas, the reasons in the table, each week's news, and the
-  drier and wetter years.
+- The order of the ideas, the reasons in the table, each week's news, and how much drier or wetter
+  each kind of year is.
 - Reading pasted levels, and the dates in both calendars.
 - Drawing by mouse, finger and keys, Undo, two tabs at once, files, and the layout on a phone.
 
-The outcomes and their weeks are also compared with a slow model, on generated floodplains. So are the
-gates' ideas, for which the model tries every choice of weeks and settles the ties.
+A slow model (rules/model.tests) checks the outcomes, weeks, areas, gains, news and ideas on generated
+floodplains, with up to three rivers, two junctions and six wetlands. It tries every centimetre of
+digging and every choice of a gate's weeks, and settles the ties. figures.tests opens 20 such plans in
+the page, and compares the summary, the map, the gains and both tables with the model.
 
 ## Limits
 
@@ -99,7 +134,7 @@ from one to four seconds.
 ## The code
 
 - site/src/rules has the rules, with no vars or views. Read floodplain, routes and fates first.
-  reach, openings and proofs/ideas are only proofs, of why a gate's idea has the fewest weeks.
+  reach, openings, digging, likeness, journeys and proofs/ are only proofs.
 - site/src has the state (document, viewing, editing and drawing) and the map's geometry (shapes).
 - site/src/views has the parts of the page, each beside its styles and tests.
 
