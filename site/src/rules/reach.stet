@@ -35,6 +35,9 @@ pub proof fn passes_through(
 
   last = route.last() else return
   passes_through(plain, trip, route[..route.size - 1], last.from, last.week, now)
+
+  // The whole route is the one that reaches the last place.
+  prove if last.week <= now { leads_to(plain, trip, route, last.to, now) }
 }
 
 // Fish can still get there if more channels are open, or they set out earlier.
