@@ -1,5 +1,5 @@
 import test_tabs { BrowserTab, css, open_tab }
-import ./steps { areas, enter }
+import ./steps { areas, enter, open_touch_screen }
 
 with test_tabs
 
@@ -53,4 +53,15 @@ test "a stroke across the bars sets each week that it passes, as one step" {
 
   tab.click("Undo")
   expect tab.is_disabled("Undo")
+}
+
+test "a typed level stays with its week when a finger chooses another on the chart" {
+  tab = open_touch_screen()
+  tab.tap("Levels")
+  tab.type("Level (m)", "1.5")
+  tab.finger_down("Week", 100.0, 30.0)
+  tab.finger_up()
+  expect (tab.value("Week"), tab.value("Level (m)")) == ("6", "2.50")
+  tab.type("For the week", "28")
+  expect tab.value("Level (m)") == "1.50"
 }

@@ -1,6 +1,6 @@
 // Steps that several of the page's tests take.
 import json
-import test_tabs { BrowserTab, css, open_tab }
+import test_tabs { BrowserTab, css, open_blank_tab, open_tab }
 import ../rules/plan { Plan }
 
 pub fn open_plan(plan: Plan) -> BrowserTab {
@@ -24,4 +24,12 @@ pub fn has_style(tab: BrowserTab, selector: Str, part: Str) -> Bool {
 
 pub fn has_band(tab: BrowserTab, wetland: Int, kind: Str, weeks: Str) -> Bool {
   tab.count(css("[data-wetland='{wetland}'] [data-kind={kind}][data-weeks='{weeks}']")) == 1
+}
+
+pub fn open_touch_screen(browser: Str = "tab") -> BrowserTab {
+  tab = open_blank_tab(browser: browser)
+  tab.add_touch_screen()
+  tab.visit("/")
+  tab.resize(1500, 1100)
+  tab
 }
