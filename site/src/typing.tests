@@ -1,4 +1,3 @@
-// A field saves its entry when it's left, and a finger can change the page without leaving it.
 import test_tabs { BrowserTab, css }
 import ./views/steps { open_touch_screen }
 

@@ -5,6 +5,7 @@ import ../editing { Thing }
 import ../rules/floodplain { Channel, Course, Floodplain, Id, Water, map_height, map_width }
 import ../rules/words { hectares, kind_name, metres, outcome_of }
 import ../shapes { Spot, curve_of, mouth, radius, river_path, shore_path }
+import ../typing
 import ../viewing
 import ./shoals { Shoals }
 
@@ -20,6 +21,7 @@ pub view FloodplainMap() {
   live plain = drawing.shown
 
   fn press(event: PointerEvent) {
+    typing.leave_field(event)
     water = if event.button == 0 and @pressed is some(:water(id)) { some(id) } else { none }
     drawing.press(water, event.id, spot_under(event))
 

@@ -4,6 +4,7 @@ import ../editing
 import ../rules/calendar { bangla_date, bangla_months, first_date, months }
 import ../rules/fish { Fish }
 import ../rules/words { metres }
+import ../typing
 import ../viewing
 import ./year { Band, LevelBars, MonthNames, scale_for }
 
@@ -11,7 +12,7 @@ pub view Timeline() {
   live levels = viewing.plain.levels
   live scale = scale_for(@levels)
 
-  <section class="timeline" aria-label="The year">
+  <section class="timeline" aria-label="The year" on.pointerdown={typing.leave_field(event)}>
     <div class="now">
       <Controls/>
       <div class="date">
