@@ -2,6 +2,7 @@
 import json
 import test_tabs { BrowserTab, css, open_tab }
 import ./rules/floodplain { Point }
+import ./views/steps { areas }
 
 with test_tabs
 
@@ -19,4 +20,54 @@ test "a tab that missed a new wetland doesn't put a junction in its place" {
   tab.click("Junction")
   tab.click("put it anywhere")
   expect tab.texts(css(".pool .name")).has("Notun Beel")
+}
+
+const edits: List<List<Text>> = [
+  ["Undo"],
+  ["Redo"],
+  ["Dig Mora Khal to 5.8 m"],
+  ["Propose digging"],
+  ["Fish", "Add a fish"],
+  ["Map", "Edit Kalmi Beel", "Remove"],
+  ["Map", "Edit Mora Khal", "It has a sluice gate"],
+  ["Plan", "Start a new plan", "Replace"],
+]
+
+test "no edit is saved from a plan that's out of date, and the page says so" {
+  tab = open_tab("/")
+  for target in ["Open Dakkhin Khal in weeks 41–43", "Dig Mora Khal to 5.8 m", "Undo"] {
+    tab.click(target)
+  }
+
+  steps = edits[each(0..8)]
+  for target in steps[..steps.size - 1] { tab.click(target) }
+  newer = miss_a_change(tab)
+  tab.click(steps[steps.size - 1])
+  expect tab.stored(:local, "plan") == json.encode(newer)
+  expect areas(tab) == ["205 ha", "305 ha", "307 ha"]
+  expect tab.is_disabled("Undo") and tab.is_disabled("Redo")
+  expect tab.has_text(css("body"), "Another tab has changed the plan")
+}
+
+test "a tab catches up when it's shown again, and can then be edited" {
+  tab = open_tab("/")
+  tab.hide()
+  _ = miss_a_change(tab)
+  tab.show()
+  expect areas(tab) == ["205 ha", "305 ha", "307 ha"]
+  tab.click("Dig Mora Khal to 5.8 m")
+  expect areas(tab) == ["415 ha", "95 ha", "307 ha"]
+}
+
+test "changes that a full browser couldn't save aren't taken to be out of date" {
+  tab = open_tab("/")
+  tab.click("Dig Bhanga Khal to 5.5 m")
+  tab.set_storage_full(true)
+  tab.click("Dig Mora Khal to 5.8 m")
+  tab.hide()
+  tab.show()
+  tab.click("Open Dakkhin Khal in weeks 41–43")
+  expect areas(tab)[0] == "510 ha"
+  tab.click("Undo")
+  expect areas(tab)[0] == "415 ha"
 }
