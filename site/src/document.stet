@@ -1,6 +1,7 @@
 // The plan, which is saved in the browser, and the changes to it that can be undone.
 import storage
 import extra/undo
+import widgets/toasts
 import ./rules/example { example_plan }
 import ./rules/fish { Fish }
 import ./rules/floodplain { Channel, Id, Levels, Name, Water }
@@ -17,7 +18,25 @@ pub live is_unreadable = @store.is_unreadable
 pub live can_undo = @history.can_undo()
 pub live can_redo = @history.can_redo()
 
+// A tab that the browser has frozen doesn't hear what other tabs save.
+task catch_up {
+  loop {
+    await Window.wait_for(["visibilitychange"])
+    @store.read_again()
+  }
+}
+
+// An edit is worked out from the plan on show, so it could overwrite a part of a newer one.
+fn confirm_up_to_date() -> Bool {
+  shown = copy @plan
+  @store.read_again()
+  if @plan == shown { return true }
+  toasts.show("Another tab has changed the plan. Look at it, and then try again.", kind: :warning)
+  false
+}
+
 fn change(make_change: pure fn(edit Plan)) {
+  if not confirm_up_to_date() { return }
   before = @store.change(saved => {
     unchanged = copy saved
     make_change(edit saved)
@@ -41,11 +60,13 @@ pub fn remove_fish(id: Id) { change(it => it.remove_fish(id)) }
 pub fn remove_proposal(id: Id) { change(it => it.remove_proposal(id)) }
 
 pub fn undo_change() {
+  if not confirm_up_to_date() { return }
   var restored = copy @plan
   if @history.undo(edit restored) { @store.set(restored) }
 }
 
 pub fn redo_change() {
+  if not confirm_up_to_date() { return }
   var restored = copy @plan
   if @history.redo(edit restored) { @store.set(restored) }
 }

@@ -57,6 +57,7 @@ fn switch_to(plan: Plan) -> Bool {
   }
 
   document.replace_plan(plan)
+  if document.plan != plan { return false }
   drawing.choose_tool(:select)
   editing.deselect()
   editing.edit_proposal(none)
