@@ -1,0 +1,45 @@
+// Paper can't be scrolled, and has no button for a table's next page.
+import test_tabs { BrowserTab, css }
+import ./rules/example { fresh_plan, monsoon_fish }
+import ./rules/floodplain { Point, Water }
+import ./rules/proposals { Proposal }
+import ./rules/sketches { canal }
+import ./views/steps { open_plan }
+
+with test_tabs
+
+// An A4 sheet, less margins of a centimetre, in pixels.
+const a4_upright = 718
+
+// Each wetland has a ticked proposal, and every other one of those makes a trap.
+fn print_plan(wetlands: Int, fish: Int, width: Int) -> BrowserTab {
+  var plan = fresh_plan()
+  for i in 1..=wetlands {
+    at = Point { x: 200 + i % 8 * 100, y: 50 + i / 8 * 60 }
+    plan.put_water(i + 1, Water { name: "Beel {i}", kind: :wetland(1250), at })
+    plan.put_channel(i, canal(1, i + 1, 9))
+    plan.put_proposal(i, Proposal {
+      channel: i,
+      work: :dig(if i % 2 == 0 { 7.5 } else { 5 }),
+      is_ticked: true,
+    })
+  }
+
+  for i in 1..=fish { plan.put_fish(i, monsoon_fish("Tengra {i}")) }
+  tab = open_plan(plan)
+  tab.resize(width, 1000)
+  tab.set_printing(true)
+  tab
+}
+
+test "a printout has the 26th wetland" {
+  expect print_plan(26, 1, a4_upright).texts(css(".wetlands td strong")).last() == "Beel 26"
+}
+
+test "a printout has room for six fish" {
+  expect not print_plan(2, 6, a4_upright).overflows_horizontally(css("html"))
+}
+
+test "a wetland's year is wide enough to read on A4" {
+  expect print_plan(1, 1, a4_upright).bounding_box(css(".wetland-year")).width >= 208.0
+}
