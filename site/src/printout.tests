@@ -12,7 +12,7 @@ with test_tabs
 const a4_upright = 718
 
 // Each wetland has a ticked proposal, and every other one of those makes a trap.
-fn print_plan(wetlands: Int, fish: Int, width: Int) -> BrowserTab {
+fn print_plan(wetlands: Int, fish: Int) -> BrowserTab {
   var plan = fresh_plan()
   for i in 1..=wetlands {
     at = Point { x: 200 + i % 8 * 100, y: 50 + i / 8 * 60 }
@@ -27,19 +27,35 @@ fn print_plan(wetlands: Int, fish: Int, width: Int) -> BrowserTab {
 
   for i in 1..=fish { plan.put_fish(i, monsoon_fish("Tengra {i}")) }
   tab = open_plan(plan)
-  tab.resize(width, 1000)
+  tab.resize(a4_upright, 1000)
   tab.set_printing(true)
   tab
 }
 
 test "a printout has the 26th wetland" {
-  expect print_plan(26, 1, a4_upright).texts(css(".wetlands td strong")).last() == "Beel 26"
+  expect print_plan(26, 1).texts(css(".wetlands td strong")).last() == "Beel 26"
 }
 
 test "a printout has room for six fish" {
-  expect not print_plan(2, 6, a4_upright).overflows_horizontally(css("html"))
+  expect not print_plan(2, 6).overflows_horizontally(css("html"))
 }
 
 test "a wetland's year is wide enough to read on A4" {
-  expect print_plan(1, 1, a4_upright).bounding_box(css(".wetland-year")).width >= 208.0
+  expect print_plan(1, 1).bounding_box(css(".wetland-year")).width >= 208.0
+}
+
+test "every row and every fish is printed, and fits, on A5 and on A4 either way up" {
+  set_time_limit(120s)
+  (wetlands, fish) = each((2, 3), (2, 12), (45, 2))
+  tab = print_plan(wetlands, fish)
+  expect tab.texts(css(".wetlands td strong")) == List.filled_by(wetlands, i => "Beel {i + 1}")
+  expect tab.texts(css(".comparison .title")).last() == "The {wetlands} ticked ones together"
+  expect tab.texts(css(".gain-cell b")).size == (wetlands + 1) * fish
+
+  // Four pixels for each week are enough to tell it from the next.
+  for width in [484, a4_upright, 1047] {
+    tab.resize(width, 1000)
+    expect not tab.overflows_horizontally(css("html, .report"))
+    expect tab.bounding_boxes(css(".wetland-year")).all(box => box.width >= 4.0 * 52.0)
+  }
 }
