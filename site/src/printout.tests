@@ -51,6 +51,7 @@ test "every row and every fish is printed, and fits, on A5 and on A4 either way 
   expect tab.texts(css(".wetlands td strong")) == List.filled_by(wetlands, i => "Beel {i + 1}")
   expect tab.texts(css(".comparison .title")).last() == "The {wetlands} ticked ones together"
   expect tab.texts(css(".gain-cell b")).size == (wetlands + 1) * fish
+  expect tab.texts(css(".fish-name"))[..fish] == List.filled_by(fish, i => "Tengra {i + 1}")
 
   // Four pixels for each week are enough to tell it from the next.
   for width in [484, a4_upright, 1047] {

@@ -1,6 +1,6 @@
 // A table of what each proposal gains for each fish.
 import fields
-import extra/data_table { column }
+import extra/data_table { Query, column }
 import ../document
 import ../rules/floodplain { Id }
 import ../rules/proposals { Proposal, gain }
@@ -31,7 +31,11 @@ fn proposals_in(row: Row) -> List<Proposal> {
 pub view Comparison() {
   live columns = [column("title", "Proposal", sortable: false, cell_class: "wrap")]
     + document.plan.fish.map((id, fish) => column("{id}", fish.name, has_data: false))
-  live table = data_table.table(rows(), row => row.id.map(id => "{id}") else "together", @columns)
+
+  // All the rows are on one page, or a printout would leave some out.
+  live one_page = Query { page_size: document.plan.proposals.size + 1 }
+  live table =
+    data_table.table(rows(), row => row.id.map(id => "{id}") else "together", @columns, @one_page)
 
   <section class="panel report comparison">
     <header>
@@ -52,7 +56,6 @@ pub view Comparison() {
         }
       }
     </data_table.Table>
-    if @table.page_count > 1 { <data_table.Footer table={@table}/> }
   </section>
 }
 
@@ -62,6 +65,7 @@ view GainCell(proposals: List<Proposal>, fish_id: Id) {
 
   if @gained is some(gained) {
     <div class="gain-cell">
+      <span class="fish-name">{document.plan.fish.get(fish_id)?.name else ""}</span>
       <b class.none={gained.won.is_empty()}>
         if gained.won.is_empty() { "No gain" } else { "+{hectares(gained.area)}" }
       </b>

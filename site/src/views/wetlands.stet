@@ -1,6 +1,6 @@
 // A table with a row for each wetland, which shows its year and the reason for its fate.
 import fields
-import extra/data_table { column }
+import extra/data_table { Query, column }
 import ../rules/calendar { Span, Week, months, running_from, spans_where, week_of_year, whole_year }
 import ../rules/fates { Fate, Survey }
 import ../rules/fish { Fish }
@@ -37,6 +37,8 @@ fn weeks_of(fate: Fate) -> Text {
 }
 
 pub view Wetlands(plain: Floodplain, fish: Fish, found: Survey) {
+  var query = Query {}
+
   live rows = found.fates.keys().map(id => row_for(plain, fish, found, id))
   live open_weeks = List.filled_by(52, i => open_to_river(plain, i + 1))
   live columns = [
@@ -46,7 +48,11 @@ pub view Wetlands(plain: Floodplain, fish: Fish, found: Survey) {
     column("year", "Year", cell_class: "year-cell", has_data: false),
     column("reason", "Why", sortable: false, cell_class: "wrap"),
   ]
-  live table = data_table.table(@rows, row => "{row.id}", @columns)
+
+  // All the rows are on one page, or a printout would leave some out.
+  live one_page = Query { ..@query, page_size: max(@rows.size, 1) }
+  live table =
+    data_table.table(@rows, row => "{row.id}", @columns, @one_page, on.query: @query = value)
 
   <section class="panel report wetlands">
     <header><h2>"{fish.name}, wetland by wetland"</h2><Key/></header>
@@ -72,7 +78,6 @@ pub view Wetlands(plain: Floodplain, fish: Fish, found: Survey) {
         }
       }
     </data_table.Table>
-    if @table.page_count > 1 { <data_table.Footer table={@table}/> }
   </section>
 }
 

@@ -39,3 +39,10 @@ test "week 40 begins three quarters of the way along the year" {
   expect has_style(tab, "[data-wetland='3'] [data-kind=home]", "left: 75%")
   expect has_style(tab, "[data-wetland='3'] [data-kind=home]", "width: 1.92")
 }
+
+test "the table can be sorted" {
+  tab = open_tab("/")
+  tab.click("Area")
+  expect tab.texts(css(".wetlands .hectares"))
+    == ["35 ha", "60 ha", "85 ha", "120 ha", "140 ha", "160 ha", "210 ha"]
+}
