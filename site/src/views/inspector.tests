@@ -76,3 +76,10 @@ test "removing a wetland takes its channels and proposals, and Undo brings them 
   tab.click("Undo")
   expect areas(tab) == ["205 ha", "305 ha", "300 ha"] and tab.count(css(".proposal")) == 4
 }
+
+test "a channel's weeks follow the kind of year, as the map does" {
+  tab = inspect("Mora Khal")
+  tab.type("Kind of year", "River 1 m lower")
+  expect tab.attribute("Channel Mora Khal", "data-passage") == "too_shallow"
+  expect tab.texts(css(".finding"))[0].ends_with("fish can cross in weeks 34–35.")
+}
