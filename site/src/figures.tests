@@ -13,7 +13,7 @@ import ./rules/plan { Plan }
 import ./rules/proposals { Gain, Proposal, Work }
 import ./rules/reasons { explain }
 import ./rules/story { swims }
-import ./rules/words { hectares, names_of }
+import ./rules/words { hectares, names_of, weeks_named }
 import ./views/steps { areas, has_band, open_plan }
 
 with test_tabs
@@ -194,5 +194,26 @@ test "the map and each wetland's year follow the ticked proposals and the kind o
   check_reasons(tab, plain, fish)
   for flood in draw_floodplain(seed).floods {
     check_map(tab, plain, fish, if flood < fish.spawning.first { flood + 52 } else { flood })
+  }
+}
+
+test "each channel's form has the model's weeks for the kind of year, without the proposals" {
+  set_time_limit(120s)
+  (seed, year, shift) = each(
+    (0, "River 1 m lower", -100),
+    (1, "River 0.5 m lower", -50),
+    (2, "Typical year", 0),
+    (3, "River 0.5 m higher", 50),
+    (4, "River 1 m higher", 100),
+  )
+  plan = draw_plan(u64(seed))
+  tab = open_plan(plan)
+  tab.type("Kind of year", year)
+  levels: List<Level> = plan.plain.levels.map(level => level + Metres.units(shift))
+  plain = Floodplain { ..plan.plain, levels }
+  for _, channel in plain.channels {
+    tab.press_in("Channel {channel.name}", "enter")
+    open = spans_where(week => is_open(channel, plain, week))
+    expect tab.texts(css(".finding"))[0].ends_with("fish can cross in {weeks_named(open)}.")
   }
 }
