@@ -102,7 +102,7 @@ view WaterForm(id: Id, water: Water) {
 }
 
 view ChannelForm(id: Id, channel: Channel) {
-  live open_weeks = spans_where(week => channel.passage(viewing.today.levels, week) == :passable)
+  live open_weeks = spans_where(week => channel.passage(viewing.baseline.levels, week) == :passable)
 
   fn save(changed: Channel) { document.put_channel(id, changed) }
 
@@ -136,6 +136,8 @@ view ChannelForm(id: Id, channel: Channel) {
       on.change={save(Channel { ..channel, gate_open: value })}
     />
   }
-  <p class="finding">"As it is today, fish can cross in {weeks_named(@open_weeks)}."</p>
+  <p class="finding">
+    "As it is today, in {viewing.year.phrase}, fish can cross in {weeks_named(@open_weeks)}."
+  </p>
   <ProposeButtons id={id} channel={channel}/>
 }

@@ -34,7 +34,8 @@ test "a channel's level decides to the centimetre" {
   expect areas(tab)[0] == "205 ha"
   enter(tab, level_field, "6.8")
   expect areas(tab)[0] == "415 ha"
-  expect tab.texts(css(".finding")) == ["As it is today, fish can cross in weeks 26–40."]
+  expect tab.texts(css(".finding"))
+    == ["As it is today, in a typical year, fish can cross in weeks 26–40."]
 }
 
 test "a gate is added, given its weeks, and taken away" {
@@ -46,7 +47,8 @@ test "a gate is added, given its weeks, and taken away" {
   tab.click("Remove Gate opening 1")
   expect areas(tab) == ["120 ha", "95 ha", "595 ha"]
   tab.click("Add open weeks")
-  expect tab.texts(css(".finding")) == ["As it is today, fish can cross in week 28."]
+  expect tab.texts(css(".finding"))
+    == ["As it is today, in a typical year, fish can cross in week 28."]
   tab.click("It has a sluice gate")
   expect areas(tab) == ["205 ha", "305 ha", "300 ha"]
 }
