@@ -36,3 +36,9 @@ test "every fate has a reason" (first: Span, second: Span, third: Span, fish: Fi
   channels = [sluice(0, 2, 1, [first]), sluice(2, 1, 5, [second]), sluice(1, 0, 8, [third])]
   expect not reason(channels, fish: fish).is_empty()
 }
+
+// They're grown in week 8, and the canal is open when their season comes in week 21.
+test "young that wait for the next flood aren't said to have missed their season" {
+  fish = Fish { ..boal, growing_weeks: 40, returning: weeks(21, 30) }
+  expect reason([canal(0, 1, 0)], fish: fish).contains("before the next spawning run")
+}
