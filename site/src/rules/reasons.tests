@@ -42,3 +42,13 @@ test "young that wait for the next flood aren't said to have missed their season
   fish = Fish { ..boal, growing_weeks: 40, returning: weeks(21, 30) }
   expect reason([canal(0, 1, 0)], fish: fish).contains("before the next spawning run")
 }
+
+test "where no channel ever stops them, stranded young are told of the limit that does" (
+  fish: Fish,
+) {
+  weeks_left = List.filled_by(52 - fish.growing_weeks, i => fish.growing_weeks + i)
+  has_a_chance =
+    weeks_left.any(after => fish.returning.has((fish.spawning.first + after - 1) % 52 + 1))
+  expect reason([canal(0, 1, 0)], fish: fish).contains("before the next spawning run")
+    == not has_a_chance
+}
