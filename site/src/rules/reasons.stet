@@ -24,7 +24,7 @@ fn channel_names(plain: Floodplain, way: Arrival) -> Text {
 }
 
 fn why_stranded(plain: Floodplain, fish: Fish, wetland: Id, spawned: RunningWeek) -> Text {
-  too_late = "The young aren't grown until their season to return is over."
+  too_late = "Once grown, the young have no week to return in before the next spawning run."
   trip = fish.trip_home(wetland, spawned) else return too_late
   if weeks_from(trip, trip.first).is_empty() { return too_late }
   obstacles(plain, trip, arrivals(plain, trip), plain.rivers(), "when the young would leave")

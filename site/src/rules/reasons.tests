@@ -19,7 +19,7 @@ expect reason([sluice(0, 1, 8, [weeks(20, 24)])])
   == "The gate on Canal 0-1 is open only at low water when the adults would come."
 
 expect reason([canal(0, 1, 0)], fish: Fish { ..boal, growing_weeks: 29 })
-  == "The young aren't grown until their season to return is over."
+  == "Once grown, the young have no week to return in before the next spawning run."
 
 test "a channel that leads away from the river isn't blamed for a stranding" {
   expect reason([canal(0, 1, 8), canal(1, 2, 9)])
