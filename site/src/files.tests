@@ -61,3 +61,19 @@ test "a plan that has been worked on is replaced only if that's confirmed" {
   tab.click("Undo")
   expect areas(tab)[0] == "415 ha"
 }
+
+// Works on the example and replaces it. Returns what the page said before it did so.
+fn replace_worked_plan(tab: BrowserTab) -> Text {
+  tab.click("Dig Mora Khal to 5.8 m")
+  choose(tab, "Start a new plan")
+  question = tab.texts(css("dialog")).join(" ")
+  tab.click("Replace")
+  question
+}
+
+test "the question warns that another tab can put a replaced plan out of Undo's reach" {
+  tab = open_tab("/")
+  question = replace_worked_plan(tab)
+  open_tab("/").press_in("River River", "right")
+  expect tab.is_disabled("Undo") and question.contains("another tab")
+}
