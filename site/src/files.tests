@@ -77,3 +77,13 @@ test "the question warns that another tab can put a replaced plan out of Undo's 
   open_tab("/").press_in("River River", "right")
   expect tab.is_disabled("Undo") and question.contains("another tab")
 }
+
+test "a replaced plan comes back from as many changes ago as the question says" {
+  set_time_limit(120s)
+  tab = open_tab("/")
+  promised = replace_worked_plan(tab).words().list().filter_map(word => word.to_int())
+  expect promised.size == 1
+  for step in 1..promised[0] { tab.press_in("River River", ["left", "right"][step % 2]) }
+  for _ in 0..promised[0] { tab.click("Undo") }
+  expect areas(tab)[0] == "415 ha"
+}
