@@ -8,7 +8,9 @@ import ./rules/floodplain { Channel, Id, Levels, Name, Water }
 import ./rules/plan { Plan }
 import ./rules/proposals { Proposal }
 
-var history = undo.History<Plan>.new(max_steps: 200)
+pub const undo_steps = 200
+
+var history = undo.History<Plan>.new(max_steps: undo_steps)
 
 // Undo would erase what another tab has saved, so it starts over when that happens.
 live store = storage.slot("plan", example_plan(), on.outside_change: @history.clear())

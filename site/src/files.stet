@@ -46,7 +46,7 @@ pub action show_example() {
 // The browser keeps only one plan, so this asks before it replaces one that someone has worked on.
 fn switch_to(plan: Plan) -> Bool {
   if not [plan, example_plan(), fresh_plan()].has(document.plan) {
-    detail = "Undo brings it back until this page is closed. To keep it, save it to a file first."
+    detail = "To keep it, save it to a file first. Undo goes back only {document.undo_steps} changes, and none once you leave or reload this page, or change the plan in another tab."
     if not await dialog.confirm(
       "Replace “{document.plan.title}”?",
       detail: detail,
