@@ -1,4 +1,5 @@
 import test_tabs { css, open_tab }
+import ./views/steps { enter }
 
 with test_tabs
 
@@ -46,4 +47,14 @@ test "the map takes the room that there is, and the fish lie exactly over it" {
     expect tab.bounding_box(css(".map")).width == map_width
     expect tab.bounding_box(css(".shoals")) == tab.bounding_box(css(".map"))
   }
+}
+
+const long_name = "Small indigenous species (mola, dhela, chela, darkina and others)"
+
+test "a fish's long name doesn't push the areas off a phone" {
+  tab = open_tab("/")
+  tab.resize(360, 760)
+  tab.click("Fish")
+  enter(tab, "Name", long_name)
+  expect not tab.overflows_horizontally(css("html"))
 }
