@@ -1,5 +1,8 @@
 import test_tabs { css, open_tab }
-import ./views/steps { enter }
+import ./rules/example { example_plan }
+import ./rules/fish { Fish }
+import ./rules/floodplain { Channel, Water }
+import ./views/steps { enter, open_plan }
 
 with test_tabs
 
@@ -57,4 +60,23 @@ test "a fish's long name doesn't push the areas off a phone" {
   tab.click("Fish")
   enter(tab, "Name", long_name)
   expect not tab.overflows_horizontally(css("html"))
+}
+
+test "each panel fits a phone when everything has a long name" {
+  set_time_limit(120s)
+  example = example_plan()
+  var plan = copy example
+  plan.set_title(long_name)
+  for id, water in example.plain.waters { plan.put_water(id, Water { ..water, name: long_name }) }
+  for id, fish in example.fish { plan.put_fish(id, Fish { ..fish, name: long_name }) }
+  for id, channel in example.plain.channels {
+    plan.put_channel(id, Channel { ..channel, name: long_name })
+  }
+
+  tab = open_plan(plan)
+  tab.resize(360, 760)
+  for panel in ["Proposals", "Map", "Fish", "Levels"] {
+    tab.click(panel)
+    expect not tab.overflows_horizontally(css("html, .side-body, .side-body button, .overview"))
+  }
 }
