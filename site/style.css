@@ -59,6 +59,9 @@ html, body { background: var(--paper); }
 .side h3 { margin: 0; font-size: .95rem; }
 .side p { margin: 0; font-size: .85rem; }
 
+/* These buttons show names that members have typed, which may be of any length. */
+:is(.overview, .side-body) button:not(.icon) { max-width: 100%; white-space: normal; }
+
 .cards { display: grid; gap: .5rem; margin: 0; padding: 0; list-style: none; }
 .cards > li { display: grid; gap: .2rem; margin: 0; padding: .55rem .7rem; border: 1px solid var(--border); border-radius: .5rem; }
 
