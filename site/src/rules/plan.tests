@@ -23,3 +23,7 @@ test "a plan reads back, unless it has been damaged" {
   expect json.try_decode<Plan>(text.replace(`"channel":8`, `"channel":88`)) is none
   expect json.try_decode<Plan>(text.replace(`"growing_weeks":8`, `"growing_weeks":0`)) is none
 }
+
+test "there's still an id to spare after a file has used the largest" {
+  expect unused_id(Map.of([1, Int.max_value()], id => (id, true))) == 2
+}
