@@ -27,3 +27,7 @@ test "a plan reads back, unless it has been damaged" {
 test "there's still an id to spare after a file has used the largest" {
   expect unused_id(Map.of([1, Int.max_value()], id => (id, true))) == 2
 }
+
+test "any ids leave one to spare" (ids: List<Int>) {
+  expect not ids.has(unused_id(Map.of(ids, id => (id, true))))
+}
