@@ -29,7 +29,10 @@ pub fn Plan.new(title: Name, levels: Levels) -> Plan {
 pub fn unused_id<T>(items: Map<Id, T>) -> Id {
   claim not items.has(result)
 
-  (items.keys().max() else 0) + 1
+  // A file may have any ids, even the largest.
+  var id = (items.keys().max() else 0).checked_add(1) else 1
+  while items.has(id) { id += 1 }
+  id
 }
 
 pub fn Plan.set_title(edit self, title: Name) { @title = title }
