@@ -7,18 +7,37 @@ where their young would be stranded, and what each proposal gains.
 It's written in Stet, whose pages are experimental, and it has only been tried in Chromium. It has no
 server: a plan is kept in the browser, and can be saved to a file.
 
+## Questions for the owner
+
+1. **May the young stay until the next flood?** A fish is followed only until its next spawning run
+   begins. If it spawns in weeks 23–30, grows for 40 weeks and returns in weeks 24–32, every wetland
+   strands it, even one that's always open. The alternative is to follow the young for a second year.
+2. **Should ideas come in pairs?** Each is one change. A canal that's both silted and behind a shut gate
+   gets no idea, though digging and opening together would win its wetland. Members can tick the two by hand.
+3. **Should a reason look further back?** It names the channel where the fish stop. If a shallow canal
+   makes them late for a gate, it blames the gate, though digging would do too. Find ideas offers that.
+4. **Can fish really wait anywhere, and swim any distance in a week?** See the rules below. Both can
+   make a wetland look useful when it isn't.
+5. **Is a saved file enough of a backup?** A browser that's killed can lose its last minute of changes.
+   A saved plan that can't be read is set aside at the next edit, where the page can't reach it. The
+   alternatives are to move the plan to sturdier storage, and to offer the damaged one as a download.
+
 ## Using it
 
 The page opens on a made-up floodplain. Press **Play** to follow a fish through the year, and tick
 proposals to try them alone or together. **Find ideas** looks for the least digging, or the fewest
-weeks of an open gate, that get the most out of each channel. Try a drier year too, since an idea
-has no margin.
+weeks of an open gate, that get the most out of each channel, one change at a time. Try a drier year
+too, since an idea has no margin.
 
 For your own floodplain, choose **Plan, Start a new plan**:
 
 1. Draw the wetlands, junctions and rivers, and join them with channels.
 2. Give each channel the river level at which fish can pass, and the weeks when its gate is open.
 3. Under **Levels**, draw, type or paste a typical year. Under **Fish**, enter each fish's seasons.
+
+What's typed in a field is saved when you leave it or press Enter. Undo goes back 200 changes, and
+starts over after a reload or a change in another tab. If a tab has missed such a change, it catches up
+and asks you to make your edit again.
 
 To run it, with Node 22.15 or later:
 
@@ -64,10 +83,10 @@ These hold for every map, year of levels and fish. The claims are in site/src/ru
   time, in season, and only when the channel is deep enough and its gate is open. The young leave
   only after they've been spawned and have grown. No journey that keeps to this, within the fish's
   year, is ruled out.
-- **Outcomes** (fates). A wetland is useful if and only if there's a way in and a later way home. It's
-  stranded just if there's a way in but no such round trip, and not reached just if there's no way in.
-  No route gets the adults in sooner than the week that's found, or their young home sooner. Which of
-  several equally quick routes is given is only tested.
+- **Outcomes** (fates). A wetland is useful if and only if there's a way in and a later way home,
+  before the next spawning run. It's stranded just if there's a way in but no such round trip, and not
+  reached just if there's no way in. No route gets the adults in sooner than the week that's found, or
+  their young home sooner. Which of several equally quick routes is given is only tested.
 - **Areas** (fates). The useful, stranded and unreached areas are each the sum of those wetlands, each
   once. Together they make up all the wetland on the map.
 - **Proposals** (proposals). They change a channel's level and its gate's weeks just as they ask, and
@@ -116,7 +135,7 @@ channel, and figures out of range. If it fails, it isn't used.
 - The order of the ideas, the reasons in the table, each week's news, and how much drier or wetter
   each kind of year is.
 - Reading pasted levels, and the dates in both calendars.
-- Drawing by mouse, finger and keys, Undo, two tabs at once, files, and the layout on a phone.
+- Drawing by mouse, finger and keys, Undo, two tabs at once, files, and the layout on a phone and on paper.
 
 A slow model (rules/model.tests) checks the outcomes, weeks, areas, gains, news and ideas on generated
 floodplains, with up to three rivers, two junctions and six wetlands. It tries every centimetre of
@@ -128,14 +147,14 @@ the page, and compares the summary, the map, the gains and both tables with the 
 The page is in English only, though it gives Bangla months and reads Bangla digits in pasted levels.
 It knows nothing of currents, pools that dry up, costs or crops. With 40 wetlands, 6 fish and 12
 proposals, working out every gain took about a second on a server's processor, and that's done again
-whenever a level, a gate or an area changes. With 40 wetlands and 80 gates, finding the ideas took
-from one to four seconds.
+whenever a level, a gate or an area changes. With 100 wetlands, 10 fish and 40 proposals it took about
+six seconds. With 40 wetlands and 80 gates, finding the ideas took from one to four seconds.
 
 ## The code
 
 - site/src/rules has the rules, with no vars or views. Read floodplain, routes and fates first.
   reach, openings, digging, likeness, journeys and proofs/ are only proofs.
-- site/src has the state (document, viewing, editing and drawing) and the map's geometry (shapes).
+- site/src has the state (document, viewing, editing, drawing and typing) and the map's geometry (shapes).
 - site/src/views has the parts of the page, each beside its styles and tests.
 
 It uses Stet's look, data_table, zoomable, undo, uploads, icons, tabs, menus, dialog, toasts and
