@@ -7,21 +7,6 @@ where their young would be stranded, and what each proposal gains.
 It's written in Stet, whose pages are experimental, and it has only been tried in Chromium. It has no
 server: a plan is kept in the browser, and can be saved to a file.
 
-## Questions for the owner
-
-1. **May the young stay until the next flood?** A fish is followed only until its next spawning run
-   begins. If it spawns in weeks 23–30, grows for 40 weeks and returns in weeks 24–32, every wetland
-   strands it, even one that's always open. The alternative is to follow the young for a second year.
-2. **Should ideas come in pairs?** Each is one change. A canal that's both silted and behind a shut gate
-   gets no idea, though digging and opening together would win its wetland. Members can tick the two by hand.
-3. **Should a reason look further back?** It names the channel where the fish stop. If a shallow canal
-   makes them late for a gate, it blames the gate, though digging would do too. Find ideas offers that.
-4. **Can fish really wait anywhere, and swim any distance in a week?** See the rules below. Both can
-   make a wetland look useful when it isn't.
-5. **Is a saved file enough of a backup?** A browser that's killed can lose its last minute of changes.
-   A saved plan that can't be read is set aside at the next edit, where the page can't reach it. The
-   alternatives are to move the plan to sturdier storage, and to offer the damaged one as a download.
-
 ## Using it
 
 The page opens on a made-up floodplain. Press **Play** to follow a fish through the year, and tick
@@ -58,8 +43,8 @@ Of equally few weeks, the idea has those whose last week comes soonest, counting
 the spawning season, and then those whose week before that does. Two weeks are always enough, one for
 the adults and one for the young, so the search has no limit and never stops short.
 
-Where the brief is silent, the page decides as follows. The first two make its answers hopeful, and
-are the ones to check with people who know the water.
+The page also keeps to these rules, which the brief doesn't give. The first two make its answers
+hopeful: they can make a wetland look useful when it isn't.
 
 - Fish cross any number of open channels in a week, in either direction, and find a way if there is one.
 - They can wait in any water body, so a journey may be made in stages, weeks apart.
@@ -68,12 +53,37 @@ are the ones to check with people who know the water.
 - The young grow for at least a week, and then move only in their season to return. The first river
   that they come to is home.
 - A fish is followed for 52 weeks from the start of its spawning season, so seasons may run over New Year.
+  There's no second year, so young that could only leave with the next flood are stranded.
 - Stranded young are shown in the wetland where they hatched, once they've grown and their season to
   return is over, or else in the last week of their year. The table names the channel that stops them.
+- A reason names the channel where the fish stop, and looks no further back. If a shallow canal makes
+  them late for a gate, it blames the gate, though digging would do too.
+- Each idea is one change, so a canal that's both silted and behind a shut gate gets none.
 - A drier or wetter year moves every week's level alike, though never beyond -100 m or 1000 m.
 - A proposal only deepens a channel or adds open weeks. It can still lure fish into a wetland that
   has no way out, and the page warns of that beside the gain.
 - Areas are given for each fish, and are never added up across fish.
+
+### Costs and the best choice
+
+1. The choice never costs more than the budget, and no allowed set within the budget gains more, or as
+   much for less money.
+2. With **Strand no more young** on, the choice lures no fish into a newly reached wetland that strands
+   its young, in that kind of year.
+3. The gain that's given is just what the page shows after **Tick these**.
+
+- A cost or the budget is whole taka from 0 to 1,000,000,000, or blank, which isn't 0. New proposals,
+  added ideas and older plans begin blank. Proposing what's already listed ticks it, and keeps its cost.
+- The search needs a budget, and runs only when asked. It weighs every set of the proposals that have a
+  cost, from today's channels, whatever is ticked, and names those that it leaves out.
+- The best set gains the most useful area for the fish and kind of year on show. Ties go to the cheaper
+  set, then to the one with fewer proposals, then to the one with the earliest proposal that the other
+  lacks. If no set gains anything, nothing is chosen, and there's nothing to tick.
+- With the box on, a set is allowed only if, taken whole, it earns no warning for any fish in the plan,
+  in the kind of year on show. It may still earn one in another kind of year, and the answer shows that.
+- The answer stays through ticking, playing the year, and moving or renaming things on the map. It goes
+  once anything else about the map, the levels, a fish, a proposal, the budget, the box, or the fish or
+  kind of year on show has changed. It isn't saved, and Undo doesn't bring it back.
 
 ## What's proved
 
@@ -149,6 +159,11 @@ It knows nothing of currents, pools that dry up, costs or crops. With 40 wetland
 proposals, working out every gain took about a second on a server's processor, and that's done again
 whenever a level, a gate or an area changes. With 100 wetlands, 10 fish and 40 proposals it took about
 six seconds. With 40 wetlands and 80 gates, finding the ideas took from one to four seconds.
+
+The best choice is exact for up to 12 proposals with a cost. With more, the page says so and offers none.
+
+A saved file is the only backup. A browser that's killed can lose its last minute of changes, and a
+saved plan that can't be read is set aside at the next edit, where the page can't reach it.
 
 ## The code
 
