@@ -8,6 +8,7 @@ import ./viewing
 import ./views/comparison { Comparison }
 import ./views/map { FloodplainMap }
 import ./views/map_key { MapKey }
+import ./views/number_fields { FieldNotices }
 import ./views/side_panel { SidePanel }
 import ./views/summary { Summary }
 import ./views/timeline { Timeline }
@@ -43,6 +44,7 @@ view Page() {
       }
       <Comparison/>
     </main>
+    <FieldNotices/>
     <dialog.ConfirmDialog/>
     <toasts.ToastList/>
   </div>

@@ -7,6 +7,7 @@ import ../rules/floodplain { Id }
 import ../rules/plan { unused_id }
 import ../rules/words { unused_name }
 import ../viewing
+import ./number_fields { NumberField }
 import ./week_fields { SpanField }
 
 fn add_fish() {
@@ -41,7 +42,7 @@ view FishForm(id: Id, fish: Fish) {
     on.change={save(Fish { ..fish, spawning: value })}
   />
   <label>
-    "Weeks before the young can travel"
+    {NumberField.growing_weeks.label}
     <input
       inputmode="numeric"
       value={fish.growing_weeks}

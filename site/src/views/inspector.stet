@@ -7,6 +7,7 @@ import ../rules/floodplain { Channel, Course, Id, Water }
 import ../rules/reasons { explain }
 import ../rules/words { kind_name, weeks_named }
 import ../viewing
+import ./number_fields { NumberField }
 import ./proposal_forms { ProposeButtons }
 import ./week_fields { PeriodsField }
 
@@ -75,7 +76,7 @@ view WaterForm(id: Id, water: Water) {
   match water.kind {
     :wetland(area) => {
       <label>
-        "Area in hectares"
+        {NumberField.area.label}
         <input
           inputmode="decimal"
           value={area}
@@ -117,7 +118,7 @@ view ChannelForm(id: Id, channel: Channel) {
     "Name" <input value={channel.name} on.change={save(Channel { ..channel, name: value })}/>
   </label>
   <label>
-    "Passable when the river reaches (m)"
+    {NumberField.channel_level.label}
     <input
       inputmode="decimal"
       value={channel.passable_at}

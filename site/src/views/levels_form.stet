@@ -5,6 +5,7 @@ import ../rules/floodplain { Level, Levels }
 import ../rules/gauge { Unreadable, draw_line, read_levels }
 import ../rules/words { metres }
 import ../viewing
+import ./number_fields { NumberField }
 import ./year { LevelBars, MonthNames, Scale, scale_for }
 
 // This is kept here so that it's still there after a look at another tab.
@@ -31,7 +32,7 @@ pub view LevelsPanel() {
       </select>
     </label>
     <label>
-      "Level (m)"
+      {NumberField.river_level.label}
       <input
         inputmode="decimal"
         value={viewing.today.levels[@week - 1]}

@@ -6,6 +6,7 @@ import ../rules/calendar { Span }
 import ../rules/floodplain { Channel, Id, Level }
 import ../rules/proposals { Proposal }
 import ../viewing
+import ./number_fields { NumberField }
 import ./week_fields { PeriodsField }
 
 pub view NewProposal() {
@@ -53,7 +54,7 @@ pub view ProposalForm(id: Id, proposal: Proposal) {
 
   match proposal.work {
     :dig(level) => <label>
-      "After digging, passable at (m)"
+      {NumberField.dug_level.label}
       <input
         inputmode="decimal"
         autofocus

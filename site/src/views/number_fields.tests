@@ -1,0 +1,44 @@
+import test_tabs { css, open_tab }
+
+with test_tabs
+
+const level_advice = "Give a level from -100 to 1000 m, with up to two decimals."
+
+// What opens the field, its label, some bad entries, and what the page should then say.
+const fields: List<(Text, Text, List<Text>, Text)> = [
+  (
+    "Wetland Kalmi Beel",
+    "Area in hectares",
+    ["0", "1000000.01", "1.234"],
+    "Give an area from 0.01 to 1,000,000 ha, with up to two decimals.",
+  ),
+  (
+    "Channel Mora Khal",
+    "Passable when the river reaches (m)",
+    ["-101", "1001", "deep"],
+    level_advice,
+  ),
+  (
+    "Change: Dig Mora Khal to 5.8 m",
+    "After digging, passable at (m)",
+    ["-101", "1001", "5.555"],
+    level_advice,
+  ),
+  ("Levels", "Level (m)", ["-101", "1001", "5 m"], level_advice),
+  (
+    "Fish",
+    "Weeks before the young can travel",
+    ["0", "52", "2.5"],
+    "Give a whole number of weeks from 1 to 51.",
+  ),
+]
+
+test "a bad number is turned down with what's allowed, however the entry ends" {
+  (opener, label, entries, advice) = fields[each(0..5)]
+  tab = open_tab("/")
+  tab.press_in(opener, "enter")
+  tab.type(label, entries[each(0..3)])
+  if each(true, false) { tab.press(each("enter", "tab")) } else { tab.click("Select") }
+  expect tab.texts(css(".field-notices span")) == ["{label}: {advice}"]
+  expect not tab.has_text(css("body"), "isn't valid") and tab.is_disabled("Undo")
+}
