@@ -6,7 +6,7 @@ import ./rules/example { example_plan }
 import ./rules/fish { Fish }
 import ./rules/floodplain { Channel, Id, Levels, Name, Water }
 import ./rules/plan { Plan }
-import ./rules/proposals { Proposal }
+import ./rules/proposals { Proposal, Taka }
 
 pub const undo_steps = 200
 
@@ -51,6 +51,8 @@ fn change(make_change: pure fn(edit Plan)) {
 pub fn replace_plan(other: Plan) { change(it => it = copy other) }
 pub fn set_title(title: Name) { change(it => it.set_title(title)) }
 pub fn set_levels(levels: Levels) { change(it => it.set_levels(levels)) }
+pub fn set_budget(budget: Taka?) { change(it => it.set_budget(budget)) }
+pub fn forbid_traps(is_on: Bool) { change(it => it.forbid_traps(is_on)) }
 pub fn put_water(id: Id, water: Water) { change(it => it.put_water(id, water)) }
 pub fn put_channel(id: Id, channel: Channel) { change(it => it.put_channel(id, channel)) }
 pub fn put_fish(id: Id, fish: Fish) { change(it => it.put_fish(id, fish)) }

@@ -60,7 +60,7 @@ pub fn tick_new(proposal: Proposal) -> Id {
   same = all.keys()
     .first_where(id => (all[id].channel, all[id].work) == (proposal.channel, proposal.work))
   id = same else unused_id(all)
-  document.put_proposal(id, Proposal { ..proposal, is_ticked: true })
+  document.put_proposal(id, Proposal { ..(all.get(id) else proposal), is_ticked: true })
   id
 }
 

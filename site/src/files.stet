@@ -17,12 +17,20 @@ pub action open_file(file: File) {
   queue if running
 
   text = await Files.read_text(file) else ""
-  plan = json.try_decode<Plan>(text) else {
-    toasts.show("That file isn't a plan from this page, so nothing was changed.", kind: :error)
+  plan = json.decode<Plan>(text) catch problem {
+    toasts.show(explain(problem), kind: :error)
     return
   }
 
   _ = await switch_to(plan)
+}
+
+fn explain(problem: json.Error) -> Text {
+  if problem.path == "budget" or problem.path.ends_with(".cost") {
+    "That file has a cost or a budget that isn't whole taka from 0 to 1,000,000,000, or blank, so nothing was changed."
+  } else {
+    "That file isn't a plan from this page, so nothing was changed."
+  }
 }
 
 pub action start_afresh() {

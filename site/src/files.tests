@@ -1,4 +1,5 @@
 import test_tabs { BrowserTab, css, open_tab }
+import ./rules/sketches { costed_example }
 import ./views/steps { areas }
 
 with test_tabs
@@ -28,6 +29,34 @@ test "a file that isn't a plan changes nothing" {
   tab = open_tab("/")
   open(tab, `{"title": "Half a plan"}`)
   expect tab.is_visible("That file isn't a plan from this page, so nothing was changed.")
+  expect tab.is_disabled("Undo")
+}
+
+// The example with Mora Khal ticked, as the page saved it before there were costs.
+const file_without_costs: [u8] = embed "golden/before_costs.json"
+
+test "an older plan opens with blank costs and budget, from a file or from the browser" {
+  tab = open_tab("/")
+  if each(true, false) {
+    open(tab, file_without_costs)
+  } else {
+    tab.store(:local, "plan", file_without_costs.utf8_lossy())
+    tab.reload()
+  }
+
+  expect areas(tab) == ["415 ha", "95 ha", "300 ha"]
+  expect tab.texts(css(".proposal .cost")) == List.filled(4, "Cost: not given")
+  expect tab.value("Budget (Tk)") == "" and not tab.is_checked("Strand no more young")
+}
+
+test "a file with a bad cost or budget is refused, with what's allowed" {
+  tab = open_tab("/")
+  open(
+    tab,
+    json.encode(costed_example())
+      .replace(each("400000", "300000"), each("-1", "2.5", "1000000001")),
+  )
+  expect tab.has_text(css(".toast"), "isn't whole taka from 0 to 1,000,000,000")
   expect tab.is_disabled("Undo")
 }
 

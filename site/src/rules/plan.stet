@@ -2,13 +2,15 @@
 import json { Json }
 import ./fish { Fish }
 import ./floodplain { Channel, Floodplain, Id, Levels, Name, Water }
-import ./proposals { Proposal }
+import ./proposals { Proposal, Taka }
 
 pub type Plan {
   pub readonly title: Name,
   pub readonly plain: Floodplain,
   pub readonly fish: Map<Id, Fish>,
   pub readonly proposals: Map<Id, Proposal>,
+  pub readonly budget: Taka? = none,
+  pub readonly forbids_traps: Bool = false,
 }
   claim every _, channel in @plain.channels { fits(channel, @plain.waters) },
     "A channel doesn't join two water bodies."
@@ -37,6 +39,8 @@ pub fn unused_id<T>(items: Map<Id, T>) -> Id {
 
 pub fn Plan.set_title(edit self, title: Name) { @title = title }
 pub fn Plan.set_levels(edit self, levels: Levels) { @plain.levels = levels }
+pub fn Plan.set_budget(edit self, budget: Taka?) { @budget = budget }
+pub fn Plan.forbid_traps(edit self, is_on: Bool) { @forbids_traps = is_on }
 
 // Each `put` adds a thing, or replaces the one that has this id.
 pub fn Plan.put_water(edit self, id: Id, water: Water) { @plain.waters[id] = water }

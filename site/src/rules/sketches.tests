@@ -1,7 +1,10 @@
 // Small floodplains for the tests of the rules.
 import ./calendar { Span, Week }
+import ./example { example_plan }
 import ./fish { Fish }
 import ./floodplain { Area, Channel, Floodplain, Id, Level, Levels, Point, Water }
+import ./plan { Plan }
+import ./proposals { Proposal, Taka }
 
 pub fn weeks(first: Week, last: Week) -> Span { Span { first, last } }
 
@@ -36,4 +39,12 @@ pub const boal = Fish {
   spawning: weeks(20, 30),
   growing_weeks: 8,
   returning: weeks(40, 48),
+}
+
+// The costs are those of Mora, Bazar, Bhanga and Dakkhin Khals, whose proposals have ids 1 to 4.
+pub fn costed_example(budget: Taka? = 300_000, costs: [Taka?] = [400_000, 20_000, 250_000, 15_000]) -> Plan {
+  var plan = example_plan()
+  for i, cost in costs { plan.put_proposal(i + 1, Proposal { ..plan.proposals[i + 1], cost }) }
+  plan.set_budget(budget)
+  plan
 }

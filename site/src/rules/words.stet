@@ -16,6 +16,8 @@ pub fn metres(level: Metres) -> Text {
   "{digits.strip_suffix("0") else digits} m"
 }
 
+pub fn taka(amount: Int) -> Text { "Tk {amount.with_commas()}" }
+
 pub fn listed(items: [Text]) -> Text {
   if items.size < 2 { return items.join("") }
   "{items[..items.size - 1].join(", ")} and {items[items.size - 1]}"

@@ -3,6 +3,7 @@ import test_tabs { css, open_tab }
 with test_tabs
 
 const level_advice = "Give a level from -100 to 1000 m, with up to two decimals."
+const money_advice = "Give whole taka from 0 to 1,000,000,000, or leave it blank."
 
 // What opens the field, its label, some bad entries, and what the page should then say.
 const fields: List<(Text, Text, List<Text>, Text)> = [
@@ -31,10 +32,12 @@ const fields: List<(Text, Text, List<Text>, Text)> = [
     ["0", "52", "2.5"],
     "Give a whole number of weeks from 1 to 51.",
   ),
+  ("Change: Dig Mora Khal to 5.8 m", "Cost (Tk)", ["-1", "2.5", "1000000001"], money_advice),
+  ("Proposals", "Budget (Tk)", ["-1", "2.5", "1000000001"], money_advice),
 ]
 
 test "a bad number is turned down with what's allowed, however the entry ends" {
-  (opener, label, entries, advice) = fields[each(0..5)]
+  (opener, label, entries, advice) = fields[each(0..7)]
   tab = open_tab("/")
   tab.press_in(opener, "enter")
   tab.type(label, entries[each(0..3)])

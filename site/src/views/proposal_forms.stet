@@ -68,6 +68,14 @@ pub view ProposalForm(id: Id, proposal: Proposal) {
       on.change={save(Proposal { ..proposal, work: :open_gate(value) })}
     />
   }
+  <label>
+    {NumberField.cost.label}
+    <input
+      inputmode="numeric"
+      value={proposal.cost}
+      on.change={save(Proposal { ..proposal, cost: value })}
+    />
+  </label>
   <div class="row">
     <button class="small" on.click={editing.edit_proposal(none)}>"Done"</button>
     <button class="ghost small danger end" on.click={editing.remove_proposal(id)}>

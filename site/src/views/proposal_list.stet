@@ -4,14 +4,16 @@ import ../document
 import ../editing
 import ../rules/fish { Fish }
 import ../rules/floodplain { Id }
-import ../rules/proposals { Gain, Proposal, carry_out, gain }
-import ../rules/words { hectares, names_of, title_of, work_detail }
+import ../rules/proposals { Gain, Proposal, carry_out, gain, total_cost }
+import ../rules/words { hectares, names_of, taka, title_of, work_detail }
 import ../viewing
+import ./budget { BudgetFields }
 import ./idea_list { IdeaFinder }
 import ./proposal_forms { NewProposal, ProposalForm }
 
 pub view ProposalList() {
-  <p class="muted">"Tick proposals to try them. Some only pay off together."</p>
+  <BudgetFields/>
+  <TickedCost/>
   <ul class="cards">
     for id, proposal in document.plan.proposals key id {
       <ProposalCard id={id} proposal={proposal}/>
@@ -19,6 +21,20 @@ pub view ProposalList() {
   </ul>
   <IdeaFinder/>
   <NewProposal/>
+}
+
+view TickedCost() {
+  live ticked = document.plan.ticked()
+  live blanks = @ticked.count(proposal => proposal.cost is none)
+
+  if @ticked.is_empty() {
+    <p class="muted">"Tick proposals to try them. Some only pay off together."</p>
+  } else {
+    <p class="ticked-cost">
+      "Ticked: " <b>{taka(total_cost(@ticked))}</b> " in all"
+      if @blanks > 0 { ", and {@blanks} with no cost." } else { "." }
+    </p>
+  }
 }
 
 view ProposalCard(id: Id, proposal: Proposal) {
@@ -47,6 +63,9 @@ view ProposalCard(id: Id, proposal: Proposal) {
       </button>
     </div>
     <small class="detail">{work_detail(viewing.today, proposal)}</small>
+    <p class="cost" class.muted={proposal.cost is none}>
+      if proposal.cost is some(cost) { "Cost: {taka(cost)}" } else { "Cost: not given" }
+    </p>
     if viewing.fish is some(fish) { <Gains id={id} proposal={proposal} fish={fish}/> }
     if @is_open {
       <div class="form"><ProposalForm id={id} proposal={proposal}/></div>
