@@ -3,7 +3,8 @@ import random
 import ./calendar { Week }
 import ./fish { Fish }
 import ./floodplain { Area, Channel, Floodplain, Id, Kind, Level, Point, Water }
-import ./proposals { Proposal, Work }
+import ./plan { Plan }
+import ./proposals { Proposal, Taka, Work }
 import ./sketches { canal, levels_with, sluice, weeks }
 
 // No channel is passable outside the weeks of flood, unless it's dug out.
@@ -80,4 +81,25 @@ pub fn draw_proposals(seed: u64, drawn: Drawn) -> List<Proposal> {
   }
 
   proposals
+}
+
+// The costs are so few that sets often tie, and the proposals' ids run against their order.
+pub fn draw_costed_plan(seed: u64) -> Plan {
+  drawn = draw_floodplain(seed)
+  var rng = random.new(seed +% 1), plan = Plan("Drawn", drawn.plain.levels)
+  for id, water in drawn.plain.waters { plan.put_water(id, water) }
+  for id, channel in drawn.plain.channels { plan.put_channel(id, channel) }
+  plan.put_fish(1, drawn.fish)
+  plan.put_fish(2, Fish { ..drawn.fish, name: "Late", returning: weeks(drawn.floods[6], drawn.floods[6]) })
+
+  var proposals = draw_proposals(seed, drawn) + draw_proposals(seed +% 1, drawn)
+  proposals.truncate(6)
+  for at, proposal in proposals {
+    cost: Taka? = if rng.below(8) == 0 { none } else { rng.below(3) }
+    plan.put_proposal(10 - at, Proposal { ..proposal, cost })
+  }
+
+  plan.set_budget(rng.below(4))
+  plan.forbid_traps(rng.below(2) == 0)
+  plan
 }

@@ -1,13 +1,15 @@
-// Compares the survey, the gains and the ideas with a slow model that shares none of their code.
-// The model tries every week in which the adults might spawn, and keeps a plain list of where the
-// fish are.
+// Compares the survey, the gains, the ideas and the choice with a slow model that shares none of
+// their code. The model tries every week in which the adults might spawn, and keeps a plain list of
+// where the fish are.
 import random
 import ./calendar { Span, Week }
-import ./draws { Drawn, above_low_water, draw_floodplain, draw_proposals }
+import ./choice { choose, question_for }
+import ./draws { Drawn, above_low_water, draw_costed_plan, draw_floodplain, draw_proposals }
 import ./fates { survey }
 import ./fish { Fish, GrowingWeeks }
 import ./floodplain { Channel, Floodplain, Hectares, Id, Level }
 import ./ideas { Idea, ideas_for }
+import ./plan { Plan }
 import ./proposals { Gain, Proposal, gain }
 import ./reasons { explain, open_to_river }
 import ./sketches { canal, levels_with, sketch, sluice, weeks }
@@ -353,4 +355,87 @@ test "gains, traps and ideas for digging turn up in them too" {
   }
 
   expect gains >= 10 and traps >= 5 and digs >= 30
+}
+
+data Tried { ids: List<Id>, cost: Int, area: Hectares }
+
+fn allowed_sets(plan: Plan, fish: Fish) -> List<Tried> {
+  var allowed = List<Tried>()
+  for bits in 0..1 << plan.proposals.size {
+    var ids = List<Id>()
+    for at, id in plan.proposals.keys() {
+      if (bits >> at) % 2 == 1 { ids.push(id) }
+    }
+
+    set = ids.map(id => plan.proposals[id])
+    costs = set.filter_map(proposal => proposal.cost)
+    if costs.size < set.size { continue }
+    if plan.forbids_traps
+        and plan.fish.any((_, each) => gain_from(plan.plain, set, each).trap_area > 0) {
+      continue
+    }
+
+    allowed.push(Tried {
+      ids,
+      cost: costs.sum(cost => Int(cost)),
+      area: gain_from(plan.plain, set, fish).area,
+    })
+  }
+
+  allowed
+}
+
+fn beats(plan: Plan, a: Tried, b: Tried) -> Bool {
+  if a.area != b.area { return a.area > b.area }
+  if a.cost != b.cost { return a.cost < b.cost }
+  if a.ids.size != b.ids.size { return a.ids.size < b.ids.size }
+  plan.proposals.keys().first_where(id => a.ids.has(id) != b.ids.has(id)) is some(id)
+    and a.ids.has(id)
+}
+
+fn best_within(plan: Plan, sets: [Tried], budget: Int) -> Tried {
+  var best = Tried { ids: [], cost: 0, area: 0 }
+  for set in sets {
+    if set.cost <= budget and beats(plan, set, best) { best = set }
+  }
+
+  best
+}
+
+// The model finds the next budget by adding a taka at a time.
+fn check_choice(plan: Plan) {
+  (fish, budget) = (plan.fish[1], plan.budget else panic("each drawn plan has a budget"))
+  sets = allowed_sets(plan, fish)
+  best = best_within(plan, sets, budget)
+  choice = choose(question_for(plan, fish, :typical))
+  expect (choice.best.ids, choice.best.cost, choice.best.area) == (best.ids, best.cost, best.area)
+  expect choice.next.map(set => (set.cost, set.area))
+    == List
+      .filled_by(13, more => (budget + more, best_within(plan, sets, budget + more).area))
+      .first_where(((_, area)) => area > best.area)
+}
+
+test "the choice and the next budget agree with the model" (seed: u64) {
+  check_choice(draw_costed_plan(seed))
+}
+
+test "they agree where the order settles a tie, and where the box changes the choice" {
+  set_time_limit(120s)
+  var ties = 0, changed = 0
+  for seed in 0..300 {
+    var plan = draw_costed_plan(u64(seed))
+    check_choice(plan)
+    (sets, budget) = (allowed_sets(plan, plan.fish[1]), plan.budget else panic("it has a budget"))
+    best = best_within(plan, sets, budget)
+    if sets.count(
+      set => (set.area, set.cost, set.ids.size) == (best.area, best.cost, best.ids.size)
+    ) > 1 {
+      ties += 1
+    }
+
+    plan.forbid_traps(false)
+    if best_within(plan, allowed_sets(plan, plan.fish[1]), budget) != best { changed += 1 }
+  }
+
+  expect ties >= 3 and changed >= 3
 }

@@ -1,0 +1,80 @@
+// The ticket's cases.
+import ./sketches { costed_example, weeks }
+
+const mora = 1
+const bazar = 2
+const bhanga = 3
+const dakkhin = 4
+
+fn for_boal(plan: Plan) -> Choice { choose(question_for(plan, plan.fish[1], :typical)) }
+
+fn without_traps(take plan: Plan) -> Plan {
+  plan.forbid_traps(true)
+  plan
+}
+
+fn set(ids: [Id], cost: Int, area: Hectares) -> Weighed { Weighed { ids, cost, area } }
+
+const all_but_mora = set([bazar, bhanga, dakkhin], 285_000, 395)
+
+test "the choice gains the most within the budget, and says what more money would gain" {
+  expect for_boal(costed_example())
+    == Choice { best: all_but_mora, next: set([mora, bazar, dakkhin], 435_000, 465) }
+}
+
+test "the budget decides to the taka, and proposals may pay off only together" {
+  expect for_boal(costed_example(270_000)).best == set([bazar, bhanga], 270_000, 300)
+  expect for_boal(costed_example(269_999)).best == set([bazar, dakkhin], 35_000, 255)
+  expect for_boal(costed_example(14_999))
+    == Choice { best: set([], 0, 0), next: set([dakkhin], 15_000, 95) }
+}
+
+test "with the box on, a set is judged whole" {
+  expect for_boal(without_traps(costed_example(269_999)))
+    == Choice { best: set([dakkhin], 15_000, 95), next: set([bazar, bhanga], 270_000, 300) }
+  expect for_boal(without_traps(costed_example(450_000)))
+    == Choice { best: all_but_mora, next: set([mora, bazar, bhanga], 670_000, 510) }
+  expect for_boal(costed_example(450_000)).best == set([mora, bazar, dakkhin], 435_000, 465)
+}
+
+test "the box protects the fish that aren't on show" {
+  var plan = costed_example()
+  plan.put_fish(3, Fish { ..plan.fish[3], returning: weeks(49, 52) })
+  expect for_boal(plan).best == all_but_mora
+  expect for_boal(without_traps(plan)) == Choice { best: set([dakkhin], 15_000, 95), next: none }
+}
+
+test "a tie goes to the cheaper set, and then to the earlier proposal" {
+  var plan = costed_example()
+  plan.put_proposal(5, Proposal { channel: 7, work: :dig(5), cost: 250_000 })
+  expect for_boal(plan).best == all_but_mora
+  plan.put_proposal(5, Proposal { channel: 7, work: :dig(5), cost: 249_999 })
+  expect for_boal(plan).best == set([bazar, dakkhin, 5], 284_999, 395)
+}
+
+test "free proposals are chosen only if they add something" {
+  plan = costed_example(0, [0, 0, 0, 0])
+  expect choose(question_for(plan, plan.fish[2], :typical)).best == set([bhanga, dakkhin], 0, 235)
+}
+
+test "a proposal with no cost is left out" {
+  expect for_boal(costed_example(costs: [400_000, 20_000, none, 15_000]))
+    == Choice { best: set([bazar, dakkhin], 35_000, 255), next: set([mora, dakkhin], 415_000, 305) }
+}
+
+test "the search needs a budget, and at most 12 proposals with a cost" {
+  expect for_boal(costed_example(none)) fails Obstacle.no_budget
+
+  var plan = costed_example()
+  for id in 5..=13 {
+    plan.put_proposal(id, Proposal { channel: 1, work: :dig(3), cost: 1 })
+  }
+
+  expect for_boal(plan) fails Obstacle.too_many(13)
+}
+
+test "the next budget may be more than can be entered" {
+  most = 1_000_000_000
+  expect for_boal(costed_example(most, [most, most, most, most]))
+    == Choice { best: set([mora], most, 210), next: set([mora, bazar], 2 * most, 370) }
+}
