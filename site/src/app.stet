@@ -5,6 +5,7 @@ import widgets/toasts
 import ./commands
 import ./document
 import ./viewing
+import ./views/best_choice { BestChoice }
 import ./views/comparison { Comparison }
 import ./views/map { FloodplainMap }
 import ./views/map_key { MapKey }
@@ -39,6 +40,7 @@ view Page() {
         <div class="stage panel"><Tools/><FloodplainMap/><MapKey/><Timeline/></div>
         <SidePanel/>
       </div>
+      <BestChoice/>
       if viewing.fish is some(fish) and viewing.found is some(found) {
         <Wetlands plain={viewing.plain} fish={fish} found={found}/>
       }

@@ -57,6 +57,7 @@ pub fn put_water(id: Id, water: Water) { change(it => it.put_water(id, water)) }
 pub fn put_channel(id: Id, channel: Channel) { change(it => it.put_channel(id, channel)) }
 pub fn put_fish(id: Id, fish: Fish) { change(it => it.put_fish(id, fish)) }
 pub fn put_proposal(id: Id, proposal: Proposal) { change(it => it.put_proposal(id, proposal)) }
+pub fn tick_only(ids: [Id]) { change(it => it.tick_only(ids)) }
 
 pub fn remove_water(id: Id) { change(it => it.remove_water(id)) }
 pub fn remove_channel(id: Id) { change(it => it.remove_channel(id)) }

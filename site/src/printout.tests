@@ -3,8 +3,8 @@ import test_tabs { BrowserTab, css }
 import ./rules/example { fresh_plan, monsoon_fish }
 import ./rules/floodplain { Point, Water }
 import ./rules/proposals { Proposal }
-import ./rules/sketches { canal }
-import ./views/steps { open_plan }
+import ./rules/sketches { canal, costed_example }
+import ./views/steps { choose_for, open_plan }
 
 with test_tabs
 
@@ -58,5 +58,29 @@ test "every row and every fish is printed, and fits, on A5 and on A4 either way 
     tab.resize(width, 1000)
     expect not tab.overflows_horizontally(css("html, .report"))
     expect tab.bounding_boxes(css(".wetland-year")).all(box => box.width >= 4.0 * 52.0)
+  }
+}
+
+test "the best choice fits a phone, and is printed whole from any panel, without its button" {
+  set_time_limit(120s)
+  var plan = costed_example(269_999)
+  for id in 4..=26 {
+    plan.put_fish(id, monsoon_fish("Small indigenous species, number {id}"))
+  }
+
+  tab = choose_for(plan)
+  parts = css(".best-choice :is(h2, li, p, td)")
+  on_screen = tab.texts(parts)
+  tab.resize(360, 760)
+  expect not tab.overflows_horizontally(css("html, .best-choice"))
+
+  tab.click("Levels")
+  tab.set_printing(true)
+  for width in [484, a4_upright, 1047] {
+    tab.resize(width, 1000)
+    expect tab.texts(parts) == on_screen and not tab.is_visible("Tick these")
+    expect tab.texts(css(".year-gain")).size == 26 * 5
+      and tab.texts(css(".best-choice th")).size == 6
+    expect not tab.overflows_horizontally(css("html, .best-choice, .best-choice td"))
   }
 }

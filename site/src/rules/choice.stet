@@ -61,8 +61,8 @@ pub fn choose(question: Question) -> Choice {
   affordable = allowed.filter(set => set.cost <= question.budget)
   best = affordable.min_by(set => rank(question, set))
     else panic("doing nothing is allowed, and costs nothing")
-  next = allowed.filter(set => set.area > best.area).min_by(set => (set.cost, -set.area.units))
-  Choice { best, next }
+  better = allowed.filter(set => set.area > best.area)
+  Choice { best, next: better.min_by(set => (set.cost, -set.area.units)) }
 }
 
 // The best set comes first. In the last part, having a proposal comes before lacking it.

@@ -114,6 +114,10 @@ pub fn Plan.remove_channel(edit self, id: Id) {
 pub fn Plan.remove_fish(edit self, id: Id) { @fish.retain((other, _) => other != id) }
 pub fn Plan.remove_proposal(edit self, id: Id) { @proposals.retain((other, _) => other != id) }
 
+pub fn Plan.tick_only(edit self, ids: [Id]) {
+  for id, edit proposal in @proposals { proposal.is_ticked = ids.has(id) }
+}
+
 pub fn Plan.ticked(self, except: Id? = none) -> List<Proposal> {
   claim every id, proposal in @proposals {
     if proposal.is_ticked and id != except { result.has(proposal) }

@@ -1,5 +1,8 @@
-// What the members can spend, and whether they'll accept new traps.
+// What the members can spend, and the button that finds the best way to spend it.
+import icons { Icon }
+import ../choosing
 import ../document
+import ../rules/choice { most_costed }
 import ./number_fields { NumberField }
 
 pub view BudgetFields() {
@@ -21,4 +24,30 @@ pub view BudgetFields() {
       "Strand no more young"
     </label>
   </div>
+}
+
+pub view ChoiceButton() {
+  <button on.click={choosing.find()}><Icon name={icons.scale}/>"Find the best choice"</button>
+}
+
+pub view ChoiceStatus() {
+  <p class="choice-status" class.refused={choosing.obstacle is not none} role="status">
+    match choosing.obstacle {
+      some(:no_budget) => "Enter a budget first."
+      some(
+        :too_many(costed)
+      ) => "{costed} proposals have a cost, and the search can weigh at most {most_costed}. Clear some costs, or remove some proposals."
+      none => if choosing.search is some(search) {
+        if search.choice is none {
+          "Weighing every set of proposals…"
+        } else {
+          <button class="link" on.click={Window.scroll_into_view("best-choice")}>
+            "See the answer below"
+          </button>
+        }
+      } else {
+        "To give a proposal a cost, press its pencil."
+      }
+    }
+  </p>
 }

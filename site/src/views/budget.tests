@@ -1,6 +1,7 @@
 import test_tabs { BrowserTab, css, open_tab, wait }
+import ../rules/proposals { Proposal }
 import ../rules/sketches { costed_example }
-import ./steps { enter, open_plan }
+import ./steps { choose_for, enter, open_plan }
 
 with test_tabs
 
@@ -61,4 +62,27 @@ test "new proposals and ideas begin blank, and proposing one again keeps its cos
   enter(tab, "Cost (Tk)", "700")
   tab.click("Propose digging")
   expect costs(tab)[4..] == ["Cost: not given", "Cost: Tk 700"]
+}
+
+test "both searches' buttons are in view at 1280 by 800, however many proposals there are" {
+  var plan = costed_example()
+  for id in 5..=each(4, 13) {
+    plan.put_proposal(id, Proposal { channel: 1, work: :dig(3) })
+  }
+
+  tab = open_plan(plan)
+  tab.resize(1280, 800)
+  panel = tab.bounding_box(css(".side-body"))
+  for label in ["Find the best choice", "Find ideas for Boal"] {
+    button = tab.bounding_box(label)
+    expect panel.y <= button.y and button.y + button.height <= min(panel.y + panel.height, 800.0)
+  }
+}
+
+test "the proposals don't move when a new cost ends the answer" {
+  tab = choose_for(costed_example())
+  height = tab.bounding_box(css(".choice-status")).height
+  tab.click("Change: {dig_mora}")
+  enter(tab, "Cost (Tk)", "5")
+  expect tab.bounding_box(css(".choice-status")).height == height
 }

@@ -48,6 +48,11 @@ view Steps() {
       <b>"Play"</b>
       " to follow the fish. Then make proposals, or let the page find ideas, and tick them to see what they gain."
     </li>
+    <li>
+      "Give each proposal a cost, by its pencil, and enter your budget. "
+      <b>"Find the best choice"</b>
+      " then weighs every set that you can pay for."
+    </li>
   </ol>
 }
 
@@ -63,7 +68,7 @@ view Rules() {
   <h3>"What it leaves out"</h3>
   <p>
     "Fish here can swim any distance in a week, always find a way if there is one, and can wait safely in any water body. "
-    "The page knows nothing of currents, nets, pools that dry up, costs, or what an open gate does to the rice. "
+    "The page knows nothing of currents, nets, pools that dry up, or what an open gate does to the rice. "
     "Those are for the meeting."
   </p>
 }

@@ -8,22 +8,17 @@ import ../rules/words { title_of, work_detail }
 import ../viewing
 import ./proposal_list { GainLine }
 
-pub view IdeaFinder() {
-  var is_open = false
-
-  if viewing.fish is some(fish) {
-    <button aria-expanded={@is_open} on.click={@is_open = not @is_open}>
-      <Icon name={icons.lightbulb}/>
-      if @is_open { "Hide the ideas" } else { "Find ideas for {fish.name}" }
-    </button>
-    if @is_open { <IdeaList plain={viewing.plain} fish={fish}/> }
-  }
+pub view IdeaButton(fish: Fish, edit is_open: Bool) {
+  <button aria-expanded={@is_open} on.click={@is_open = not @is_open}>
+    <Icon name={icons.lightbulb}/>
+    if @is_open { "Hide the ideas" } else { "Find ideas for {fish.name}" }
+  </button>
 }
 
 // The ideas are kept with what they were found for, so that none is shown once that has changed.
 data Search { plain: Floodplain, fish: Fish, ideas: List<Idea> }
 
-view IdeaList(plain: Floodplain, fish: Fish) {
+pub view IdeaList(plain: Floodplain, fish: Fish) {
   var finished: Search? = none
 
   task search {

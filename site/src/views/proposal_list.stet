@@ -7,20 +7,31 @@ import ../rules/floodplain { Id }
 import ../rules/proposals { Gain, Proposal, carry_out, gain, total_cost }
 import ../rules/words { hectares, names_of, taka, title_of, work_detail }
 import ../viewing
-import ./budget { BudgetFields }
-import ./idea_list { IdeaFinder }
+import ./budget { BudgetFields, ChoiceButton, ChoiceStatus }
+import ./idea_list { IdeaButton, IdeaList }
 import ./proposal_forms { NewProposal, ProposalForm }
 
 pub view ProposalList() {
   <BudgetFields/>
+  <Searches/>
   <TickedCost/>
   <ul class="cards">
     for id, proposal in document.plan.proposals key id {
       <ProposalCard id={id} proposal={proposal}/>
     }
   </ul>
-  <IdeaFinder/>
   <NewProposal/>
+}
+
+// These come before the proposals, so that they're in view however many of those there are.
+view Searches() {
+  var shows_ideas = false
+
+  if viewing.fish is some(fish) {
+    <div class="searches"><ChoiceButton/><IdeaButton fish={fish} is_open={edit @shows_ideas}/></div>
+    <ChoiceStatus/>
+    if @shows_ideas { <IdeaList plain={viewing.plain} fish={fish}/> }
+  }
 }
 
 view TickedCost() {

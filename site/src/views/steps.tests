@@ -1,12 +1,23 @@
 // Steps that several of the page's tests take.
 import json
-import test_tabs { BrowserTab, css, open_blank_tab, open_tab }
+import test_tabs { BrowserTab, becomes_true, css, open_blank_tab, open_tab }
 import ../rules/plan { Plan }
 
 pub fn open_plan(plan: Plan) -> BrowserTab {
   tab = open_tab("/")
   tab.add_file("plan.json", "application/json", json.encode(plan))
   tab.type(css("input[type=file]"), "plan.json")
+  tab
+}
+
+pub fn find_choice(tab: BrowserTab) {
+  tab.click("Find the best choice")
+  expect becomes_true(10s, () => tab.count(css(".best-choice")) == 1)
+}
+
+pub fn choose_for(plan: Plan) -> BrowserTab {
+  tab = open_plan(plan)
+  find_choice(tab)
   tab
 }
 

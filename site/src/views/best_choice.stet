@@ -1,0 +1,120 @@
+// The best choice for the budget, and what it would do for every fish in every kind of year.
+import fields
+import extra/data_table { Query, column }
+import ../choosing
+import ../document
+import ../rules/choice { Choice, Question, Weighed }
+import ../rules/floodplain { Id }
+import ../rules/proposals { Gain }
+import ../rules/words { hectares, names_of, taka, title_of }
+import ../rules/years { Year }
+import ../viewing
+import ./proposal_list { GainLine }
+
+pub view BestChoice() {
+  if choosing.search is some(search) and search.choice is some(choice) {
+    <Answer question={search.question} choice={choice}/>
+  }
+}
+
+view Answer(question: Question, choice: Choice) {
+  live left_out = document.plan.proposals.values().filter(proposal => proposal.cost is none)
+
+  <section id="best-choice" class="panel report best-choice">
+    <header>
+      <h2>"The best choice for {taka(question.budget)}"</h2>
+      <small class="muted">
+        "For {question.fish.name}, in {question.year.phrase}"
+        if question.forbids_traps {
+          ", stranding no more young of any fish in that year."
+        } else {
+          "."
+        }
+      </small>
+    </header>
+    if choice.best.ids.is_empty() {
+      <p class="nothing">
+        "No set of costed proposals within the budget gains anything"
+        if question.forbids_traps { " without stranding more young" }
+        ", so nothing is chosen."
+      </p>
+    } else {
+      <Chosen question={question} best={choice.best}/>
+    }
+    <p class="more-money">
+      if choice.next is some(next) {
+        "The smallest budget that gains more is {taka(next.cost)}, which would gain {hectares(next.area)}."
+      } else {
+        "More money gains nothing."
+      }
+    </p>
+    if not @left_out.is_empty() {
+      <p class="left-out">
+        "Left out for having no cost: {@left_out.map(proposal => title_of(viewing.today, proposal)).join("; ")}."
+      </p>
+    }
+    if not choice.best.ids.is_empty() { <EveryYear question={question} ids={choice.best.ids}/> }
+  </section>
+}
+
+view Chosen(question: Question, best: Weighed) {
+  live is_ticked =
+    document.plan.proposals.all((id, proposal) => proposal.is_ticked == best.ids.has(id))
+
+  <ul class="chosen">
+    for i, proposal in question.proposals_in(best.ids) key i {
+      <li>
+        <strong>{title_of(viewing.today, proposal)}</strong>
+        if proposal.cost is some(cost) { ", {taka(cost)}" }
+      </li>
+    }
+  </ul>
+  <p class="spent">
+    "Total: " <b>{taka(best.cost)}</b> ", with {taka(question.budget - best.cost)} left."
+  </p>
+  <GainLine label="Gain" gained={question.gain_of(best.ids, question.fish, question.year)}/>
+  <div class="row ticking">
+    <button class="primary" on.click={document.tick_only(best.ids)}>"Tick these"</button>
+    <small class="muted" role="status">
+      if @is_ticked { "Just these are ticked." }
+    </small>
+  </div>
+}
+
+data Row { at: Int, name: Text }
+Row is fields.Fields
+
+// There may be any number of fish, so they're the rows, and five columns always fit on paper.
+view EveryYear(question: Question, ids: List<Id>) {
+  live rows =
+    List.filled_by(question.all_fish.size, at => Row { at, name: question.all_fish[at].name })
+  live columns = [column("name", "Fish", sortable: false, cell_class: "wrap")]
+    + Year.all.map(year => column(year.name, year.label, cell_class: "wrap", has_data: false))
+  live one_page = Query { page_size: @rows.size }
+  live table = data_table.table(@rows, row => "{row.at}", @columns, @one_page)
+
+  <h3>"What this set gains for each fish, in each kind of year"</h3>
+  <data_table.Table table={@table} label="The choice in each kind of year">
+    view cell(row, field) {
+      fish = question.all_fish.get(row.at) else return
+      if Year.from_name(field) is some(year) {
+        <YearCell gained={question.gain_of(ids, fish, year)}/>
+      } else {
+        <strong>{row.name}</strong>
+      }
+    }
+  </data_table.Table>
+}
+
+view YearCell(gained: Gain) {
+  <div class="year-gain">
+    <b class.none={gained.won.is_empty()}>
+      if gained.won.is_empty() { "No gain" } else { "+{hectares(gained.area)}" }
+    </b>
+    if not gained.traps.is_empty() {
+      <small>
+        "Strands young in {names_of(viewing.today, gained.traps)} ({hectares(gained.trap_area)})"
+      </small>
+    }
+  </div>
+}

@@ -1,0 +1,139 @@
+// The ticket's cases, as the page shows them.
+import test_tabs { BrowserTab, css, open_tab }
+import ../rules/fish { Fish }
+import ../rules/proposals { Proposal }
+import ../rules/sketches { costed_example, weeks }
+import ./steps { areas, choose_for, enter, find_choice, open_plan }
+
+with test_tabs
+
+const mora = "Dig Mora Khal to 5.8 m"
+const bazar = "Open Bazar Khal in weeks 23–25"
+const bhanga = "Dig Bhanga Khal to 5.5 m"
+const dakkhin = "Open Dakkhin Khal in weeks 41–43"
+
+fn chosen(tab: BrowserTab) -> List<Text> { tab.texts(css(".chosen strong")) }
+fn sentences(tab: BrowserTab) -> List<Text> { tab.texts(css(".best-choice > p")) }
+fn ticked(tab: BrowserTab) -> List<Text> { tab.texts(css(".ticked label")) }
+
+test "the answer has the proposals, the money, the gain, and every fish in every kind of year" {
+  tab = choose_for(costed_example())
+  expect tab.texts(css(".best-choice header > *"))
+    == ["The best choice for Tk 300,000", "For Boal, in a typical year."]
+  expect tab.texts(css(".chosen li"))
+    == ["{bazar}, Tk 20,000", "{bhanga}, Tk 250,000", "{dakkhin}, Tk 15,000"]
+  expect sentences(tab) == [
+    "Total: Tk 285,000, with Tk 15,000 left.",
+    "Gain: +395 ha in Boalia Beel, Dhalia Beel, Nali Beel and Chhoto Beel.",
+    "The smallest budget that gains more is Tk 435,000, which would gain 465 ha.",
+  ]
+  expect tab.texts(css(".best-choice th")) == [
+    "Fish", "River 1 m lower", "River 0.5 m lower", "Typical year", "River 0.5 m higher",
+    "River 1 m higher",
+  ]
+  expect tab.texts(css(".best-choice td")) == [
+    "Boal", "+360 ha", "+395 ha", "+395 ha", "+395 ha", "+395 ha",
+    "Tengra", "+235 ha", "+235 ha", "+235 ha", "+95 ha", "+95 ha",
+    "Puti", "+60 ha", "+60 ha", "+200 ha", "+235 ha", "+235 ha",
+  ]
+}
+
+test "a choice that strands young comes with its warning, unless the box rules it out" {
+  tab = choose_for(costed_example(269_999))
+  expect chosen(tab) == [bazar, dakkhin]
+  expect sentences(tab)[1]
+    == "Gain: +255 ha in Boalia Beel, Nali Beel and Chhoto Beel. It would strand young in Dhalia Beel (140 ha)."
+
+  tab.click("Strand no more young")
+  find_choice(tab)
+  expect chosen(tab) == [dakkhin] and tab.has_text(css(".best-choice header"), "no more young")
+  expect sentences(tab)[2]
+    == "The smallest budget that gains more is Tk 270,000, which would gain 300 ha."
+}
+
+test "another fish's warning is in the table, and may leave more money nothing to gain" {
+  var plan = costed_example()
+  plan.put_fish(3, Fish { ..plan.fish[3], returning: weeks(49, 52) })
+  tab = choose_for(plan)
+  expect tab.texts(css(".best-choice tr:nth-child(3) td:nth-child(4) small"))
+    == ["Strands young in Dhalia Beel (140 ha)"]
+
+  tab.click("Strand no more young")
+  find_choice(tab)
+  expect chosen(tab) == [dakkhin] and sentences(tab)[2] == "More money gains nothing."
+}
+
+test "if no set gains anything, nothing is chosen" {
+  tab = choose_for(costed_example(14_999))
+  expect chosen(tab) == [] and not tab.is_visible("Tick these")
+  expect sentences(tab) == [
+    "No set of costed proposals within the budget gains anything, so nothing is chosen.",
+    "The smallest budget that gains more is Tk 15,000, which would gain 95 ha.",
+  ]
+}
+
+test "a budget of 0 is a budget, and the choice is for the fish and kind of year on show" {
+  tab = open_plan(costed_example(0, [0, 0, 0, 0]))
+  tab.click("Tengra")
+  find_choice(tab)
+  expect chosen(tab) == [bhanga, dakkhin] and tab.texts(css(".best-choice .gain b")) == ["+235 ha"]
+  tab.type("Kind of year", "River 1 m higher")
+  find_choice(tab)
+  expect tab.has_text(
+    css(".best-choice header"),
+    "For Tengra, in a year when the river is 1 m higher.",
+  )
+  expect chosen(tab) == [dakkhin] and tab.texts(css(".best-choice .gain b")) == ["+95 ha"]
+}
+
+test "a proposal with no cost is named" {
+  tab = choose_for(costed_example(costs: [400_000, 20_000, none, 15_000]))
+  expect chosen(tab) == [bazar, dakkhin]
+  expect sentences(tab)[3] == "Left out for having no cost: {bhanga}."
+}
+
+test "finding the choice changes nothing, and ticking it is one step of Undo" {
+  tab = open_plan(costed_example())
+  tab.click(mora)
+  saved = tab.stored(:local, "plan")
+  find_choice(tab)
+  expect chosen(tab) == [bazar, bhanga, dakkhin] and tab.stored(:local, "plan") == saved
+
+  tab.click("Tick these")
+  expect ticked(tab) == [bazar, bhanga, dakkhin] and areas(tab)[0] == "600 ha"
+  expect tab.is_visible("Just these are ticked.")
+  tab.click("Undo")
+  expect ticked(tab) == [mora] and not tab.is_visible("Just these are ticked.")
+}
+
+test "the page asks for a budget, and uses one that has only just been typed" {
+  tab = open_tab("/")
+  tab.click("Find the best choice")
+  expect tab.is_visible("Enter a budget first.") and sentences(tab) == []
+  tab.type("Budget (Tk)", "500")
+  find_choice(tab)
+  expect tab.is_visible("The best choice for Tk 500")
+    and not tab.is_visible("Enter a budget first.")
+  expect sentences(tab)[2] == "Left out for having no cost: {mora}; {bazar}; {bhanga}; {dakkhin}."
+}
+
+test "twelve costed proposals and a blank one get a choice, and thirteen get the limit" {
+  set_time_limit(120s)
+  var plan = costed_example()
+  for id in 5..=12 {
+    plan.put_proposal(id, Proposal { channel: 1, work: :dig(3), cost: 1 })
+  }
+
+  plan.put_proposal(13, Proposal { channel: 2, work: :dig(3) })
+  tab = choose_for(plan)
+  expect chosen(tab) == [bazar, bhanga, dakkhin]
+
+  tab.click("Change: Dig Jele Khal to 3.0 m")
+  enter(tab, "Cost (Tk)", "0")
+  tab.click("Find the best choice")
+  expect tab.has_text(
+    css(".choice-status"),
+    "13 proposals have a cost, and the search can weigh at most 12.",
+  )
+  expect sentences(tab) == []
+}
