@@ -1,8 +1,9 @@
 // The set of proposals that gains the most within a budget, found by weighing every set.
+import ./deadlines { has_new_trap, quick_useful_area }
 import ./fish { Fish }
 import ./floodplain { Floodplain, Hectares, Id }
 import ./plan { Plan }
-import ./proposals { Gain, Proposal, Taka, gain, total_cost }
+import ./proposals { Gain, Proposal, Taka, carry_out, gain, total_cost }
 import ./years { Year, in_year }
 
 // Each further proposal doubles the number of sets.
@@ -57,12 +58,17 @@ pub data Weighed { ids: List<Id>, cost: Int, area: Hectares }
 pub data Choice { best: Weighed, next: Weighed? }
 
 pub fn choose(question: Question) -> Choice {
-  allowed = subsets(question.costed).filter_map(ids => weigh(question, ids))
-  affordable = allowed.filter(set => set.cost <= question.budget)
-  best = affordable.min_by(set => rank(question, set))
+  sets = weigh_every_set(question)
+
+  // Looking for traps is slow, so it stops at the first set that has none.
+  affordable = sets.filter(set => set.cost <= question.budget).sorted_by(set => rank(question, set))
+  best = affordable.first_where(set => allows(question, set.ids))
     else panic("doing nothing is allowed, and costs nothing")
-  better = allowed.filter(set => set.area > best.area)
-  Choice { best, next: better.min_by(set => (set.cost, -set.area.units)) }
+
+  better = sets
+    .filter(set => set.cost > question.budget and set.area > best.area)
+    .sorted_by(set => (set.cost, -set.area.units))
+  Choice { best, next: better.first_where(set => allows(question, set.ids)) }
 }
 
 // The best set comes first. In the last part, having a proposal comes before lacking it.
@@ -76,15 +82,19 @@ fn subsets(ids: [Id]) -> List<List<Id>> {
   sets
 }
 
-// It's none if the set isn't allowed.
-fn weigh(question: Question, ids: [Id]) -> Weighed? {
-  if question.forbids_traps
-      and question.all_fish.any(
-        fish => not question.gain_of(ids, fish, question.year).traps.is_empty()
-      ) {
-    return none
-  }
+fn weigh_every_set(question: Question) -> List<Weighed> {
+  plain = in_year(question.today, question.year)
+  useful_today = quick_useful_area(plain, question.fish)
+  subsets(question.costed).map(ids => {
+    proposals = question.proposals_in(ids)
+    useful = quick_useful_area(carry_out(plain, proposals), question.fish)
+    Weighed { ids, cost: total_cost(proposals), area: useful - useful_today }
+  })
+}
 
-  area = question.gain_of(ids, question.fish, question.year).area
-  Weighed { ids, cost: total_cost(question.proposals_in(ids)), area }
+fn allows(question: Question, ids: [Id]) -> Bool {
+  if not question.forbids_traps { return true }
+  plain = in_year(question.today, question.year)
+  after = carry_out(plain, question.proposals_in(ids))
+  not question.all_fish.any(fish => has_new_trap(plain, after, fish))
 }

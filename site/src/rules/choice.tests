@@ -1,5 +1,7 @@
 // The ticket's cases.
-import ./sketches { costed_example, weeks }
+import ./example { fresh_plan, monsoon_fish }
+import ./floodplain { Area, Kind, Point, Water }
+import ./sketches { canal, costed_example, weeks }
 
 const mora = 1
 const bazar = 2
@@ -77,4 +79,24 @@ test "the next budget may be more than can be entered" {
   most = 1_000_000_000
   expect for_boal(costed_example(most, [most, most, most, most]))
     == Choice { best: set([mora], most, 210), next: set([mora, bazar], 2 * most, 370) }
+}
+
+// Each proposal wins a hectare a taka, and costs twice the one before, so only one set spends it
+// all.
+test "the one best of 4,096 sets is found, with 20 wetlands and 3 fish" {
+  set_time_limit(120s)
+  var plan = without_traps(fresh_plan())
+  for id in 2..=3 { plan.put_fish(id, monsoon_fish("Fish {id}")) }
+  for i in 0..20 {
+    kind = Kind.wetland(Area.units(100 << i))
+    plan.put_water(i + 2, Water { name: "Beel", kind, at: Point { x: 0, y: 0 } })
+    plan.put_channel(i, canal(1, i + 2, if i < 12 { 9 } else { 5 }))
+    if i < 12 {
+      plan.put_proposal(i, Proposal { channel: i, work: :dig(5), cost: 1 << i })
+    }
+  }
+
+  plan.set_budget(1 + 4 + 512 + 2048)
+  expect for_boal(plan)
+    == Choice { best: set([0, 2, 9, 11], 2565, 2565), next: set([1, 2, 9, 11], 2566, 2566) }
 }

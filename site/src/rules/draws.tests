@@ -90,7 +90,11 @@ pub fn draw_costed_plan(seed: u64) -> Plan {
   for id, water in drawn.plain.waters { plan.put_water(id, water) }
   for id, channel in drawn.plain.channels { plan.put_channel(id, channel) }
   plan.put_fish(1, drawn.fish)
-  plan.put_fish(2, Fish { ..drawn.fish, name: "Late", returning: weeks(drawn.floods[6], drawn.floods[6]) })
+  plan.put_fish(2, Fish {
+    ..drawn.fish,
+    name: "Late",
+    returning: weeks(drawn.floods[6], drawn.floods[6]),
+  })
 
   var proposals = draw_proposals(seed, drawn) + draw_proposals(seed +% 1, drawn)
   proposals.truncate(6)

@@ -72,7 +72,7 @@ spec fn is_settled(plain: Floodplain, trip: Trip, found: Arrivals, week: Int) ->
 }
 
 // Every channel that's open in this week has fish at both ends or at neither.
-spec fn is_spread(plain: Floodplain, found: Arrivals, week: RunningWeek) -> Bool {
+pub spec fn is_spread<T>(plain: Floodplain, found: Map<Id, T>, week: RunningWeek) -> Bool {
   every _, channel in plain.channels {
     if lets_fish_through(channel, plain.levels, week_of_year(week)) {
       found.has(channel.from) == found.has(channel.to)
@@ -146,7 +146,7 @@ spec fn channels_left(channels: [Channel], found: Arrivals) -> Int {
 }
 
 // Looks for an open channel that has fish at just one end.
-fn next_crossing(plain: Floodplain, week: RunningWeek, found: Arrivals) -> Crossing? {
+pub fn next_crossing<T>(plain: Floodplain, week: RunningWeek, found: Map<Id, T>) -> Crossing? {
   claim if result is none { is_spread(plain, found, week) }
   claim if result is some(crossing) {
     crossing.week == week

@@ -42,9 +42,15 @@ pub const boal = Fish {
 }
 
 // The costs are those of Mora, Bazar, Bhanga and Dakkhin Khals, whose proposals have ids 1 to 4.
-pub fn costed_example(budget: Taka? = 300_000, costs: [Taka?] = [400_000, 20_000, 250_000, 15_000]) -> Plan {
+pub fn costed_example(
+  budget: Taka? = 300_000,
+  costs: [Taka?] = [400_000, 20_000, 250_000, 15_000],
+) -> Plan {
   var plan = example_plan()
-  for i, cost in costs { plan.put_proposal(i + 1, Proposal { ..plan.proposals[i + 1], cost }) }
+  for i, cost in costs {
+    plan.put_proposal(i + 1, Proposal { ..plan.proposals[i + 1], cost })
+  }
+
   plan.set_budget(budget)
   plan
 }
