@@ -1,10 +1,15 @@
 // The set of proposals that gains the most within a budget, found by weighing every set.
-import ./deadlines { has_new_trap, quick_useful_area }
+import ./deadlines { has_new_trap, lures_into_trap, quick_useful_area }
+import ./fates { survey, total_useful }
 import ./fish { Fish }
 import ./floodplain { Floodplain, Hectares, Id }
-import ./plan { Plan }
+import ./likeness { have_the_same_outcomes }
+import ./plan { Plan, has_just_these_ticked }
 import ./proposals { Gain, Proposal, Taka, carry_out, gain, total_cost }
+import ./showing { as_shown, gains_match_the_table, is_the_difference, is_together }
 import ./years { Year, in_year }
+
+part proofs/choice
 
 // Each further proposal doubles the number of sets.
 pub const most_costed = 12
@@ -13,20 +18,43 @@ pub type Costed = List<Id> where it.size <= most_costed
 
 // All that the answer depends on, which leaves out the ticks and the map's labels. `costed` has the
 // proposals that have a cost, in the order that settles ties.
-pub data Question {
+pub type Question {
   today: Floodplain,
-  year: Year,
-  fish: Fish,
-  all_fish: List<Fish>,
+  pub readonly year: Year,
+  pub readonly fish: Fish,
+  pub readonly all_fish: List<Fish>,
   proposals: Map<Id, Proposal>,
   costed: Costed,
-  budget: Taka,
-  forbids_traps: Bool,
+  pub readonly budget: Taka,
+  pub readonly forbids_traps: Bool,
 }
+  claim @costed.all_distinct(id => id)
+  claim every id in @costed {
+    @proposals.get(id) is some(proposal) and proposal.cost is not none
+  }
 
 pub type Obstacle = no_budget | too_many(costed: Int)
 
+// The question is about this plan, whatever is ticked in it.
+spec fn is_about(question: Question, plan: Plan) -> Bool {
+  identical(question.today, plan.plain.unlabelled())
+    and question.all_fish == plan.fish.values()
+    and question.costed == plan.proposals.keys().filter(id => plan.proposals[id].cost is not none)
+    and (every id, proposal in plan.proposals {
+      question.proposals.get(id) == Proposal { ..proposal, is_ticked: false }
+    })
+    and plan.budget == question.budget
+    and plan.forbids_traps == question.forbids_traps
+}
+
 pub fn question_for(plan: Plan, fish: Fish, year: Year) -> Question {
+  claim succeeds
+    == (plan.budget is not none
+      and plan.proposals.keys().count(id => plan.proposals[id].cost is not none) <= 12)
+  claim if succeeds {
+    is_about(result, plan) and result.fish == fish and result.year == year
+  }
+
   budget = plan.budget else fail Obstacle.no_budget
   costed = plan.proposals.keys().filter(id => plan.proposals[id].cost is not none)
   if costed.size > most_costed { fail Obstacle.too_many(costed.size) }
@@ -45,7 +73,17 @@ pub fn question_for(plan: Plan, fish: Fish, year: Year) -> Question {
   }
 }
 
-pub fn Question.proposals_in(self, ids: [Id]) -> List<Proposal> { ids.map(id => @proposals[id]) }
+pub fn Question.proposals_in(self, ids: [Id]) -> List<Proposal> {
+  claim every id in @costed {
+    if ids.has(id) { result.has(@proposals[id]) }
+  }
+
+  claim every proposal in result {
+    any id in @costed { ids.has(id) and @proposals[id] == proposal }
+  }
+
+  @costed.filter(id => ids.has(id)).map(id => @proposals[id])
+}
 
 pub fn Question.gain_of(self, ids: [Id], fish: Fish, year: Year) -> Gain {
   gain(in_year(@today, year), @proposals_in(ids), fish)
@@ -57,32 +95,144 @@ pub data Weighed { ids: List<Id>, cost: Int, area: Hectares }
 // `next` is the best set at the smallest budget that would gain more.
 pub data Choice { best: Weighed, next: Weighed? }
 
-pub fn choose(question: Question) -> Choice {
-  sets = weigh_every_set(question)
-
-  // Looking for traps is slow, so it stops at the first set that has none.
-  affordable = sets.filter(set => set.cost <= question.budget).sorted_by(set => rank(question, set))
-  best = affordable.first_where(set => allows(question, set.ids))
-    else panic("doing nothing is allowed, and costs nothing")
-
-  better = sets
-    .filter(set => set.cost > question.budget and set.area > best.area)
-    .sorted_by(set => (set.cost, -set.area.units))
-  Choice { best, next: better.first_where(set => allows(question, set.ids)) }
+// Some of the costed proposals, each once, in the order of the list.
+spec fn is_set(question: Question, ids: [Id]) -> Bool {
+  ids == question.costed.filter(id => ids.has(id))
 }
 
-// The best set comes first. In the last part, having a proposal comes before lacking it.
-fn rank(question: Question, set: Weighed) -> (Int, Int, Int, List<Bool>) {
-  (-set.area.units, set.cost, set.ids.size, question.costed.map(id => not set.ids.has(id)))
+spec fn before(question: Question) -> Floodplain { in_year(question.today, question.year) }
+
+spec fn after(question: Question, ids: List<Id>) -> Floodplain {
+  carry_out(before(question), question.proposals_in(ids))
+}
+
+spec fn cost_of(question: Question, ids: List<Id>) -> Int {
+  question.proposals_in(ids).sum(proposal => proposal.cost else 0)
+}
+
+spec fn area_of(question: Question, ids: List<Id>) -> Hectares {
+  total_useful(after(question, ids), question.fish) - total_useful(before(question), question.fish)
+}
+
+spec fn is_allowed(question: Question, ids: List<Id>) -> Bool {
+  not question.forbids_traps
+    or (every fish in question.all_fish {
+      not lures_into_trap(before(question), after(question, ids), fish)
+    })
+}
+
+spec fn is_weighed_truly(question: Question, set: Weighed) -> Bool {
+  (every id in set.ids { question.costed.has(id) })
+    and set.cost == cost_of(question, set.ids)
+    and set.area == area_of(question, set.ids)
+}
+
+pub fn choose(question: Question) -> Choice {
+  claim is_weighed_truly(question, result.best) and is_allowed(question, result.best.ids)
+  claim result.best.cost <= question.budget
+  claim result.best.ids.is_empty() == (result.best.area == 0)
+
+  // No allowed set within the budget gains more, or as much for less money or with fewer proposals.
+  claim every ids: List<Id> {
+    if is_set(question, ids)
+        and is_allowed(question, ids)
+        and cost_of(question, ids) <= question.budget {
+      area_of(question, ids) < result.best.area
+        or (area_of(question, ids) == result.best.area
+          and (result.best.cost, result.best.ids.size) <= (cost_of(question, ids), ids.size))
+    }
+  }
+
+  // The next budget gains more. No smaller one does, and nothing gains more for the same money.
+  claim if result.next is some(next) {
+    is_weighed_truly(question, next)
+      and is_allowed(question, next.ids)
+      and next.area > result.best.area
+  }
+
+  claim every ids: List<Id> {
+    if is_set(question, ids)
+        and is_allowed(question, ids)
+        and area_of(question, ids) > result.best.area {
+      result.next is some(next)
+        and (next.cost < cost_of(question, ids)
+          or (next.cost == cost_of(question, ids) and next.area >= area_of(question, ids)))
+    }
+  }
+
+  proof doing_nothing_is_allowed(question)
+  sets = weigh_every_set(question)
+  best = best_affordable(question, sets) else panic("doing nothing is allowed, and costs nothing")
+  Choice { best, next: cheapest_above(question, sets, best.area) }
+}
+
+// Looking for traps is slow, so these two sort the sets, and stop at the first that's allowed.
+fn best_affordable(question: Question, sets: [Weighed]) -> Weighed? {
+  claim if result is some(best) {
+    sets.has(best) and best.cost <= question.budget and is_allowed(question, best.ids)
+  }
+
+  claim every set in sets {
+    if set.cost <= question.budget and is_allowed(question, set.ids) {
+      result is some(best)
+        and (set.area < best.area
+          or (set.area == best.area and (best.cost, best.ids.size) <= (set.cost, set.ids.size)))
+    }
+  }
+
+  // The first sort settles the second's ties. In it, having a proposal comes before lacking it.
+  sets
+    .filter(set => set.cost <= question.budget)
+    .sorted_by(set => question.costed.map(id => not set.ids.has(id)))
+    .sorted_by(set => (-set.area.units, set.cost, set.ids.size))
+    .first_where(set => allows(question, set.ids))
+}
+
+fn cheapest_above(question: Question, sets: [Weighed], area: Hectares) -> Weighed? {
+  claim if result is some(next) {
+    sets.has(next) and next.area > area and is_allowed(question, next.ids)
+  }
+
+  claim every set in sets {
+    if set.cost > question.budget and set.area > area and is_allowed(question, set.ids) {
+      result is some(next)
+        and (next.cost < set.cost or (next.cost == set.cost and next.area >= set.area))
+    }
+  }
+
+  sets
+    .filter(set => set.cost > question.budget and set.area > area)
+    .sorted_by(set => (set.cost, -set.area.units))
+    .first_where(set => allows(question, set.ids))
 }
 
 fn subsets(ids: [Id]) -> List<List<Id>> {
+  claim every set in result { set.all(id => ids.has(id)) }
+  claim every set: List<Id> { result.has(ids.filter(id => set.has(id))) }
+
   var sets: List<List<Id>> = [[]]
-  for id in ids { sets.append(sets.map(set => set + [id])) }
+  for at, id in ids {
+    invariant every set in sets { set.all(other => ids.has(other)) }
+    invariant every set: List<Id> { sets.has(ids[..at].filter(other => set.has(other))) }
+
+    sets.append(sets.map(set => set + [id]))
+  }
+
   sets
 }
 
 fn weigh_every_set(question: Question) -> List<Weighed> {
+  claim every set in result { is_weighed_truly(question, set) }
+  claim every set in result {
+    carry_out(before(question), question.proposals_in(set.ids)) returns _
+  }
+
+  claim every ids: List<Id> {
+    if is_set(question, ids) {
+      any set in result { set.ids == ids }
+    }
+  }
+
   plain = in_year(question.today, question.year)
   useful_today = quick_useful_area(plain, question.fish)
   subsets(question.costed).map(ids => {
@@ -92,9 +242,45 @@ fn weigh_every_set(question: Question) -> List<Weighed> {
   })
 }
 
-fn allows(question: Question, ids: [Id]) -> Bool {
+fn allows(question: Question, ids: List<Id>) -> Bool {
+  claim result == is_allowed(question, ids)
+
   if not question.forbids_traps { return true }
   plain = in_year(question.today, question.year)
-  after = carry_out(plain, question.proposals_in(ids))
-  not question.all_fish.any(fish => has_new_trap(plain, after, fish))
+  changed = carry_out(plain, question.proposals_in(ids))
+  not question.all_fish.any(fish => has_new_trap(plain, changed, fish))
+}
+
+// Each gain and warning in the answer is just what ticking that set does to the table of wetlands.
+pub proof fn ticking_shows_the_gain(
+  question: Question,
+  plan: Plan,
+  ids: List<Id>,
+  ticked: Plan,
+  fish: Fish,
+  year: Year,
+) {
+  require is_about(question, plan)
+    and ids.all(id => question.costed.has(id))
+    and has_just_these_ticked(plan, ids, ticked)
+  claim is_the_difference(
+    plan.plain,
+    question.gain_of(ids, fish, year),
+    survey(as_shown(plan.plain, year, []), fish),
+    survey(as_shown(ticked.plain, year, ticked.ticked()), fish),
+  )
+
+  ticks_the_same_work(question, plan, ids, ticked)
+  gains_match_the_table(plan.plain, year, fish, [], question.proposals_in(ids), ticked.ticked())
+}
+
+// The search judges a set by the same gain and warnings that the page gives for it.
+pub proof fn is_judged_as_shown(question: Question, ids: List<Id>, fish: Fish) {
+  claim if question.gain_of(ids, question.fish, question.year) returns gained {
+    gained.area == area_of(question, ids)
+  }
+
+  claim if question.gain_of(ids, fish, question.year) returns gained {
+    gained.traps.is_empty() == not lures_into_trap(before(question), after(question, ids), fish)
+  }
 }

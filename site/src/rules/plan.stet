@@ -114,7 +114,21 @@ pub fn Plan.remove_channel(edit self, id: Id) {
 pub fn Plan.remove_fish(edit self, id: Id) { @fish.retain((other, _) => other != id) }
 pub fn Plan.remove_proposal(edit self, id: Id) { @proposals.retain((other, _) => other != id) }
 
+// Just these proposals are ticked, and nothing but the ticks has changed.
+pub spec fn has_just_these_ticked(before: Plan, ids: [Id], after: Plan) -> Bool {
+  identical(after.plain, before.plain)
+    and identical(after.fish, before.fish)
+    and (after.title, after.budget, after.forbids_traps)
+      == (before.title, before.budget, before.forbids_traps)
+    and after.proposals.keys() == before.proposals.keys()
+    and (every id, proposal in before.proposals {
+      after.proposals.get(id) == Proposal { ..proposal, is_ticked: ids.has(id) }
+    })
+}
+
 pub fn Plan.tick_only(edit self, ids: [Id]) {
+  claim has_just_these_ticked(old self, ids, self)
+
   for id, edit proposal in @proposals { proposal.is_ticked = ids.has(id) }
 }
 

@@ -27,7 +27,7 @@ pub fn baseline_for(today: Floodplain, year: Year) -> Floodplain {
 }
 
 // The gain is just the difference between two tables of wetlands.
-spec fn is_the_difference(today: Floodplain, gained: Gain, was: Survey, now: Survey) -> Bool {
+pub spec fn is_the_difference(today: Floodplain, gained: Gain, was: Survey, now: Survey) -> Bool {
   gained.area == now.useful - was.useful
     and (every id: Id {
       gained.won.has(id)
@@ -42,7 +42,7 @@ spec fn is_the_difference(today: Floodplain, gained: Gain, was: Survey, now: Sur
 }
 
 // `all` asks for the same work as the other two together, in any order, whether or not it's ticked.
-spec fn is_together(ticked: [Proposal], more: [Proposal], all: [Proposal]) -> Bool {
+pub spec fn is_together(ticked: [Proposal], more: [Proposal], all: [Proposal]) -> Bool {
   every channel: Id, work: Work {
     asks_for(all, channel, work)
       == (asks_for(ticked, channel, work) or asks_for(more, channel, work))

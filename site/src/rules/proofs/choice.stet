@@ -1,0 +1,54 @@
+// The lemmas about the empty set, and about ticking a set.
+part of choice
+
+proof fn doing_nothing_is_allowed(question: Question) {
+  claim is_set(question, []) and cost_of(question, []) == 0
+  claim if carry_out(before(question), question.proposals_in([])) returns _ {
+    is_allowed(question, []) and area_of(question, []) == 0
+  }
+
+  prove question.proposals_in([]).is_empty()
+
+  if carry_out(before(question), question.proposals_in([])) returns unchanged {
+    have_the_same_outcomes(before(question), unchanged, question.fish)
+    prove every fish in question.all_fish {
+      not lures_into_trap(before(question), unchanged, fish)
+    } by {
+      have_the_same_outcomes(before(question), unchanged, fish)
+    }
+  }
+}
+
+proof fn ticks_the_same_work(question: Question, plan: Plan, ids: List<Id>, ticked: Plan) {
+  require is_about(question, plan) and has_just_these_ticked(plan, ids, ticked)
+  require ids.all(id => question.costed.has(id))
+  claim is_together([], question.proposals_in(ids), ticked.ticked())
+
+  prove every id: Id { ticked.proposals.has(id) == plan.proposals.has(id) }
+  prove every id in ids {
+    plan.proposals.has(id)
+      and ticked.proposals.get(id) == Proposal { ..question.proposals[id], is_ticked: true }
+  }
+
+  prove every proposal in question.proposals_in(ids) {
+    ticked.ticked().has(Proposal { ..proposal, is_ticked: true })
+  }
+
+  prove every id, proposal in ticked.proposals {
+    if proposal.is_ticked {
+      ids.has(id)
+        and question.costed.has(id)
+        and question.proposals[id] == Proposal { ..proposal, is_ticked: false }
+    }
+  }
+
+  prove every _, proposal in ticked.proposals {
+    if proposal.is_ticked {
+      question.proposals_in(ids).has(Proposal { ..proposal, is_ticked: false })
+    }
+  }
+
+  prove every proposal in ticked.ticked() {
+    question.proposals_in(ids).has(Proposal { ..proposal, is_ticked: false })
+  }
+}
