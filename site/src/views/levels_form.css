@@ -1,3 +1,4 @@
+.sketch { margin-left: 1.6rem; }
 .sketchpad { position: relative; height: 9rem; border-radius: 4px; background: var(--muted); cursor: crosshair; touch-action: none; user-select: none; }
 .reading { position: absolute; top: .2rem; right: .4rem; font-weight: 600; }
 

@@ -69,7 +69,7 @@ view Sketchpad(levels: Levels) {
     draw(event)
   }
 
-  <div>
+  <div class="sketch">
     <div
       class="sketchpad"
       on.pointerdown={start(event)}

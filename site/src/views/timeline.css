@@ -1,6 +1,6 @@
-.timeline { padding: .6rem 1rem .7rem; }
+.timeline { padding: .6rem 1rem .7rem 2.6rem; }
 
-.now { display: flex; flex-wrap: wrap; align-items: center; gap: .25rem .75rem; min-height: 2.75rem; }
+.now { display: flex; flex-wrap: wrap; align-items: center; gap: .25rem .75rem; min-height: 2.75rem; margin-left: -1.6rem; }
 .controls { display: flex; gap: .15rem; }
 .play { min-width: 5.6rem; }
 .date { display: grid; min-width: 11.5rem; line-height: 1.3; font-variant-numeric: tabular-nums; }
@@ -22,8 +22,8 @@
 .sill small { position: absolute; right: 0; translate: 0 -50%; padding: 0 .3rem; border-radius: 4px; background: var(--card); font-size: .75rem; }
 
 @media (max-width: 30rem) {
-  .timeline { padding-inline: .5rem; }
-  .now { column-gap: .25rem; }
+  .timeline { padding-right: .5rem; }
+  .now { column-gap: .25rem; margin-left: -2.1rem; }
   .date { min-width: 0; font-size: .8rem; }
   .seasons { font-size: .62rem; }
 }

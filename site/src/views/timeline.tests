@@ -1,4 +1,5 @@
 import test_tabs { css, open_tab, wait }
+import ./steps { enter }
 
 with test_tabs
 
@@ -43,4 +44,20 @@ test "a selected channel's level is drawn across the chart" {
   tab.press_in("Channel Mora Khal", "enter")
   expect tab.texts(css(".sill")) == ["Mora Khal, 7.4 m"]
   expect tab.attribute(css(".sill"), "style") is some(style) and style.contains("80%")
+}
+
+test "each chart's labels lie beside its bars, and inside its panel" {
+  tab = open_tab("/")
+  tab.click("Levels")
+  for level in ["7.7", "-100", "1000"] {
+    enter(tab, "Level (m)", level)
+    for width in [360, 1280] {
+      tab.resize(width, 800)
+      for panel in [".stage", ".side"] {
+        (frame, bars) = (tab.bounding_box(css(panel)), tab.bounding_box(css("{panel} .level-bars")))
+        labels = tab.bounding_boxes(css("{panel} .level-bars small"))
+        expect labels.count(label => frame.x <= label.x and label.x + label.width <= bars.x) == 2
+      }
+    }
+  }
 }

@@ -1,7 +1,9 @@
 .level-bars { position: absolute; inset: 0; display: flex; align-items: end; }
 .level-bars span { flex: 1; border-right: 1px solid var(--card); border-radius: 3px 3px 0 0; background: var(--water); }
 .level-bars .current { background: light-dark(#17597a, #bfe6f7); }
-.level-bars small { position: absolute; left: 2px; font-size: .7rem; line-height: 1.1; color: var(--foreground); }
+
+/* The labels lie in a margin, which whatever draws the bars has to leave. */
+.level-bars small { position: absolute; right: calc(100% + 3px); white-space: nowrap; font-size: .7rem; line-height: 1.1; color: var(--foreground); }
 .level-bars .high { top: 0; }
 .level-bars .low { bottom: 0; }
 
