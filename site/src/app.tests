@@ -1,7 +1,7 @@
 import test_tabs { css, open_tab }
 import ./rules/example { example_plan }
 import ./rules/fish { Fish }
-import ./rules/floodplain { Channel, Water }
+import ./rules/floodplain { Area, Channel, Water }
 import ./views/steps { enter, open_plan }
 
 with test_tabs
@@ -49,6 +49,25 @@ test "the map takes the room that there is, and the fish lie exactly over it" {
     tab.resize(width, height)
     expect tab.bounding_box(css(".map")).width == map_width
     expect tab.bounding_box(css(".shoals")) == tab.bounding_box(css(".map"))
+  }
+}
+
+test "a long area stays on one line, and in the summary" {
+  area = Area.units(each(329_078, 99_999_999))
+  var plan = example_plan()
+  for id in [2, 4, 6] {
+    plan.put_water(id, Water { ..plan.plain.waters[id], kind: :wetland(area) })
+  }
+
+  tab = open_plan(plan)
+  for width in [360, 1280] {
+    tab.resize(width, 800)
+    figures = tab.bounding_boxes(css(".areas .area"))
+    expect figures.count(figure => figure.height <= 30.0) == 3
+    expect not tab.overflows_horizontally(css("html, .areas, .areas .area"))
+    if area < 10_000 {
+      expect tab.texts(css(".areas .area"))[0] == "3,375.78 ha" and figures[0].y == figures[2].y
+    }
   }
 }
 

@@ -12,10 +12,13 @@
 .shares span { background: var(--outcome); transition: flex-grow .4s; }
 .shares [data-outcome="unreached"] { opacity: .35; }
 
-.areas { display: grid; grid-template-columns: repeat(3, 1fr); gap: .5rem; margin: 0; }
+/* A figure is never broken. Long ones are smaller, and any that still don't fit move down whole. */
+.areas { display: flex; flex-wrap: wrap; gap: .5rem; margin: 0; }
+.areas > div { flex: 1; }
 .areas dt { color: var(--outcome); font-weight: 600; }
 .areas dd { margin: 0; font-size: .75rem; }
-.areas .area { font-size: 1.5rem; font-weight: 700; line-height: 1.25; }
+.areas .area { font-size: 1.5rem; font-weight: 700; line-height: 1.875rem; white-space: nowrap; }
+.long .area { font-size: 1.1rem; }
 
 /* It keeps its height, so that a tick doesn't move the proposals below it. */
 .together { min-height: 2.6rem; font-size: .85rem; }

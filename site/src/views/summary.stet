@@ -68,12 +68,14 @@ table meaning(outcome: Outcome) -> Str {
 }
 
 view Areas(found: Survey) {
+  live is_long = Outcome.all.any(outcome => hectares(area_with(found, outcome)).size > "9,999 ha".size)
+
   <div class="shares" aria-hidden="true">
     for outcome in Outcome.all {
       <span data-outcome={outcome.name} style.flex-grow={area_with(found, outcome).units}></span>
     }
   </div>
-  <dl class="areas">
+  <dl class="areas" class.long={@is_long}>
     for outcome in Outcome.all {
       <div data-outcome={outcome.name}>
         <dt>{outcome.label}</dt>
