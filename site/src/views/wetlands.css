@@ -18,6 +18,7 @@
   .wetlands :global(td:last-child) { grid-column: 1 / -1; }
 }
 
+.next-year { display: block; color: var(--muted-foreground); font-size: .72rem; line-height: 1.35; }
 .track { position: relative; height: 1.35rem; border-radius: 3px; background: var(--muted); }
 .brood-track { position: absolute; inset: .35rem 0; }
 

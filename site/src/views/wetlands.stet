@@ -1,7 +1,9 @@
 // A table with a row for each wetland, which shows its year and the reason for its fate.
 import fields
 import extra/data_table { Query, column }
-import ../rules/calendar { Span, Week, months, running_from, spans_where, week_of_year, whole_year }
+import ../rules/calendar {
+  Span, Week, first_date, months, running_from, spans_where, week_of_year, whole_year,
+}
 import ../rules/fates { Fate, Survey }
 import ../rules/fish { Fish }
 import ../rules/floodplain { Floodplain, Hectares, Id }
@@ -105,7 +107,16 @@ fn mark_for(fish: Fish, found: Survey, id: Id, week: Week) -> Mark? {
 }
 
 view WetlandYear(fish: Fish, found: Survey, id: Id, open: List<Span>) {
+  // The fish's year begins with its spawning run, so the weeks to the left of that come after it.
+  live marked = spans_where(week => mark_for(fish, found, id, week) is not none)
+  live runs_past_new_year = @marked.any(span => span.first < fish.spawning.first)
+
   <div class="wetland-year" data-wetland={id} aria-hidden="true">
+    if @runs_past_new_year {
+      <small class="next-year">
+        "Before {first_date(fish.spawning.first)}: the following year"
+      </small>
+    }
     <div class="track">
       for span in open key span.first { <Band weeks={span} kind="open"/> }
       <div class="brood-track">

@@ -34,6 +34,18 @@ test "a wetland's year shows when it's open, and what its young are doing" {
   expect tab.count(css("[data-wetland='6'] .brood-track .band")) == 0
 }
 
+test "marks that come after New Year are said to be in the following year" {
+  tab = open_tab("/")
+  expect has_band(tab, 4, "stranded", "1-22") and tab.count(css(".next-year")) == 3
+  expect tab.texts(css("[data-wetland='4'] .next-year")) == ["Before 4 Jun: the following year"]
+
+  // Boro Khal is next passable in week 19, so Shapla Beel's young get home in May.
+  tab.click("Fish")
+  tab.type("Return, from", "1")
+  tab.type("Return, to", "20")
+  expect has_band(tab, 2, "home", "19-19") and tab.count(css("[data-wetland='2'] .next-year")) == 1
+}
+
 test "week 40 begins three quarters of the way along the year" {
   tab = open_tab("/")
   expect has_style(tab, "[data-wetland='3'] [data-kind=home]", "left: 75%")
