@@ -20,6 +20,10 @@ For your own floodplain, choose **Plan, Start a new plan**:
 2. Give each channel the river level at which fish can pass, and the weeks when its gate is open.
 3. Under **Levels**, draw, type or paste a typical year. Under **Fish**, enter each fish's seasons.
 
+To choose what to pay for, give each proposal a cost by its pencil, enter the budget, and press **Find
+the best choice**. The answer appears below the map and in the printout, with that set's gain for every
+fish in every kind of year, and the smallest budget that would gain more. **Tick these** tries it.
+
 What's typed in a field is saved when you leave it or press Enter. Undo goes back 200 changes, and
 starts over after a reload or a change in another tab. If a tab has missed such a change, it catches up
 and asks you to make your edit again.
@@ -106,6 +110,18 @@ These hold for every map, year of levels and fish. The claims are in site/src/ru
 - **Gains and the table agree** (showing, likeness). Names and places on the map make no difference to
   any outcome. Each gain and warning, whether alone, together, with the others ticked or for an idea,
   is just the difference between the table of wetlands without those proposals and the table with them.
+- **The best choice** (choice, deadlines). The search is offered just if there's a budget and at most 12
+  proposals have a cost. Its choice has only those proposals, and costs no more than the budget. No
+  allowed set within the budget gains more, or as much for less money, or as much for the same money with
+  fewer proposals. It's empty just if it gains nothing. The last tie, by order in the list, is only tested.
+- **No new traps** (choice). With the box on, a set is allowed just if it earns no warning for any fish
+  in that kind of year. So the choice brings no fish to a newly reached wetland with no way home.
+- **More money** (choice). The next budget is the cost of an allowed set that gains more. No cheaper
+  allowed set gains more than the choice, and none of the same cost gains more than is given. There's no
+  next budget just if no allowed set gains more.
+- **Tick these** (plan, choice). It ticks just the set, and changes nothing else. Each gain and warning
+  for that set, for any fish and kind of year, is just the difference between the table of wetlands
+  with nothing ticked and the table after ticking it.
 - **Other years** (years). They change only the levels, each by that year's amount if that leaves it
   in range. A drier year never has more useful area than a wetter one.
 - **An idea for digging** (ideas). A channel gets one just if digging to some level would gain
@@ -127,7 +143,7 @@ These hold for every map, year of levels and fish. The claims are in site/src/ru
   water body, channel or proposal with it than those that depend on it.
 
 The searches for routes, outcomes, gains and ideas are also proved to end without a panic, unless
-memory runs out. The other proofs are about calls that return.
+memory runs out. The other proofs, including the choice's, are about calls that return.
 
 The proofs stop at the rules' answers. None says what a view draws, or that it asks about the right
 plan, proposals, fish and kind of year. Those about the fish in the channels and the broods take it
@@ -144,23 +160,29 @@ channel, and figures out of range. If it fails, it isn't used.
   Page tests read back the figures, lists and marks for the example, against answers worked out by hand.
 - The order of the ideas, the reasons in the table, each week's news, and how much drier or wetter
   each kind of year is.
+- That the answer stays or goes when it should, the total of the ticked costs, that older plans open,
+  and what's said about a bad number.
 - Reading pasted levels, and the dates in both calendars.
 - Drawing by mouse, finger and keys, Undo, two tabs at once, files, and the layout on a phone and on paper.
 
 A slow model (rules/model.tests) checks the outcomes, weeks, areas, gains, news and ideas on generated
 floodplains, with up to three rivers, two junctions and six wetlands. It tries every centimetre of
 digging and every choice of a gate's weeks, and settles the ties. figures.tests opens 20 such plans in
-the page, and compares the summary, the map, the gains and both tables with the model.
+the page, and compares the summary, the map, the gains and both tables with the model. The model also
+checks the choice among up to six proposals, with every tie, and finds the next budget a taka at a time.
 
 ## Limits
 
 The page is in English only, though it gives Bangla months and reads Bangla digits in pasted levels.
-It knows nothing of currents, pools that dry up, costs or crops. With 40 wetlands, 6 fish and 12
+It knows nothing of currents, pools that dry up or crops. With 40 wetlands, 6 fish and 12
 proposals, working out every gain took about a second on a server's processor, and that's done again
 whenever a level, a gate or an area changes. With 100 wetlands, 10 fish and 40 proposals it took about
 six seconds. With 40 wetlands and 80 gates, finding the ideas took from one to four seconds.
 
 The best choice is exact for up to 12 proposals with a cost. With more, the page says so and offers none.
+With 12, 20 wetlands and 3 fish, it took under a second in Chromium on a server's processor, and four
+seconds for a plan of 80 channels that was made to be slow. With 100 wetlands and 10 fish it took half
+a minute. The page can be used meanwhile. These times were measured by hand.
 
 A saved file is the only backup. A browser that's killed can lose its last minute of changes, and a
 saved plan that can't be read is set aside at the next edit, where the page can't reach it.
@@ -169,9 +191,10 @@ saved plan that can't be read is set aside at the next edit, where the page can'
 
 - site/src/rules has the rules, with no vars or views. Read floodplain, routes and fates first.
   reach, openings, digging, likeness, journeys and proofs/ are only proofs.
-- site/src has the state (document, viewing, editing, drawing and typing) and the map's geometry (shapes).
+- site/src has the state (document, viewing, editing, choosing, drawing and typing) and the
+  map's geometry (shapes).
 - site/src/views has the parts of the page, each beside its styles and tests.
 
-It uses Stet's look, data_table, zoomable, undo, uploads, icons, tabs, menus, dialog, toasts and
+It uses Stet's look, data_table, zoomable, undo, uploads, icons, tabs, menus, dialog, toasts, notices and
 shortcuts. It leaves out range_slider, because a season can run over New Year and that slider's range
 can't, and panes, because the map's fixed shape decides the layout.
