@@ -212,7 +212,7 @@ fn subsets(ids: [Id]) -> List<List<Id>> {
 
   var sets: List<List<Id>> = [[]]
   for at, id in ids {
-    invariant every set in sets { set.all(other => ids.has(other)) }
+    // Every choice among the earlier ids is there, and each is now kept with and without this one.
     invariant every set: List<Id> { sets.has(ids[..at].filter(other => set.has(other))) }
 
     sets.append(sets.map(set => set + [id]))

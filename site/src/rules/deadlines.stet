@@ -6,7 +6,7 @@ import ./fates {
 }
 import ./fish { Fish }
 import ./floodplain { Floodplain, Hectares, Id }
-import ./reach { can_cross, can_reach, can_set_out, can_wait }
+import ./reach { can_cross, can_reach, can_set_out }
 import ./routes {
   Arrival, Arrivals, Crossing, Trip, are_first_arrivals, arrivals, can_be_made, is_spread, leads_to,
   next_crossing,

@@ -68,7 +68,8 @@ table meaning(outcome: Outcome) -> Str {
 }
 
 view Areas(found: Survey) {
-  live is_long = Outcome.all.any(outcome => hectares(area_with(found, outcome)).size > "9,999 ha".size)
+  live is_long =
+    Outcome.all.any(outcome => hectares(area_with(found, outcome)).size > "9,999 ha".size)
 
   <div class="shares" aria-hidden="true">
     for outcome in Outcome.all {

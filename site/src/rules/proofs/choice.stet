@@ -24,7 +24,6 @@ proof fn ticks_the_same_work(question: Question, plan: Plan, ids: List<Id>, tick
   require ids.all(id => question.costed.has(id))
   claim is_together([], question.proposals_in(ids), ticked.ticked())
 
-  prove every id: Id { ticked.proposals.has(id) == plan.proposals.has(id) }
   prove every id in ids {
     plan.proposals.has(id)
       and ticked.proposals.get(id) == Proposal { ..question.proposals[id], is_ticked: true }

@@ -49,7 +49,6 @@ proof fn leads_home_too(plain: Floodplain, fish: Fish, crossing: Crossing, deadl
       can_reach(plain, trip, crossing.to, deadline)
     }
   } by {
-    can_wait(plain, trip, crossing.from, crossing.week, crossing.week)
     can_cross(plain, trip, crossing, deadline)
   }
 }
@@ -109,10 +108,5 @@ proof fn is_used_if_in_time(
   if is_ready and fish.trip_home(id, adults[id].week) is some(trip) {
     can_set_out(plain, trip, id, found[id])
     prove ends_at_home(plain, trip)
-    prove every river: Id, route: List<Crossing> {
-      if plain.is_river(river) and leads_to(plain, trip, route, river, trip.last) {
-        is_round_trip(plain, fish, id, adults[id], Arrival { week: trip.last, route })
-      }
-    }
   }
 }
