@@ -23,6 +23,7 @@ For your own floodplain, choose **Plan, Start a new plan**:
 To choose what to pay for, give each proposal a cost by its pencil, enter the budget, and press **Find
 the best choice**. The answer appears below the map and in the printout, with that set's gain for every
 fish in every kind of year, and the smallest budget that would gain more. **Tick these** tries it.
+If some work is settled already, tick **Promised** under its pencil, and the choice will keep it.
 
 What's typed in a field is saved when you leave it or press Enter. Undo goes back 200 changes, and
 starts over after a reload or a change in another tab. If a tab has missed such a change, it catches up
@@ -75,19 +76,36 @@ hopeful: they can make a wetland look useful when it isn't.
 2. With **Strand no more young** on, the choice lures no fish into a newly reached wetland that strands
    its young, in that kind of year.
 3. The gain that's given is just what the page shows after **Tick these**.
+4. No choice leaves out a promised proposal.
+5. With nothing promised, every answer is as it was before there were promises.
 
 - A cost or the budget is whole taka from 0 to 1,000,000,000, or blank, which isn't 0. New proposals,
-  added ideas and older plans begin blank. Proposing what's already listed ticks it, and keeps its cost.
-- The search needs a budget, and runs only when asked. It weighs every set of the proposals that have a
-  cost, from today's channels, whatever is ticked, and names those that it leaves out.
+  added ideas and older plans begin blank. Proposing what's already listed ticks it, and keeps its cost
+  and its promise.
+- **Promised** is off for new proposals, added ideas and older plans. It's saved, and can be undone. It's
+  marked in the list, in the answer and in the table of proposals, which is the one that's printed. It
+  ticks nothing, stops no edit, and changes no figure outside the answer.
+- The search needs a budget, and a cost for each promised proposal, and runs only when asked. Of the
+  proposals that have a cost, it weighs every set that has all the promised ones, from today's channels,
+  whatever is ticked. It names those that it leaves out. The total and the gain are the whole set's.
 - The best set gains the most useful area for the fish and kind of year on show. Ties go to the cheaper
   set, then to the one with fewer proposals, then to the one with the earliest proposal that the other
-  lacks. If no set gains anything, nothing is chosen, and there's nothing to tick.
+  lacks. If no set gains anything, the choice is the promised ones alone, with their total, their table
+  and **Tick these**. With none promised, nothing is chosen, and there's nothing to tick.
 - With the box on, a set is allowed only if, taken whole, it earns no warning for any fish in the plan,
   in the kind of year on show. It may still earn one in another kind of year, and the answer shows that.
 - The answer stays through ticking, playing the year, and moving or renaming things on the map. It goes
-  once anything else about the map, the levels, a fish, a proposal, the budget, the box, or the fish or
-  kind of year on show has changed. It isn't saved, and Undo doesn't bring it back.
+  once anything else about the map, the levels, a fish, a proposal, a promise, the budget, the box, or the
+  fish or kind of year on show has changed. It isn't saved, and Undo doesn't bring it back.
+
+A promise never overrides the budget or the box. The owner hasn't said what to do when they clash, so
+these three are open to change:
+
+- If the promised work costs more than the budget, there's no choice. The page says by how much.
+- With the box on, promised work that would strand young is chosen only with other work that prevents
+  that, even if the set then gains nothing. If the budget covers no such set, there's no choice, and the
+  page names the fish and the wetlands.
+- When there's no choice, the page gives the smallest budget that would allow one, or says that none would.
 
 ## What's proved
 
