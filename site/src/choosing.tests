@@ -46,6 +46,7 @@ const changes: List<(List<Text>, (Text, Text)?)> = [
   (["Strand no more young"], none),
   (["Propose digging"], none),
   ([change_mora, "Remove"], none),
+  ([change_mora, "Promised"], none),
   (["Map", "Edit Dhalia Beel", "Remove"], none),
   (["Map", "Edit Bazar Khal", "It has a sluice gate"], none),
   (["Fish", "Remove this fish"], none),

@@ -1,6 +1,6 @@
 import test_tabs { BrowserTab, css, open_tab }
 import ./rules/sketches { costed_example }
-import ./views/steps { areas }
+import ./views/steps { areas, promised, toggle_promise }
 
 with test_tabs
 
@@ -47,6 +47,33 @@ test "an older plan opens with blank costs and budget, from a file or from the b
   expect areas(tab) == ["415 ha", "95 ha", "300 ha"]
   expect tab.texts(css(".proposal .cost")) == List.filled(4, "Cost: not given")
   expect tab.value("Budget (Tk)") == "" and not tab.is_checked("Strand no more young")
+}
+
+test "a promise is kept in a file" {
+  tab = open_tab("/")
+  toggle_promise(tab, "Dig Mora Khal to 5.8 m")
+  choose(tab, "Save to a file")
+
+  other = open_tab("/", browser: "phone")
+  open(other, tab.downloads()[0].body)
+  expect promised(other) == ["Dig Mora Khal to 5.8 m"]
+}
+
+// The example with costs and a budget, as the page saved it before there were promises.
+const file_without_promises: [u8] = embed "golden/before_promises.json"
+
+test "a plan from before promises opens with its costs and budget, and nothing promised" {
+  tab = open_tab("/")
+  if each(true, false) {
+    open(tab, file_without_promises)
+  } else {
+    tab.store(:local, "plan", file_without_promises.utf8_lossy())
+    tab.reload()
+  }
+
+  expect tab.texts(css(".proposal .cost"))
+    == ["Cost: Tk 400,000", "Cost: Tk 20,000", "Cost: Tk 250,000", "Cost: Tk 15,000"]
+  expect tab.value("Budget (Tk)") == "300000" and promised(tab) == []
 }
 
 test "a file with a bad cost or budget is refused, with what's allowed" {

@@ -18,7 +18,14 @@ pub type Work is Json = dig(to: Level) | open_gate(weeks: List<Span>)
 pub type Taka = Int where 0 <= it <= 1_000_000_000, "Give whole taka from 0 to 1,000,000,000."
 
 // The ticked proposals are the ones that are being tried together. One with no cost isn't free.
-pub data Proposal is Json { channel: Id, work: Work, is_ticked: Bool = false, cost: Taka? = none }
+// A promised one is in every choice, whether or not it's ticked.
+pub data Proposal is Json {
+  channel: Id,
+  work: Work,
+  is_ticked: Bool = false,
+  cost: Taka? = none,
+  is_promised: Bool = false,
+}
 
 // The total of the costs that are known.
 pub fn total_cost(proposals: [Proposal]) -> Int { proposals.sum(proposal => proposal.cost else 0) }

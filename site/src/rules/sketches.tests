@@ -54,3 +54,8 @@ pub fn costed_example(
   plan.set_budget(budget)
   plan
 }
+
+pub fn promising(ids: [Id], take plan: Plan) -> Plan {
+  for id in ids { plan.put_proposal(id, Proposal { ..plan.proposals[id], is_promised: true }) }
+  plan
+}

@@ -6,6 +6,7 @@ import ../rules/floodplain { Id }
 import ../rules/proposals { Proposal, gain }
 import ../rules/words { hectares, title_of }
 import ../viewing
+import ./proposal_list { PromiseMark }
 
 // The row for the ticked proposals together has no id.
 data Row { id: Id?, title: Text }
@@ -52,6 +53,9 @@ pub view Comparison() {
           <span class="title" class.total={row.id is none}>{row.title}</span>
           if row.id is not none and proposals_in(row).any(proposal => proposal.is_ticked) {
             " " <span class="badge primary">"Ticked"</span>
+          }
+          if row.id is some(id) and document.plan.proposals.get(id) is some(proposal) {
+            <PromiseMark proposal={proposal}/>
           }
         }
       }

@@ -1,5 +1,6 @@
 import test_tabs { BrowserTab, css, open_tab }
-import ./steps { areas, has_style }
+import ../rules/sketches { costed_example, promising }
+import ./steps { areas, has_style, open_plan }
 
 with test_tabs
 
@@ -55,4 +56,18 @@ test "a printout has no controls, and still says which proposals are ticked" {
   tab.set_printing(true)
   expect not tab.is_visible("Play")
   expect tab.texts(css(".comparison td:has(.badge) .title")) == ["Dig Mora Khal to 5.8 m"]
+}
+
+test "a printout says which proposals are promised" {
+  tab = open_plan(promising([1, 3], costed_example()))
+  tab.click("Dig Mora Khal to 5.8 m")
+  tab.click("Open Bazar Khal in weeks 23–25")
+  tab.set_printing(true)
+  expect tab.texts(css(".comparison td:first-child")) == [
+    "Dig Mora Khal to 5.8 m Ticked Promised",
+    "Open Bazar Khal in weeks 23–25 Ticked",
+    "Dig Bhanga Khal to 5.5 m Promised",
+    "Open Dakkhin Khal in weeks 41–43",
+    "The 2 ticked ones together",
+  ]
 }

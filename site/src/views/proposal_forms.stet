@@ -76,6 +76,14 @@ pub view ProposalForm(id: Id, proposal: Proposal) {
       on.change={save(Proposal { ..proposal, cost: value })}
     />
   </label>
+  <label>
+    <input
+      type="checkbox"
+      checked={proposal.is_promised}
+      on.change={save(Proposal { ..proposal, is_promised: checked })}
+    />
+    "Promised"
+  </label>
   <div class="row">
     <button class="small" on.click={editing.edit_proposal(none)}>"Done"</button>
     <button class="ghost small danger end" on.click={editing.remove_proposal(id)}>

@@ -76,12 +76,17 @@ view ProposalCard(id: Id, proposal: Proposal) {
     <small class="detail">{work_detail(viewing.today, proposal)}</small>
     <p class="cost" class.muted={proposal.cost is none}>
       if proposal.cost is some(cost) { "Cost: {taka(cost)}" } else { "Cost: not given" }
+      <PromiseMark proposal={proposal}/>
     </p>
     if viewing.fish is some(fish) { <Gains id={id} proposal={proposal} fish={fish}/> }
     if @is_open {
       <div class="form"><ProposalForm id={id} proposal={proposal}/></div>
     }
   </li>
+}
+
+pub view PromiseMark(proposal: Proposal) {
+  if proposal.is_promised { " " <span class="badge promised">"Promised"</span> }
 }
 
 view Gains(id: Id, proposal: Proposal, fish: Fish) {

@@ -44,3 +44,13 @@ pub fn open_touch_screen(browser: Str = "tab") -> BrowserTab {
   tab.resize(1500, 1100)
   tab
 }
+
+// Makes or takes back the promise of the proposal that has this title.
+pub fn toggle_promise(tab: BrowserTab, title: Str) {
+  for target in ["Change: {title}", "Promised", "Done"] { tab.click(target) }
+}
+
+// The titles of the proposals that the list marks as promised.
+pub fn promised(tab: BrowserTab) -> List<Text> {
+  tab.texts(css(".proposal:has(.promised) .heading label"))
+}
