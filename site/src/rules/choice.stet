@@ -1,4 +1,5 @@
-// The set of proposals that gains the most within a budget, found by weighing every set.
+// The set of proposals that keeps every promise and gains the most within a budget, found by
+// weighing every such set.
 import ./deadlines { has_new_trap, lures_into_trap, quick_useful_area }
 import ./fates { survey, total_useful }
 import ./fish { Fish }
@@ -33,7 +34,7 @@ pub type Question {
     @proposals.get(id) is some(proposal) and proposal.cost is not none
   }
 
-pub type Obstacle = no_budget | too_many(costed: Int)
+pub type Obstacle = promised_without_cost(List<Proposal>) | no_budget | too_many(costed: Int)
 
 // The question is about this plan, whatever is ticked in it.
 spec fn is_about(question: Question, plan: Plan) -> Bool {
@@ -43,18 +44,28 @@ spec fn is_about(question: Question, plan: Plan) -> Bool {
     and (every id, proposal in plan.proposals {
       question.proposals.get(id) == Proposal { ..proposal, is_ticked: false }
     })
+    and promises_have_costs(plan)
     and plan.budget == question.budget
     and plan.forbids_traps == question.forbids_traps
+}
+
+spec fn promises_have_costs(plan: Plan) -> Bool {
+  every _, proposal in plan.proposals {
+    if proposal.is_promised { proposal.cost is not none }
+  }
 }
 
 pub fn question_for(plan: Plan, fish: Fish, year: Year) -> Question {
   claim succeeds
     == (plan.budget is not none
+      and promises_have_costs(plan)
       and plan.proposals.keys().count(id => plan.proposals[id].cost is not none) <= 12)
   claim if succeeds {
     is_about(result, plan) and result.fish == fish and result.year == year
   }
 
+  blank = plan.proposals.values().filter(proposal => proposal.is_promised and proposal.cost is none)
+  if not blank.is_empty() { fail Obstacle.promised_without_cost(blank) }
   budget = plan.budget else fail Obstacle.no_budget
   costed = plan.proposals.keys().filter(id => plan.proposals[id].cost is not none)
   if costed.size > most_costed { fail Obstacle.too_many(costed.size) }
@@ -72,6 +83,8 @@ pub fn question_for(plan: Plan, fish: Fish, year: Year) -> Question {
     forbids_traps: plan.forbids_traps,
   }
 }
+
+pub fn Question.promised(self) -> List<Id> { @costed.filter(id => @proposals[id].is_promised) }
 
 pub fn Question.proposals_in(self, ids: [Id]) -> List<Proposal> {
   claim every id in @costed {
@@ -92,12 +105,20 @@ pub fn Question.gain_of(self, ids: [Id], fish: Fish, year: Year) -> Gain {
 // A set of proposals, with what it costs and the area that it gains.
 pub data Weighed { ids: List<Id>, cost: Int, area: Hectares }
 
-// `next` is the best set at the smallest budget that would gain more.
-pub data Choice { best: Weighed, next: Weighed? }
+// `best` is none if the promises can't be kept within the budget, or without a forbidden trap.
+// `next` is the best set at the smallest budget that would gain more, or would allow a choice at
+// all.
+pub data Choice { best: Weighed?, next: Weighed? }
 
-// Some of the costed proposals, each once, in the order of the list.
+spec fn keeps_promises(question: Question, ids: [Id]) -> Bool {
+  every id in question.costed {
+    if question.proposals[id].is_promised { ids.has(id) }
+  }
+}
+
+// The promised proposals and any of the other costed ones, each once, in the order of the list.
 spec fn is_set(question: Question, ids: [Id]) -> Bool {
-  ids == question.costed.filter(id => ids.has(id))
+  ids == question.costed.filter(id => ids.has(id)) and keeps_promises(question, ids)
 }
 
 spec fn before(question: Question) -> Floodplain { in_year(question.today, question.year) }
@@ -123,37 +144,46 @@ spec fn is_allowed(question: Question, ids: List<Id>) -> Bool {
 
 spec fn is_weighed_truly(question: Question, set: Weighed) -> Bool {
   (every id in set.ids { question.costed.has(id) })
+    and keeps_promises(question, set.ids)
     and set.cost == cost_of(question, set.ids)
     and set.area == area_of(question, set.ids)
 }
 
 pub fn choose(question: Question) -> Choice {
-  claim is_weighed_truly(question, result.best) and is_allowed(question, result.best.ids)
-  claim result.best.cost <= question.budget
-  claim result.best.ids.is_empty() == (result.best.area == 0)
+  claim if result.best is some(best) {
+    is_weighed_truly(question, best)
+      and is_allowed(question, best.ids)
+      and best.cost <= question.budget
+  }
 
-  // No allowed set within the budget gains more, or as much for less money or with fewer proposals.
+  claim if question.promised().is_empty() {
+    result.best is some(best) and best.ids.is_empty() == (best.area == 0)
+  }
+
+  // If an allowed set is within the budget, there's a choice. That set doesn't gain more, or as
+  // much for less money or with fewer proposals.
   claim every ids: List<Id> {
     if is_set(question, ids)
         and is_allowed(question, ids)
         and cost_of(question, ids) <= question.budget {
-      area_of(question, ids) < result.best.area
-        or (area_of(question, ids) == result.best.area
-          and (result.best.cost, result.best.ids.size) <= (cost_of(question, ids), ids.size))
+      result.best is some(best)
+        and (area_of(question, ids) < best.area
+          or (area_of(question, ids) == best.area
+            and (best.cost, best.ids.size) <= (cost_of(question, ids), ids.size)))
     }
   }
 
-  // The next budget gains more. No smaller one does, and nothing gains more for the same money.
+  // The next budget does better. No smaller one does, and nothing gains more for the same money.
   claim if result.next is some(next) {
     is_weighed_truly(question, next)
       and is_allowed(question, next.ids)
-      and next.area > result.best.area
+      and improves_on(result.best, next.area)
   }
 
   claim every ids: List<Id> {
     if is_set(question, ids)
         and is_allowed(question, ids)
-        and area_of(question, ids) > result.best.area {
+        and improves_on(result.best, area_of(question, ids)) {
       result.next is some(next)
         and (next.cost < cost_of(question, ids)
           or (next.cost == cost_of(question, ids) and next.area >= area_of(question, ids)))
@@ -162,8 +192,13 @@ pub fn choose(question: Question) -> Choice {
 
   proof doing_nothing_is_allowed(question)
   sets = weigh_every_set(question)
-  best = best_affordable(question, sets) else panic("doing nothing is allowed, and costs nothing")
-  Choice { best, next: cheapest_above(question, sets, best.area) }
+  best = best_affordable(question, sets)
+  Choice { best, next: cheapest_above(question, sets, best) }
+}
+
+// Any set is better than having no choice.
+spec fn improves_on(best: Weighed?, area: Hectares) -> Bool {
+  if best is some(set) { area > set.area }
 }
 
 // Looking for traps is slow, so these two sort the sets, and stop at the first that's allowed.
@@ -188,20 +223,22 @@ fn best_affordable(question: Question, sets: [Weighed]) -> Weighed? {
     .first_where(set => allows(question, set.ids))
 }
 
-fn cheapest_above(question: Question, sets: [Weighed], area: Hectares) -> Weighed? {
+fn cheapest_above(question: Question, sets: [Weighed], best: Weighed?) -> Weighed? {
   claim if result is some(next) {
-    sets.has(next) and next.area > area and is_allowed(question, next.ids)
+    sets.has(next) and improves_on(best, next.area) and is_allowed(question, next.ids)
   }
 
   claim every set in sets {
-    if set.cost > question.budget and set.area > area and is_allowed(question, set.ids) {
+    if set.cost > question.budget
+        and improves_on(best, set.area)
+        and is_allowed(question, set.ids) {
       result is some(next)
         and (next.cost < set.cost or (next.cost == set.cost and next.area >= set.area))
     }
   }
 
   sets
-    .filter(set => set.cost > question.budget and set.area > area)
+    .filter(set => set.cost > question.budget and (best.map(it => set.area > it.area) else true))
     .sorted_by(set => (set.cost, -set.area.units))
     .first_where(set => allows(question, set.ids))
 }
@@ -235,7 +272,8 @@ fn weigh_every_set(question: Question) -> List<Weighed> {
 
   plain = in_year(question.today, question.year)
   useful_today = quick_useful_area(plain, question.fish)
-  subsets(question.costed).map(ids => {
+  promised = question.promised()
+  subsets(question.costed).filter(ids => promised.all(id => ids.has(id))).map(ids => {
     proposals = question.proposals_in(ids)
     useful = quick_useful_area(carry_out(plain, proposals), question.fish)
     Weighed { ids, cost: total_cost(proposals), area: useful - useful_today }

@@ -1,7 +1,7 @@
-// The ticket's cases.
+// The tickets' cases.
 import ./example { fresh_plan, monsoon_fish }
 import ./floodplain { Area, Kind, Point, Water }
-import ./sketches { canal, costed_example, weeks }
+import ./sketches { canal, costed_example, promising, weeks }
 
 const mora = 1
 const bazar = 2
@@ -9,6 +9,8 @@ const bhanga = 3
 const dakkhin = 4
 
 fn for_boal(plan: Plan) -> Choice { choose(question_for(plan, plan.fish[1], :typical)) }
+
+fn for_tengra(plan: Plan) -> Choice { choose(question_for(plan, plan.fish[2], :typical)) }
 
 fn without_traps(take plan: Plan) -> Plan {
   plan.forbid_traps(true)
@@ -79,6 +81,82 @@ test "the next budget may be more than can be entered" {
   most = 1_000_000_000
   expect for_boal(costed_example(most, [most, most, most, most]))
     == Choice { best: set([mora], most, 210), next: set([mora, bazar], 2 * most, 370) }
+}
+
+test "a promised proposal is kept, and the rest of the money gains what it can" {
+  expect for_boal(costed_example(420_000)).best == all_but_mora
+  expect for_boal(promising([mora], costed_example(420_000))) == Choice {
+    best: set([mora, bazar], 420_000, 370),
+    next: set([mora, bazar, dakkhin], 435_000, 465),
+  }
+
+  expect for_boal(promising([mora], without_traps(costed_example(450_000)))) == Choice {
+    best: set([mora, dakkhin], 415_000, 305),
+    next: set([mora, bazar, bhanga], 670_000, 510),
+  }
+}
+
+test "a promised proposal stays in though it gains nothing" {
+  expect for_boal(promising([bhanga], costed_example(250_000)))
+    == Choice { best: set([bhanga], 250_000, 0), next: set([bhanga, dakkhin], 265_000, 95) }
+  expect for_boal(promising([bhanga], costed_example(265_000))) == Choice {
+    best: set([bhanga, dakkhin], 265_000, 95),
+    next: set([bazar, bhanga], 270_000, 300),
+  }
+
+  expect for_tengra(costed_example()).best == set([bhanga, dakkhin], 265_000, 235)
+  expect for_tengra(promising([bazar], costed_example()))
+    == Choice { best: set([bazar, bhanga, dakkhin], 285_000, 235), next: none }
+}
+
+test "every promise is kept" {
+  expect for_boal(promising([mora, dakkhin], costed_example(670_000))) == Choice {
+    best: set([mora, bazar, dakkhin], 435_000, 465),
+    next: set([mora, bazar, bhanga, dakkhin], 685_000, 605),
+  }
+
+  expect for_boal(promising([mora], costed_example(670_000))).best
+    == set([mora, bazar, bhanga], 670_000, 510)
+}
+
+test "promised work isn't paid for again under another proposal" {
+  var plan = costed_example()
+  plan.put_proposal(5, Proposal { channel: 7, work: :dig(5), cost: 260_000, is_promised: true })
+  expect for_boal(plan).best == set([bazar, dakkhin, 5], 295_000, 395)
+}
+
+test "a promised proposal needs a cost, which may be 0" {
+  plan = promising([bhanga], costed_example(costs: [400_000, 20_000, none, 15_000]))
+  expect for_boal(plan) fails Obstacle.promised_without_cost([Proposal { channel: 7, .. }])
+  expect for_boal(promising([bhanga], costed_example(costs: [400_000, 20_000, 0, 15_000]))).best
+    == set([bazar, bhanga, dakkhin], 35_000, 395)
+}
+
+test "promised proposals count toward the limit" {
+  var plan = costed_example()
+  for id in 5..=13 {
+    plan.put_proposal(id, Proposal { channel: 1, work: :dig(3), cost: 1, is_promised: true })
+  }
+
+  expect for_boal(plan) fails Obstacle.too_many(13)
+}
+
+test "there's no choice if the promises cost more than the budget" {
+  alone = set([mora], 400_000, 210)
+  expect for_boal(promising([mora], costed_example(399_999))) == Choice { best: none, next: alone }
+  expect for_boal(promising([mora], costed_example(400_000))).best == alone
+  expect for_boal(promising([bhanga], costed_example(0)))
+    == Choice { best: none, next: set([bhanga], 250_000, 0) }
+}
+
+test "with the box on, a promise that strands young is kept only with work that frees them" {
+  both = set([bazar, bhanga], 270_000, 300)
+  expect for_boal(promising([bazar], without_traps(costed_example(269_999))))
+    == Choice { best: none, next: both }
+  expect for_boal(promising([bazar], without_traps(costed_example(270_000)))).best == both
+  no_way_out = costed_example(costs: [400_000, 20_000, none, 15_000])
+  expect for_boal(promising([bazar], without_traps(no_way_out)))
+    == Choice { best: none, next: none }
 }
 
 // Each proposal wins a hectare a taka, and costs twice the one before, so only one set spends it

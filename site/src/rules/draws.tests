@@ -5,7 +5,7 @@ import ./fish { Fish }
 import ./floodplain { Area, Channel, Floodplain, Id, Kind, Level, Point, Water }
 import ./plan { Plan }
 import ./proposals { Proposal, Taka, Work }
-import ./sketches { canal, levels_with, sluice, weeks }
+import ./sketches { canal, levels_with, promising, sluice, weeks }
 
 // No channel is passable outside the weeks of flood, unless it's dug out.
 pub data Drawn { plain: Floodplain, floods: List<Week>, fish: Fish }
@@ -106,4 +106,12 @@ pub fn draw_costed_plan(seed: u64) -> Plan {
   plan.set_budget(rng.below(4))
   plan.forbid_traps(rng.below(2) == 0)
   plan
+}
+
+// The same plan, with about a third of its costed proposals promised.
+pub fn draw_promised_plan(seed: u64) -> Plan {
+  var rng = random.new(seed +% 2)
+  plan = draw_costed_plan(seed)
+  costed = plan.proposals.keys().filter(id => plan.proposals[id].cost is not none)
+  promising(costed.filter(_ => rng.below(3) == 0), plan)
 }

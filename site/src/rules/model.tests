@@ -4,7 +4,9 @@
 import random
 import ./calendar { Span, Week }
 import ./choice { choose, question_for }
-import ./draws { Drawn, above_low_water, draw_costed_plan, draw_floodplain, draw_proposals }
+import ./draws {
+  Drawn, above_low_water, draw_costed_plan, draw_floodplain, draw_promised_plan, draw_proposals,
+}
 import ./fates { survey }
 import ./fish { Fish, GrowingWeeks }
 import ./floodplain { Channel, Floodplain, Hectares, Id, Level }
@@ -367,6 +369,7 @@ fn allowed_sets(plan: Plan, fish: Fish) -> List<Tried> {
       if (bits >> at) % 2 == 1 { ids.push(id) }
     }
 
+    if plan.proposals.any((id, proposal) => proposal.is_promised and not ids.has(id)) { continue }
     set = ids.map(id => plan.proposals[id])
     costs = set.filter_map(proposal => proposal.cost)
     if costs.size < set.size { continue }
@@ -393,10 +396,11 @@ fn beats(plan: Plan, a: Tried, b: Tried) -> Bool {
     and a.ids.has(id)
 }
 
-fn best_within(plan: Plan, sets: [Tried], budget: Int) -> Tried {
-  var best = Tried { ids: [], cost: 0, area: 0 }
+fn best_within(plan: Plan, sets: [Tried], budget: Int) -> Tried? {
+  var best: Tried? = none
   for set in sets {
-    if set.cost <= budget and beats(plan, set, best) { best = set }
+    if set.cost > budget or (best is some(other) and not beats(plan, set, other)) { continue }
+    best = set
   }
 
   best
@@ -408,15 +412,17 @@ fn check_choice(plan: Plan) {
   sets = allowed_sets(plan, fish)
   best = best_within(plan, sets, budget)
   choice = choose(question_for(plan, fish, :typical))
-  expect (choice.best.ids, choice.best.cost, choice.best.area) == (best.ids, best.cost, best.area)
+  expect choice.best.map(set => Tried { ids: set.ids, cost: set.cost, area: set.area }) == best
   expect choice.next.map(set => (set.cost, set.area))
     == List
-      .filled_by(13, more => (budget + more, best_within(plan, sets, budget + more).area))
-      .first_where(((_, area)) => area > best.area)
+      .filled_by(13, more => budget + more)
+      .filter_map(larger => best_within(plan, sets, larger).map(set => (larger, set.area)))
+      .first_where(((_, area)) => best.map(set => area > set.area) else true)
 }
 
 test "the choice and the next budget agree with the model" (seed: u64) {
   check_choice(draw_costed_plan(seed))
+  check_choice(draw_promised_plan(seed))
 }
 
 test "they agree where the order settles a tie, and where the box changes the choice" {
@@ -426,7 +432,7 @@ test "they agree where the order settles a tie, and where the box changes the ch
     var plan = draw_costed_plan(u64(seed))
     check_choice(plan)
     (sets, budget) = (allowed_sets(plan, plan.fish[1]), plan.budget else panic("it has a budget"))
-    best = best_within(plan, sets, budget)
+    best = best_within(plan, sets, budget) else panic("with nothing promised, there's a choice")
     if sets.count(
       set => (set.area, set.cost, set.ids.size) == (best.area, best.cost, best.ids.size)
     ) > 1 {
@@ -438,4 +444,23 @@ test "they agree where the order settles a tie, and where the box changes the ch
   }
 
   expect ties >= 3 and changed >= 3
+}
+
+test "they agree where a promise changes the choice, and where the budget or the box leaves none" {
+  set_time_limit(120s)
+  var changed = 0, too_dear = 0, trapped = 0
+  for seed in 0..300 {
+    (plan, free) = (draw_promised_plan(u64(seed)), draw_costed_plan(u64(seed)))
+    check_choice(plan)
+    budget = plan.budget else panic("it has a budget")
+    best = best_within(plan, allowed_sets(plan, plan.fish[1]), budget)
+    owed = plan.proposals.values().filter(it => it.is_promised).sum(it => Int(it.cost else 0))
+    if best is none {
+      if owed > budget { too_dear += 1 } else { trapped += 1 }
+    } else if best != best_within(free, allowed_sets(free, free.fish[1]), budget) {
+      changed += 1
+    }
+  }
+
+  expect changed >= 30 and too_dear >= 30 and trapped >= 3
 }

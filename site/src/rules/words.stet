@@ -54,6 +54,11 @@ pub fn title_of(plain: Floodplain, proposal: Proposal) -> Text {
   }
 }
 
+// A title may have commas and an "and" of its own.
+pub fn titles_of(plain: Floodplain, proposals: [Proposal]) -> Text {
+  proposals.map(proposal => title_of(plain, proposal)).join("; ")
+}
+
 pub fn work_detail(plain: Floodplain, proposal: Proposal) -> Text {
   channel = plain.channels[proposal.channel]
   match proposal.work {

@@ -6,10 +6,10 @@ import ../document
 import ../rules/choice { Choice, Question, Weighed }
 import ../rules/floodplain { Id }
 import ../rules/proposals { Gain }
-import ../rules/words { hectares, names_of, taka, title_of }
+import ../rules/words { hectares, names_of, taka, title_of, titles_of }
 import ../rules/years { Year }
 import ../viewing
-import ./proposal_list { GainLine }
+import ./proposal_list { GainLine, PromiseMark }
 
 pub view BestChoice() {
   if choosing.search is some(search) and search.choice is some(choice) {
@@ -22,7 +22,10 @@ view Answer(question: Question, choice: Choice) {
 
   <section id="best-choice" class="panel report best-choice">
     <header>
-      <h2>"The best choice for {taka(question.budget)}"</h2>
+      <h2>
+        if choice.best is none { "No choice" } else { "The best choice" }
+        " for {taka(question.budget)}"
+      </h2>
       <small class="muted">
         "For {question.fish.name}, in {question.year.phrase}"
         if question.forbids_traps {
@@ -32,29 +35,32 @@ view Answer(question: Question, choice: Choice) {
         }
       </small>
     </header>
-    if choice.best.ids.is_empty() {
-      <p class="nothing">
+    match choice.best {
+      none => <p class="nothing">"The promises can't be kept, so nothing is chosen."</p>
+      some(best) if best.ids.is_empty() => <p class="nothing">
         "No set of costed proposals within the budget gains anything"
         if question.forbids_traps { " without stranding more young" }
         ", so nothing is chosen."
       </p>
-    } else {
-      <Chosen question={question} best={choice.best}/>
+      some(best) => <Chosen question={question} best={best}/>
     }
-    <p class="more-money">
-      if choice.next is some(next) {
-        "The smallest budget that gains more is {taka(next.cost)}, which would gain {hectares(next.area)}."
-      } else {
-        "More money gains nothing."
-      }
-    </p>
+    <p class="more-money">{more_money(choice)}</p>
     if not @left_out.is_empty() {
-      <p class="left-out">
-        "Left out for having no cost: {@left_out.map(proposal => title_of(viewing.today, proposal)).join("; ")}."
-      </p>
+      <p class="left-out">"Left out for having no cost: {titles_of(viewing.today, @left_out)}."</p>
     }
-    if not choice.best.ids.is_empty() { <EveryYear question={question} ids={choice.best.ids}/> }
+    if choice.best is some(best) and not best.ids.is_empty() {
+      <EveryYear question={question} ids={best.ids}/>
+    }
   </section>
+}
+
+fn more_money(choice: Choice) -> Text {
+  match (choice.best, choice.next) {
+    (some(_), some(next)) => "The smallest budget that gains more is {taka(next.cost)}, which would gain {hectares(next.area)}."
+    (some(_), none) => "More money gains nothing."
+    (none, some(next)) => "The smallest budget that allows a choice is {taka(next.cost)}, which would gain {hectares(next.area)}."
+    (none, none) => "More money wouldn't allow a choice."
+  }
 }
 
 view Chosen(question: Question, best: Weighed) {
@@ -66,6 +72,7 @@ view Chosen(question: Question, best: Weighed) {
       <li>
         <strong>{title_of(viewing.today, proposal)}</strong>
         if proposal.cost is some(cost) { ", {taka(cost)}" }
+        <PromiseMark proposal={proposal}/>
       </li>
     }
   </ul>

@@ -1,9 +1,9 @@
-// The ticket's cases, as the page shows them.
+// The tickets' cases, as the page shows them.
 import test_tabs { BrowserTab, css, open_tab }
 import ../rules/fish { Fish }
 import ../rules/proposals { Proposal }
-import ../rules/sketches { costed_example, weeks }
-import ./steps { areas, choose_for, enter, find_choice, open_plan }
+import ../rules/sketches { costed_example, promising, weeks }
+import ./steps { areas, choose_for, enter, find_choice, open_plan, promised, toggle_promise }
 
 with test_tabs
 
@@ -136,4 +136,60 @@ test "twelve costed proposals and a blank one get a choice, and thirteen get the
     "13 proposals have a cost, and the search can weigh at most 12.",
   )
   expect sentences(tab) == []
+}
+
+test "a promise takes the answer away, and the next one keeps it and marks it" {
+  tab = choose_for(costed_example(420_000))
+  expect chosen(tab) == [bazar, bhanga, dakkhin]
+  toggle_promise(tab, mora)
+  expect sentences(tab) == [] and ticked(tab) == [] and areas(tab)[0] == "205 ha"
+  find_choice(tab)
+  expect tab.texts(css(".chosen li")) == ["{mora}, Tk 400,000 Promised", "{bazar}, Tk 20,000"]
+  expect sentences(tab) == [
+    "Total: Tk 420,000, with Tk 0 left.",
+    "Gain: +370 ha in Hijal Beel and Boalia Beel. It would strand young in Dhalia Beel (140 ha).",
+    "The smallest budget that gains more is Tk 435,000, which would gain 465 ha.",
+  ]
+}
+
+test "a choice with a promise keeps to the box, and is ticked whole" {
+  tab = open_plan(promising([1], costed_example(450_000)))
+  tab.click("Strand no more young")
+  find_choice(tab)
+  expect sentences(tab) == [
+    "Total: Tk 415,000, with Tk 35,000 left.",
+    "Gain: +305 ha in Hijal Beel, Nali Beel and Chhoto Beel.",
+    "The smallest budget that gains more is Tk 670,000, which would gain 510 ha.",
+  ]
+  tab.click("Tick these")
+  expect ticked(tab) == [mora, dakkhin] and areas(tab)[0] == "510 ha" and promised(tab) == [mora]
+}
+
+test "a promise that's taken back frees its money, and one Undo makes it again" {
+  tab = choose_for(promising([1, 4], costed_example(670_000)))
+  expect chosen(tab) == [mora, bazar, dakkhin]
+  toggle_promise(tab, dakkhin)
+  expect sentences(tab) == []
+  find_choice(tab)
+  expect chosen(tab) == [mora, bazar, bhanga]
+    and tab.texts(css(".best-choice .gain b")) == ["+510 ha"]
+  tab.click("Undo")
+  expect promised(tab) == [mora, dakkhin] and sentences(tab) == []
+}
+
+test "the page asks for the cost of each promised proposal that has none" {
+  tab = open_plan(promising([1, 3], costed_example(costs: [none, none, none, 15_000])))
+  tab.click("Find the best choice")
+  expect tab.is_visible("Enter a cost for the promised work: {mora}; {bhanga}.")
+  toggle_promise(tab, mora)
+  tab.click("Change: {bazar}")
+  enter(tab, "Cost (Tk)", "20000")
+  tab.click("Find the best choice")
+  expect tab.is_visible("Enter a cost for the promised work: {bhanga}.") and sentences(tab) == []
+
+  tab.click("Change: {bhanga}")
+  enter(tab, "Cost (Tk)", "0")
+  find_choice(tab)
+  expect chosen(tab) == [bazar, bhanga, dakkhin]
+  expect sentences(tab)[0] == "Total: Tk 35,000, with Tk 265,000 left."
 }

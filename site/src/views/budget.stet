@@ -3,6 +3,8 @@ import icons { Icon }
 import ../choosing
 import ../document
 import ../rules/choice { most_costed }
+import ../rules/words { titles_of }
+import ../viewing
 import ./number_fields { NumberField }
 
 pub view BudgetFields() {
@@ -33,6 +35,7 @@ pub view ChoiceButton() {
 pub view ChoiceStatus() {
   <p class="choice-status" class.refused={choosing.obstacle is not none} role="status">
     match choosing.obstacle {
+      some(:promised_without_cost(blank)) => "Enter a cost for the promised work: {titles_of(viewing.today, blank)}."
       some(:no_budget) => "Enter a budget first."
       some(
         :too_many(costed)
