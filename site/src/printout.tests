@@ -3,7 +3,7 @@ import test_tabs { BrowserTab, css }
 import ./rules/example { fresh_plan, monsoon_fish }
 import ./rules/floodplain { Point, Water }
 import ./rules/proposals { Proposal }
-import ./rules/sketches { canal, costed_example }
+import ./rules/sketches { canal, costed_example, promising }
 import ./views/steps { choose_for, open_plan }
 
 with test_tabs
@@ -83,4 +83,12 @@ test "the best choice fits a phone, and is printed whole from any panel, without
       and tab.texts(css(".best-choice th")).size == 6
     expect not tab.overflows_horizontally(css("html, .best-choice, .best-choice td"))
   }
+}
+
+test "a printed answer marks the promised work, whether or not there's a choice" {
+  tab = choose_for(promising([1], costed_example(each(300_000, 420_000))))
+  tab.resize(a4_upright, 1000)
+  tab.set_printing(true)
+  expect tab.texts(css(".chosen li"))[0] == "Dig Mora Khal to 5.8 m, Tk 400,000 Promised"
+  expect tab.texts(css(".best-choice .promised")) == ["Promised"]
 }

@@ -5,7 +5,7 @@ import ../choosing
 import ../document
 import ../rules/choice { Choice, Question, Weighed }
 import ../rules/floodplain { Id }
-import ../rules/proposals { Gain }
+import ../rules/proposals { Gain, Proposal, total_cost }
 import ../rules/words { hectares, names_of, taka, title_of, titles_of }
 import ../rules/years { Year }
 import ../viewing
@@ -36,7 +36,7 @@ view Answer(question: Question, choice: Choice) {
       </small>
     </header>
     match choice.best {
-      none => <p class="nothing">"The promises can't be kept, so nothing is chosen."</p>
+      none => <NoChoice question={question}/>
       some(best) if best.ids.is_empty() => <p class="nothing">
         "No set of costed proposals within the budget gains anything"
         if question.forbids_traps { " without stranding more young" }
@@ -63,12 +63,9 @@ fn more_money(choice: Choice) -> Text {
   }
 }
 
-view Chosen(question: Question, best: Weighed) {
-  live is_ticked =
-    document.plan.proposals.all((id, proposal) => proposal.is_ticked == best.ids.has(id))
-
+view ProposalLines(proposals: List<Proposal>) {
   <ul class="chosen">
-    for i, proposal in question.proposals_in(best.ids) key i {
+    for i, proposal in proposals key i {
       <li>
         <strong>{title_of(viewing.today, proposal)}</strong>
         if proposal.cost is some(cost) { ", {taka(cost)}" }
@@ -76,10 +73,52 @@ view Chosen(question: Question, best: Weighed) {
       </li>
     }
   </ul>
+}
+
+// Says what keeps the promises from being kept: the budget, the box, or both.
+view NoChoice(question: Question) {
+  live promised = question.proposals_in(question.promised())
+  live cost = total_cost(@promised)
+
+  <p class="nothing">
+    if @cost > question.budget {
+      "The promised work costs {taka(@cost)}, which is {taka(@cost - question.budget)} more than the budget"
+    } else {
+      "No set within the budget keeps every promise without stranding more young"
+    }
+    ", so nothing is chosen."
+  </p>
+  <ProposalLines proposals={@promised}/>
+  if question.forbids_traps {
+    for i, fish in question.all_fish key i {
+      gained = question.gain_of(question.promised(), fish, question.year)
+      if gained.traps.is_empty() { continue }
+      <p class="trap">
+        "By itself, the promised work would strand young {fish.name} in {names_of(viewing.today, gained.traps)} ({hectares(gained.trap_area)})."
+      </p>
+    }
+  }
+}
+
+view Chosen(question: Question, best: Weighed) {
+  live is_ticked =
+    document.plan.proposals.all((id, proposal) => proposal.is_ticked == best.ids.has(id))
+
+  <ProposalLines proposals={question.proposals_in(best.ids)}/>
   <p class="spent">
     "Total: " <b>{taka(best.cost)}</b> ", with {taka(question.budget - best.cost)} left."
   </p>
   <GainLine label="Gain" gained={question.gain_of(best.ids, question.fish, question.year)}/>
+  if best.area == 0 {
+    <p class="nothing">
+      "This choice gains nothing for {question.fish.name}. "
+      if best.ids == question.promised() {
+        "It's just the promised work."
+      } else {
+        "What isn't promised is there to keep the promised work from stranding young."
+      }
+    </p>
+  }
   <div class="row ticking">
     <button class="primary" on.click={document.tick_only(best.ids)}>"Tick these"</button>
     <small class="muted" role="status">

@@ -193,3 +193,62 @@ test "the page asks for the cost of each promised proposal that has none" {
   expect chosen(tab) == [bazar, bhanga, dakkhin]
   expect sentences(tab)[0] == "Total: Tk 35,000, with Tk 265,000 left."
 }
+
+test "promised work that gains nothing still has its total, its table and its button" {
+  tab = choose_for(promising([3], costed_example(250_000)))
+  expect sentences(tab) == [
+    "Total: Tk 250,000, with Tk 0 left.",
+    "Gain: no gain.",
+    "This choice gains nothing for Boal. It's just the promised work.",
+    "The smallest budget that gains more is Tk 265,000, which would gain 95 ha.",
+  ]
+  expect tab.texts(css(".best-choice td:nth-child(4)")) == ["No gain", "+140 ha", "+140 ha"]
+  tab.click("Tick these")
+  expect ticked(tab) == [bhanga]
+}
+
+test "promises that cost more than the budget get no choice, and the page says by how much" {
+  tab = choose_for(promising([1, 2], costed_example()))
+  expect tab.is_visible("No choice for Tk 300,000") and not tab.is_visible("Tick these")
+  expect tab.texts(css(".chosen li"))
+    == ["{mora}, Tk 400,000 Promised", "{bazar}, Tk 20,000 Promised"]
+  too_dear = "The promised work costs Tk 420,000, which is Tk 120,000 more than the budget, so nothing is chosen."
+  expect sentences(tab) == [
+    too_dear,
+    "The smallest budget that allows a choice is Tk 420,000, which would gain 370 ha.",
+  ]
+
+  tab.click("Strand no more young")
+  find_choice(tab)
+  expect sentences(tab) == [
+    too_dear,
+    "By itself, the promised work would strand young Boal in Dhalia Beel (140 ha).",
+    "The smallest budget that allows a choice is Tk 670,000, which would gain 510 ha.",
+  ]
+}
+
+test "with the box on, a promise that has to strand any fish's young gets no choice" {
+  tab = open_plan(promising([2], costed_example(20_000, [400_000, 20_000, none, 15_000])))
+  tab.click("Tengra")
+  tab.click("Strand no more young")
+  find_choice(tab)
+  expect sentences(tab) == [
+    "No set within the budget keeps every promise without stranding more young, so nothing is chosen.",
+    "By itself, the promised work would strand young Boal in Dhalia Beel (140 ha).",
+    "More money wouldn't allow a choice.",
+    "Left out for having no cost: {bhanga}.",
+  ]
+  expect not tab.is_visible("Tick these") and tab.count(css(".best-choice table")) == 0
+}
+
+test "with the box on, work that frees a promise's young is chosen though nothing is gained" {
+  var plan = promising([2], costed_example())
+  plan.put_fish(2, Fish { ..plan.fish[2], spawning: weeks(1, 2) })
+  tab = open_plan(plan)
+  tab.click("Tengra")
+  tab.click("Strand no more young")
+  find_choice(tab)
+  expect chosen(tab) == [bazar, bhanga]
+  expect sentences(tab)[2]
+    == "This choice gains nothing for Tengra. What isn't promised is there to keep the promised work from stranding young."
+}

@@ -51,7 +51,9 @@ view Steps() {
     <li>
       "Give each proposal a cost, by its pencil, and enter your budget. "
       <b>"Find the best choice"</b>
-      " then weighs every set that you can pay for."
+      " then weighs every set that you can pay for. It keeps any proposal that you've marked "
+      <b>"Promised"</b>
+      "."
     </li>
   </ol>
 }
