@@ -55,7 +55,7 @@ html, body { background: var(--paper); }
 /* The side panel is as tall as the map leaves it, and scrolls within that. */
 .side { grid-area: side; display: flex; flex-direction: column; contain: size; min-height: 22rem; padding: .25rem 0 0; }
 .side [role="tablist"] { flex: none; margin-inline: 1rem; }
-.side-body { display: grid; grid-template-columns: minmax(0, 1fr); align-content: start; gap: .7rem; padding: .75rem 1rem 1rem; overflow-y: auto; }
+.side-body { display: grid; grid-template-columns: minmax(0, 1fr); grid-auto-rows: max-content; align-content: start; gap: .7rem; padding: .75rem 1rem 1rem; overflow-y: auto; }
 .side h3 { margin: 0; font-size: .95rem; }
 .side p { margin: 0; font-size: .85rem; }
 

@@ -35,7 +35,9 @@ pub view ChoiceButton() {
 pub view ChoiceStatus() {
   <p class="choice-status" class.refused={choosing.obstacle is not none} role="status">
     match choosing.obstacle {
-      some(:promised_without_cost(blank)) => "Enter a cost for the promised work: {titles_of(viewing.today, blank)}."
+      some(
+        :promised_without_cost(blank)
+      ) => "Enter a cost for the promised work: {titles_of(viewing.today, blank)}."
       some(:no_budget) => "Enter a budget first."
       some(
         :too_many(costed)

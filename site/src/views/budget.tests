@@ -1,6 +1,6 @@
 import test_tabs { BrowserTab, css, open_tab, wait }
 import ../rules/proposals { Proposal }
-import ../rules/sketches { costed_example }
+import ../rules/sketches { costed_example, promising }
 import ./steps { choose_for, enter, open_plan }
 
 with test_tabs
@@ -85,4 +85,12 @@ test "the proposals don't move when a new cost ends the answer" {
   tab.click("Change: {dig_mora}")
   enter(tab, "Cost (Tk)", "5")
   expect tab.bounding_box(css(".choice-status")).height == height
+}
+
+test "a long request for costs gets the room that it needs, though the panel scrolls" {
+  tab = open_plan(promising([1, 2, 3, 4], costed_example(costs: [])))
+  tab.resize(1280, 800)
+  one_line = tab.bounding_box(css(".choice-status")).height
+  tab.click("Find the best choice")
+  expect tab.bounding_box(css(".choice-status")).height > 2.0 * one_line
 }
