@@ -4,7 +4,7 @@ import ./deadlines { has_new_trap, lures_into_trap, quick_useful_area }
 import ./fates { survey, total_useful }
 import ./fish { Fish }
 import ./floodplain { Floodplain, Hectares, Id }
-import ./likeness { have_the_same_outcomes }
+import ./likeness { have_the_same_outcomes, keeps_every_wetland }
 import ./plan { Plan, has_just_these_ticked }
 import ./proposals { Gain, Proposal, Taka, carry_out, gain, total_cost }
 import ./showing { as_shown, gains_match_the_table, is_the_difference, is_together }
@@ -160,6 +160,13 @@ pub fn choose(question: Question) -> Choice {
     result.best is some(best) and best.ids.is_empty() == (best.area == 0)
   }
 
+  // Nothing is added to the promised work for no gain, unless that work isn't allowed by itself.
+  claim if result.best is some(best)
+      and best.area == 0
+      and is_allowed(question, question.promised()) {
+    best.ids.all(id => question.promised().has(id))
+  }
+
   // If an allowed set is within the budget, there's a choice. That set doesn't gain more, or as
   // much for less money or with fewer proposals.
   claim every ids: List<Id> {
@@ -193,6 +200,7 @@ pub fn choose(question: Question) -> Choice {
   proof doing_nothing_is_allowed(question)
   sets = weigh_every_set(question)
   best = best_affordable(question, sets)
+  proof if best is some(set) { promised_work_is_the_least(question, set.ids) }
   Choice { best, next: cheapest_above(question, sets, best) }
 }
 
@@ -287,6 +295,21 @@ fn allows(question: Question, ids: List<Id>) -> Bool {
   plain = in_year(question.today, question.year)
   changed = carry_out(plain, question.proposals_in(ids))
   not question.all_fish.any(fish => has_new_trap(plain, changed, fish))
+}
+
+// No village loses what it was promised, and nothing else is taken to be promised.
+pub proof fn no_promise_is_left_out(question: Question, plan: Plan) {
+  require is_about(question, plan)
+  claim if choose(question) returns choice and choice.best is some(best) {
+    every id, proposal in plan.proposals {
+      if proposal.is_promised { best.ids.has(id) }
+    }
+  }
+
+  claim every id: Id {
+    question.promised().has(id)
+      == (plan.proposals.get(id) is some(proposal) and proposal.is_promised)
+  }
 }
 
 // Each gain and warning in the answer is just what ticking that set does to the table of wetlands.

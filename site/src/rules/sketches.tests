@@ -56,6 +56,9 @@ pub fn costed_example(
 }
 
 pub fn promising(ids: [Id], take plan: Plan) -> Plan {
-  for id in ids { plan.put_proposal(id, Proposal { ..plan.proposals[id], is_promised: true }) }
+  for id in ids {
+    plan.put_proposal(id, Proposal { ..plan.proposals[id], is_promised: true })
+  }
+
   plan
 }

@@ -1,8 +1,9 @@
-// The lemmas about the empty set, and about ticking a set.
+// The lemmas about the empty set, about the promised proposals alone, and about ticking a set.
 part of choice
 
 proof fn doing_nothing_is_allowed(question: Question) {
-  claim is_set(question, []) and cost_of(question, []) == 0
+  claim is_set(question, []) == question.promised().is_empty()
+  claim cost_of(question, []) == 0
   claim if carry_out(before(question), question.proposals_in([])) returns _ {
     is_allowed(question, []) and area_of(question, []) == 0
   }
@@ -16,6 +17,22 @@ proof fn doing_nothing_is_allowed(question: Question) {
     } by {
       have_the_same_outcomes(before(question), unchanged, fish)
     }
+  }
+}
+
+proof fn promised_work_is_the_least(question: Question, ids: List<Id>) {
+  require keeps_promises(question, ids)
+
+  spec promised = question.promised()
+  claim is_set(question, promised) and cost_of(question, promised) <= cost_of(question, ids)
+  claim ids.size > promised.size or ids.all(id => promised.has(id))
+  claim if carry_out(before(question), question.proposals_in(promised)) returns _ {
+    area_of(question, promised) >= 0
+  }
+
+  pigeonhole(promised, id => id, ids)
+  if carry_out(before(question), question.proposals_in(promised)) returns changed {
+    keeps_every_wetland(before(question), changed, question.fish)
   }
 }
 
