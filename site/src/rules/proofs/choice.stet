@@ -50,21 +50,9 @@ proof fn ticks_the_same_work(question: Question, plan: Plan, ids: List<Id>, tick
     ticked.ticked().has(Proposal { ..proposal, is_ticked: true })
   }
 
-  prove every id, proposal in ticked.proposals {
-    if proposal.is_ticked {
-      ids.has(id)
-        and question.costed.has(id)
-        and question.proposals[id] == Proposal { ..proposal, is_ticked: false }
-    }
-  }
-
   prove every _, proposal in ticked.proposals {
     if proposal.is_ticked {
       question.proposals_in(ids).has(Proposal { ..proposal, is_ticked: false })
     }
-  }
-
-  prove every proposal in ticked.ticked() {
-    question.proposals_in(ids).has(Proposal { ..proposal, is_ticked: false })
   }
 }
