@@ -128,15 +128,20 @@ These hold for every map, year of levels and fish. The claims are in site/src/ru
 - **Gains and the table agree** (showing, likeness). Names and places on the map make no difference to
   any outcome. Each gain and warning, whether alone, together, with the others ticked or for an idea,
   is just the difference between the table of wetlands without those proposals and the table with them.
-- **The best choice** (choice, deadlines). The search is offered just if there's a budget and at most 12
-  proposals have a cost. Its choice has only those proposals, and costs no more than the budget. No
-  allowed set within the budget gains more, or as much for less money, or as much for the same money with
-  fewer proposals. It's empty just if it gains nothing. The last tie, by order in the list, is only tested.
+- **The best choice** (choice, deadlines). The search is offered just if there's a budget, every promised
+  proposal has a cost, and at most 12 proposals have one. Its choice has only those proposals, and costs
+  no more than the budget. Of the allowed sets within the budget that keep every promise, none gains more,
+  or as much for less money, or as much for the same money with fewer proposals. There's no choice just if
+  there's no such set. The last tie, by order in the list, is only tested.
+- **Promises** (choice). A choice has every proposal that's promised in the plan. If it gains nothing it
+  has no others, unless the box rules out the promised ones alone. With nothing promised there's always a
+  choice, it's the best of all the allowed sets within the budget, and it's empty just if it gains nothing.
 - **No new traps** (choice). With the box on, a set is allowed just if it earns no warning for any fish
   in that kind of year. So the choice brings no fish to a newly reached wetland with no way home.
-- **More money** (choice). The next budget is the cost of an allowed set that gains more. No cheaper
-  allowed set gains more than the choice, and none of the same cost gains more than is given. There's no
-  next budget just if no allowed set gains more.
+- **More money** (choice). Among the allowed sets that keep every promise, the next budget is the cost of
+  one that gains more. No cheaper one gains more than the choice, and none of the same cost gains more than
+  is given. There's no next budget just if none gains more. If there's no choice, any of them counts as
+  gaining more.
 - **Tick these** (plan, choice). It ticks just the set, and changes nothing else. Each gain and warning
   for that set, for any fish and kind of year, is just the difference between the table of wetlands
   with nothing ticked and the table after ticking it.
@@ -180,6 +185,8 @@ channel, and figures out of range. If it fails, it isn't used.
   each kind of year is.
 - That the answer stays or goes when it should, the total of the ticked costs, that older plans open,
   and what's said about a bad number.
+- That a promise is saved, marked and undone, and changes no other figure, and the reason that's given
+  when there's no choice.
 - Reading pasted levels, and the dates in both calendars.
 - Drawing by mouse, finger and keys, Undo, two tabs at once, files, and the layout on a phone and on paper.
 
@@ -187,7 +194,8 @@ A slow model (rules/model.tests) checks the outcomes, weeks, areas, gains, news 
 floodplains, with up to three rivers, two junctions and six wetlands. It tries every centimetre of
 digging and every choice of a gate's weeks, and settles the ties. figures.tests opens 20 such plans in
 the page, and compares the summary, the map, the gains and both tables with the model. The model also
-checks the choice among up to six proposals, with every tie, and finds the next budget a taka at a time.
+checks the choice among up to six proposals, with every tie, with and without promises, and finds the next
+budget a taka at a time.
 
 ## Limits
 
@@ -197,10 +205,10 @@ proposals, working out every gain took about a second on a server's processor, a
 whenever a level, a gate or an area changes. With 100 wetlands, 10 fish and 40 proposals it took about
 six seconds. With 40 wetlands and 80 gates, finding the ideas took from one to four seconds.
 
-The best choice is exact for up to 12 proposals with a cost. With more, the page says so and offers none.
-With 12, 20 wetlands and 3 fish, it took under a second in Chromium on a server's processor, and four
-seconds for a plan of 80 channels that was made to be slow. With 100 wetlands and 10 fish it took half
-a minute. The page can be used meanwhile. These times were measured by hand.
+The best choice is exact for up to 12 proposals with a cost, counting the promised ones. With more, the
+page says so and offers none. With 12, 20 wetlands and 3 fish, it took under a second in Chromium on a
+server's processor, and four seconds for a plan of 80 channels that was made to be slow. With 100 wetlands
+and 10 fish it took half a minute. The page can be used meanwhile. These times were measured by hand.
 
 A saved file is the only backup. A browser that's killed can lose its last minute of changes, and a
 saved plan that can't be read is set aside at the next edit, where the page can't reach it.
