@@ -128,23 +128,6 @@ These hold for every map, year of levels and fish. The claims are in site/src/ru
 - **Gains and the table agree** (showing, likeness). Names and places on the map make no difference to
   any outcome. Each gain and warning, whether alone, together, with the others ticked or for an idea,
   is just the difference between the table of wetlands without those proposals and the table with them.
-- **The best choice** (choice, deadlines). The search is offered just if there's a budget, every promised
-  proposal has a cost, and at most 12 proposals have one. Its choice has only those proposals, and costs
-  no more than the budget. Of the allowed sets within the budget that keep every promise, none gains more,
-  or as much for less money, or as much for the same money with fewer proposals. There's no choice just if
-  there's no such set. The last tie, by order in the list, is only tested.
-- **Promises** (choice). A choice has every proposal that's promised in the plan. If it gains nothing it
-  has no others, unless the box rules out the promised ones alone. With nothing promised there's always a
-  choice, it's the best of all the allowed sets within the budget, and it's empty just if it gains nothing.
-- **No new traps** (choice). With the box on, a set is allowed just if it earns no warning for any fish
-  in that kind of year. So the choice brings no fish to a newly reached wetland with no way home.
-- **More money** (choice). Among the allowed sets that keep every promise, the next budget is the cost of
-  one that gains more. No cheaper one gains more than the choice, and none of the same cost gains more than
-  is given. There's no next budget just if none gains more. If there's no choice, any of them counts as
-  gaining more.
-- **Tick these** (plan, choice). It ticks just the set, and changes nothing else. Each gain and warning
-  for that set, for any fish and kind of year, is just the difference between the table of wetlands
-  with nothing ticked and the table after ticking it.
 - **Other years** (years). They change only the levels, each by that year's amount if that leaves it
   in range. A drier year never has more useful area than a wetter one.
 - **An idea for digging** (ideas). A channel gets one just if digging to some level would gain
@@ -156,14 +139,36 @@ These hold for every map, year of levels and fish. The claims are in site/src/ru
   week, and only in their season. Adults are in the last channel of each route that they've found by
   then, whenever it's open, and young in each channel of their way home in the week that they cross it.
 - **Broods** (story). Young are at home from the first week in which they can be, and never before.
-  They're stranded just if they have no way home and it's too late, as above. In the year's last week
-  every brood is at home or stranded, but for one that's spawned in that very week. Young wait only
-  where they can have got to. That it's the last place on their route so far is only tested.
+  Those with no way home, and no others, are stranded once they've grown and their season to return is
+  over. In the year's last week every brood is at home or stranded, but for one that's spawned in that
+  very week. Young wait only where they can have got to. That it's the last place on their route so far
+  is only tested.
 - **Open to the river** (reasons). A water body is marked so in a week just if channels that all let
   fish through in that week lead to it from a river.
 - **The plan** (plan). No edit leaves a channel without two ends, or a proposal without its channel.
   A channel or a proposal that fits is accepted. Removing a water body or a channel takes no other
   water body, channel or proposal with it than those that depend on it.
+
+The next five are about the best choice. A *set* is made of proposals that have a cost, and has all the
+promised ones. With **Strand no more young** off, every set is *allowed*. These proofs take each set's
+total as the page works it out. That the total counts each proposal's cost just once is only tested.
+
+- **The best choice** (choice, deadlines). The search can run just if there's a budget, every promised
+  proposal has a cost, and at most 12 proposals have one. The choice is an allowed set within the budget,
+  and there is one whenever there's such a set. No other such set gains more, or as much for less money, or
+  as much for the same money with fewer proposals. The last tie, by order in the list, is only tested.
+- **Promises** (choice). A choice has every promised proposal. If it gains nothing it has no others, unless
+  the promised ones alone aren't allowed. With nothing promised there's always a choice, which is empty
+  just if it gains nothing.
+- **No new traps** (choice). With **Strand no more young** on, a set is allowed just if it brings no fish to
+  a newly reached wetland with no way home. That's for the kind of year on show, and not for the others.
+- **More money** (choice). The larger budget in the answer is the least that buys an allowed set with a
+  greater gain, and its figure is the most that this money can gain. If there's no choice, it's the least
+  that buys any allowed set. The answer gives no such budget just if no sum would do. A proposal whose cost
+  is blank might still help.
+- **Tick these** (plan, choice). It ticks just the set, and changes nothing else. Each gain and warning
+  for that set, for any fish and kind of year, is just the difference between the table of wetlands
+  with nothing ticked and the table after ticking it.
 
 The searches for routes, outcomes, gains and ideas are also proved to end without a panic, unless
 memory runs out. The other proofs, including the choice's, are about calls that return.
@@ -183,8 +188,8 @@ channel, and figures out of range. If it fails, it isn't used.
   Page tests read back the figures, lists and marks for the example, against answers worked out by hand.
 - The order of the ideas, the reasons in the table, each week's news, and how much drier or wetter
   each kind of year is.
-- That the answer stays or goes when it should, the total of the ticked costs, that older plans open,
-  and what's said about a bad number.
+- That the answer stays or goes when it should, adding up the costs of a set or of what's ticked, that
+  older plans open, and what's said about a bad number.
 - That a promise is saved, marked and undone, and changes no other figure, and the reason that's given
   when there's no choice.
 - Reading pasted levels, and the dates in both calendars.
