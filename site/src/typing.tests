@@ -1,5 +1,5 @@
 import test_tabs { BrowserTab, css }
-import ./views/steps { open_touch_screen }
+import ./views/steps { Device, click_or_tap, enter, open_on, open_touch_screen, promised }
 
 with test_tabs
 
@@ -48,4 +48,67 @@ test "whatever a finger does next, an entry is saved just as if Enter had been p
   (entry, gesture) = (entries[each(0..4)], each(Gesture.choose_week, :choose_fish, :draw_channel))
   expected = saved_after(entry, gesture, true)
   expect expected is not none and saved_after(entry, gesture, false) == expected
+}
+
+const dug_level = "After digging, passable at (m)"
+const channel_level = "Passable when the river reaches (m)"
+const bazar = "Open Bazar Khal in weeks 23–25"
+const bhanga_pencil = "Change: Dig Bhanga Khal to 5.5 m"
+
+test "one click after typing saves the level, and then makes the promise" {
+  device = each(Device.desk, :phone)
+  tab = open_on(device)
+  for target in [bazar, bhanga_pencil] { click_or_tap(tab, device, target) }
+  tab.type(dug_level, "7")
+  click_or_tap(tab, device, "Promised")
+  expect promised(tab) == ["Dig Bhanga Khal to 7.0 m"]
+
+  click_or_tap(tab, device, "Undo")
+  expect promised(tab) == [] and tab.is_visible("Dig Bhanga Khal to 7.0 m")
+  click_or_tap(tab, device, "Undo")
+  expect tab.is_visible("Dig Bhanga Khal to 5.5 m") and tab.is_checked(bazar)
+}
+
+test "one click on Done saves the cost that the page asked for, and closes the form" {
+  tab = open_on(:desk)
+  enter(tab, "Budget (Tk)", "420000")
+  for target in ["Change: Dig Mora Khal to 5.8 m", "Promised", "Find the best choice"] {
+    tab.click(target)
+  }
+
+  tab.type("Cost (Tk)", "400000")
+  expect tab.count(css(".proposal .form")) == 1
+  tab.click("Done")
+  expect tab.count(css(".proposal .form")) == 0
+  expect tab.texts(css(".proposal .cost"))[0] == "Cost: Tk 400,000 Promised"
+}
+
+test "one click after typing a channel's level proposes opening its gate" {
+  tab = open_on(:desk)
+  for target in ["Map", "Edit Bazar Khal"] { tab.click(target) }
+  tab.type(channel_level, "5")
+  tab.click("Propose opening")
+  expect tab.count(css(".proposal")) == 5 and tab.is_checked("Open Bazar Khal in week 28")
+  tab.click("Map")
+  expect tab.value(channel_level) == "5.00"
+}
+
+test "one click after typing a fish's name adds a fish" {
+  tab = open_on(:desk)
+  tab.click("Fish")
+  tab.type("Name", "Boal (Wallago attu)")
+  tab.click("Add a fish")
+  expect tab.texts(css(".fish-choice button"))
+    == ["Boal (Wallago attu)", "Tengra", "Puti", "New fish"]
+}
+
+test "a press that's let go well away from its button only saves the entry" {
+  tab = open_on(:desk)
+  tab.click("Fish")
+  tab.type("Name", "Boal (Wallago attu)")
+  tab.point_at("Add a fish", 20.0, 10.0)
+  tab.pointer_down()
+  tab.point_at("Add a fish", 20.0, -150.0)
+  tab.pointer_up()
+  expect tab.texts(css(".fish-choice button")) == ["Boal (Wallago attu)", "Tengra", "Puti"]
 }

@@ -54,3 +54,21 @@ pub fn toggle_promise(tab: BrowserTab, title: Str) {
 pub fn promised(tab: BrowserTab) -> List<Text> {
   tab.texts(css(".proposal:has(.promised) .heading label"))
 }
+
+// A desk is a 1400 by 900 window with a mouse, and a phone is a 390 by 844 touch screen.
+pub type Device = desk | phone
+
+pub fn open_on(device: Device, browser: Str = "tab") -> BrowserTab {
+  tab = open_blank_tab(browser: browser)
+  if device == :phone { tab.add_touch_screen() }
+  tab.visit("/")
+  if device == :phone { tab.resize(390, 844) } else { tab.resize(1400, 900) }
+
+  // Asking for a size moves the test to Chromium, since the simulated browser has no layout.
+  _ = tab.bounding_box(css(".map"))
+  tab
+}
+
+pub fn click_or_tap(tab: BrowserTab, device: Device, target: Str) {
+  if device == :phone { tab.tap(target) } else { tab.click(target) }
+}
