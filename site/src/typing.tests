@@ -1,4 +1,4 @@
-import test_tabs { BrowserTab, css }
+import test_tabs { BrowserTab, css, wait }
 import ./views/steps { Device, click_or_tap, enter, open_on, open_touch_screen, promised }
 
 with test_tabs
@@ -111,4 +111,103 @@ test "a press that's let go well away from its button only saves the entry" {
   tab.point_at("Add a fish", 20.0, -150.0)
   tab.pointer_up()
   expect tab.texts(css(".fish-choice button")) == ["Boal (Wallago attu)", "Tengra", "Puti"]
+}
+
+test "Undo takes back a first entry, though it's disabled until that is saved" {
+  device = each(Device.desk, :phone)
+  tab = open_on(device)
+  tab.type("Budget (Tk)", "5000")
+
+  // A step can't name a button that's disabled, and Undo comes first in the toolbar.
+  if device == :phone {
+    tab.finger_down(css(".toolbar"), 15.0, 15.0)
+    tab.finger_up()
+  } else {
+    tab.point_at(css(".toolbar"), 15.0, 15.0)
+    tab.pointer_down()
+    tab.pointer_up()
+  }
+
+  expect tab.value("Budget (Tk)") == "" and tab.is_enabled("Redo")
+}
+
+// Each of these entries moves something on the page, makes it afresh or is turned down.
+data Scene { openers: List<Text>, field: Text, text: Text, controls: List<Text> }
+
+const long_name = "Small indigenous species (mola, dhela, chela, darkina, puti and many others)"
+
+const scenes: List<Scene> = [
+  Scene {
+    openers: [bazar, bhanga_pencil],
+    field: dug_level,
+    text: "7",
+    controls: [
+      css(".form [type=checkbox]"),
+      css(".form label", text: "Promised"),
+      "Remove",
+      "Change: Open Dakkhin Khal in weeks 41–43",
+      "Propose digging",
+    ],
+  },
+  Scene {
+    openers: ["Dig Mora Khal to 5.8 m", "Find ideas for Boal", "Change: Dig Mora Khal to 5.8 m"],
+    field: dug_level,
+    text: "7",
+    controls: ["Propose: Open Dakkhin Khal in week 40"],
+  },
+  Scene {
+    openers: ["Fish"],
+    field: "Name",
+    text: long_name,
+    controls: ["Tengra", "Levels", "Week after", "Week", "Junction Tin Mohona"],
+  },
+  Scene {
+    openers: ["Map", css(".tools button", text: "Wetland")],
+    field: "Name of this plan",
+    text: long_name + long_name,
+    controls: [css(".map")],
+  },
+  Scene {
+    openers: [bazar, "Dig Mora Khal to 5.8 m", "Open Dakkhin Khal in weeks 41–43", "Levels"],
+    field: "Level (m)",
+    text: "9.5",
+    controls: [css(".sketchpad")],
+  },
+  Scene {
+    openers: ["Map", "Edit Bazar Khal"],
+    field: channel_level,
+    text: "deep",
+    controls: ["Add open weeks"],
+  },
+]
+
+// What the page shows, and the plan before and after one Undo.
+fn result_of(
+  scene: Scene,
+  control: Str,
+  device: Device,
+  presses_enter: Bool,
+) -> (Text, Text?, Text?) {
+  tab = open_on(device, browser: "Enter: {presses_enter}")
+  tab.type("Week", "41")
+  for opener in scene.openers { click_or_tap(tab, device, opener) }
+  wait(1s)
+  tab.type(scene.field, scene.text)
+  if presses_enter {
+    tab.press("enter")
+    wait(1s)
+  }
+
+  click_or_tap(tab, device, control)
+  wait(1s)
+  (screen, saved) = (tab.screen(), tab.stored(:local, "plan"))
+  if tab.is_enabled("Undo") { tab.click("Undo") }
+  (screen, saved, tab.stored(:local, "plan"))
+}
+
+test "a click or a tap on any kind of control does just what it would have done after Enter" {
+  set_time_limit(120s)
+  scene = scenes[each(0..scenes.size)]
+  (control, device) = (scene.controls[each(0..scene.controls.size)], each(Device.desk, :phone))
+  expect result_of(scene, control, device, false) == result_of(scene, control, device, true)
 }
