@@ -25,9 +25,10 @@ the best choice**. The answer appears below the map and in the printout, with th
 fish in every kind of year, and the smallest budget that would gain more. **Tick these** tries it.
 If some work is settled already, tick **Promised** under its pencil, and the choice will keep it.
 
-What's typed in a field is saved when you leave it or press Enter. Undo goes back 200 changes, and
-starts over after a reload or a change in another tab. If a tab has missed such a change, it catches up
-and asks you to make your edit again.
+What's typed in a field is saved when you leave it or press Enter. One click or tap on a control saves the
+entry and then acts, just as it does after Enter. If the entry changes the ideas, **Propose** counts only
+if its idea is still among them. Undo goes back 200 changes, and starts over after a reload or a change in
+another tab. If a tab has missed such a change, it catches up and asks you to make your edit again.
 
 To run it, with Node 22.15 or later:
 
@@ -193,6 +194,7 @@ channel, and figures out of range. If it fails, it isn't used.
 - That a promise is saved, marked and undone, and changes no other figure, and the reason that's given
   when there's no choice.
 - Reading pasted levels, and the dates in both calendars.
+- That a click or a tap after typing does what it would have done after Enter.
 - Drawing by mouse, finger and keys, Undo, two tabs at once, files, and the layout on a phone and on paper.
 
 A slow model (rules/model.tests) checks the outcomes, weeks, areas, gains, news and ideas on generated

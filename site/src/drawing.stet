@@ -25,6 +25,8 @@ pub var pointer: Spot? = none
 var grip: Grip? = none
 var first_end: Id? = none
 
+pub live is_dragging = @grip is some(held) and held.is_dragged
+
 // The browser sends a click at the end of a drag, which mustn't count as one.
 var has_just_dragged = false
 

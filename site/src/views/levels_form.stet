@@ -4,6 +4,7 @@ import ../rules/calendar { Week, first_date, months, weeks_in_year }
 import ../rules/floodplain { Level, Levels }
 import ../rules/gauge { Unreadable, draw_line, read_levels }
 import ../rules/words { metres }
+import ../typing
 import ../viewing
 import ./number_fields { NumberField }
 import ./year { LevelBars, MonthNames, Scale, scale_for }
@@ -21,7 +22,7 @@ pub view LevelsPanel() {
   }
 
   <p class="muted">"The river's level in a typical year. Drag across the bars to redraw it."</p>
-  <Sketchpad levels={viewing.today.levels}/>
+  <Sketchpad/>
   <div class="pair">
     <label>
       "For the week"
@@ -44,48 +45,57 @@ pub view LevelsPanel() {
   <PasteForm/>
 }
 
-// A stroke is saved when it ends, so that it's one step for Undo.
-data Stroke { levels: Levels, last: (Week, Level) }
+// A point of the pad, whose height runs from 0 at the foot to 1 at the top.
+data Mark { week: Week, height: F64 }
 
-view Sketchpad(levels: Levels) {
-  var stroke: Stroke? = none
+fn mark_under(event: PointerEvent) -> Mark {
+  week = (event.x / event.width * 52.0).floor().to_int_clamped(0, 51) + 1
+  Mark { week, height: 1.0 - event.y / event.height }
+}
 
-  live scale = Scale { ..scale_for(levels), high: scale_for(levels).high + 1 }
+fn pad_scale(levels: Levels) -> Scale {
+  Scale { ..scale_for(levels), high: scale_for(levels).high + 1 }
+}
 
-  fn reading(event: PointerEvent) -> (Week, Level) {
-    week = (event.x / event.width * 52.0).floor().to_int_clamped(0, 51) + 1
-    (week, @scale.level_at(1.0 - event.y / event.height))
+fn redrawn(levels: Levels, stroke: [Mark]) -> Levels {
+  scale = pad_scale(levels)
+  points = stroke.map(mark => (mark.week, scale.level_at(mark.height)))
+  var drawn: Levels = copy levels
+  for i, point in points { draw_line(edit drawn, points[max(i - 1, 0)], point) }
+  drawn
+}
+
+view Sketchpad() {
+  // A stroke is saved when it ends, so that it's one step for Undo.
+  var stroke: List<Mark> = []
+
+  live levels = viewing.today.levels
+  live drawn = redrawn(@levels, @stroke)
+
+  fn finish() {
+    if @stroke.is_empty() { return }
+    await typing.leave_field()
+    document.set_levels(@drawn)
+    @stroke = []
   }
 
-  fn draw(event: PointerEvent) {
-    var next = copy (@stroke else return)
-    draw_line(edit next.levels, next.last, reading(event))
-    @stroke = Stroke { ..next, last: reading(event) }
-  }
-
-  fn start(event: PointerEvent) {
-    if event.button != 0 { return }
-    @stroke = Stroke { levels, last: reading(event) }
-    draw(event)
-  }
-
+  // Saving can move the page, so a tap mustn't go on to click what's under the finger by then.
   <div class="sketch">
     <div
       class="sketchpad"
-      on.pointerdown={start(event)}
-      on.pointermove={draw(event)}
-      on.pointerup={
-        if replace(edit @stroke, none) is some(done) { document.set_levels(done.levels) }
-      }
-      on.pointercancel={@stroke = none}
+      on.pointerdown={if event.button == 0 { @stroke = [mark_under(event)] }}
+      on.pointermove={if not @stroke.is_empty() { @stroke.push(mark_under(event)) }}
+      on.pointerup={await finish()}
+      on.pointercancel={@stroke = []}
+      on.touchend.prevent={}
     >
       <LevelBars
-        levels={@stroke?.levels else levels}
-        scale={@scale}
-        current={@stroke?.last.0 else viewing.week}
+        levels={@drawn}
+        scale={pad_scale(@levels)}
+        current={@stroke.last()?.week else viewing.week}
       />
-      if @stroke is some(stroke) {
-        <small class="reading">"Week {stroke.last.0}: {metres(stroke.last.1)}"</small>
+      if @stroke.last() is some(mark) {
+        <small class="reading">"Week {mark.week}: {metres(@drawn[mark.week - 1])}"</small>
       }
     </div>
     <MonthNames calendar={months}/>

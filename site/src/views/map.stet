@@ -21,12 +21,16 @@ pub view FloodplainMap() {
   live plain = drawing.shown
 
   fn press(event: PointerEvent) {
-    typing.leave_field(event)
     water = if event.button == 0 and @pressed is some(:water(id)) { some(id) } else { none }
     drawing.press(water, event.id, spot_under(event))
 
     // The frame would otherwise take this press to pan the map.
     if water is not none or drawing.tool != :select { event.stop_propagation() }
+  }
+
+  fn release(event: PointerEvent) {
+    if drawing.is_dragging { await typing.leave_field() }
+    drawing.release(spot_under(event))
   }
 
   <Zoomable label="Map of the floodplain" class="map-frame">
@@ -39,7 +43,7 @@ pub view FloodplainMap() {
         viewBox="0 0 {map_width} {map_height}"
         on.pointerdown={press(event)}
         on.pointermove={drawing.move(event.id, spot_under(event))}
-        on.pointerup={drawing.release(spot_under(event))}
+        on.pointerup={await release(event)}
         on.pointercancel={drawing.let_go()}
         on.click={drawing.click(@pressed)}
       >

@@ -1,18 +1,26 @@
 // The year's river levels and the fish's seasons, with the controls that move through the weeks.
 import icons { Icon }
 import ../editing
-import ../rules/calendar { bangla_date, bangla_months, first_date, months }
+import ../rules/calendar { Week, bangla_date, bangla_months, first_date, months }
 import ../rules/fish { Fish }
 import ../rules/words { metres }
 import ../typing
 import ../viewing
 import ./year { Band, LevelBars, MonthNames, scale_for }
 
+// A typed level is for the week that was on show.
+action slide_to(week: Week) {
+  restart if running
+
+  await typing.leave_field()
+  viewing.show_week(week)
+}
+
 pub view Timeline() {
   live levels = viewing.plain.levels
   live scale = scale_for(@levels)
 
-  <section class="timeline" aria-label="The year" on.pointerdown={typing.leave_field(event)}>
+  <section class="timeline" aria-label="The year">
     <div class="now">
       <Controls/>
       <div class="date">
@@ -35,7 +43,7 @@ pub view Timeline() {
         min="1"
         max="52"
         value={viewing.week}
-        on.input={viewing.show_week(value)}
+        on.input={slide_to(value)}
       />
     </div>
     if viewing.fish is some(fish) { <Seasons fish={fish}/> }
