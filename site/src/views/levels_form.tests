@@ -1,9 +1,10 @@
 import test_tabs { BrowserTab, css, open_tab }
-import ./steps { areas, enter, open_touch_screen }
+import ./steps { areas, enter, open_on, open_touch_screen }
 
 with test_tabs
 
 const paste_field = "Or paste 12 monthly or 52 weekly levels, from January"
+const pad = css(".sketchpad")
 
 fn open_levels() -> BrowserTab {
   tab = open_tab("/")
@@ -36,7 +37,6 @@ test "pasted levels replace the year, and a mistake is kept for mending" {
 
 test "a stroke across the bars sets each week that it passes, as one step" {
   tab = open_levels()
-  pad = css(".sketchpad")
   size = tab.bounding_box(pad)
 
   // The pad runs from 1 m to 10 m, so a third of the way down is 7 m.
@@ -64,4 +64,44 @@ test "a typed level stays with its week when a finger chooses another on the cha
   expect (tab.value("Week"), tab.value("Level (m)")) == ("6", "2.50")
   tab.type("For the week", "28")
   expect tab.value("Level (m)") == "1.50"
+}
+
+fn open_levels_on_phone() -> BrowserTab {
+  tab = open_on(:phone)
+  tab.tap("Levels")
+  tab
+}
+
+// The pad runs from 1 m to 10 m.
+fn point_of(tab: BrowserTab, week: Int, level: F64) -> (F64, F64) {
+  size = tab.bounding_box(pad)
+  (size.width * (F64(week) - 0.5) / 52.0, size.height * (10.0 - level) / 9.0)
+}
+
+fn levels_in(tab: BrowserTab, weeks: [Int]) -> List<Text> {
+  weeks.map(week => {
+    tab.type("For the week", "{week}")
+    tab.value("Level (m)")
+  })
+}
+
+test "a swipe up from a bar scrolls the page, and a sideways one draws" {
+  tab = open_levels_on_phone()
+  (x, y) = point_of(tab, 41, 4.0)
+  tab.finger_down(pad, x, y)
+  top = tab.bounding_box(pad).y
+  tab.finger_move(pad, x, y - 200.0)
+  tab.finger_up()
+  expect areas(tab) == ["205 ha", "305 ha", "300 ha"] and tab.is_disabled("Undo")
+  expect tab.bounding_box(pad).y < top - 100.0
+  expect levels_in(tab, [41]) == ["6.30"]
+
+  (from, to) = (point_of(tab, 2, 7.0), point_of(tab, 10, 7.0))
+  tab.finger_down(pad, from.0, from.1)
+  tab.finger_move(pad, to.0, to.1)
+  tab.finger_up()
+  expect levels_in(tab, List.filled_by(11, i => i + 1))
+    == ["3.00"] + List<Text>.filled(9, "7.00") + ["2.30"]
+  tab.tap("Undo")
+  expect levels_in(tab, [2, 10]) == ["2.90", "2.30"] and tab.is_disabled("Undo")
 }
