@@ -105,3 +105,45 @@ test "a swipe up from a bar scrolls the page, and a sideways one draws" {
   tab.tap("Undo")
   expect levels_in(tab, [2, 10]) == ["2.90", "2.30"] and tab.is_disabled("Undo")
 }
+
+test "a finger draws just if it sets off sideways, wherever it goes next" {
+  set_time_limit(120s)
+  (dx, dy) = each((0.0, -40.0), (25.0, -40.0), (-25.0, 40.0), (40.0, 0.0), (-40.0, 25.0))
+  (then_dx, then_dy) = each((0.0, -120.0), (100.0, 0.0))
+  tab = open_levels_on_phone()
+  (x, y) = point_of(tab, 26, 8.0)
+  tab.finger_down(pad, x, y)
+  top = tab.bounding_box(pad).y
+  tab.finger_move(pad, x + dx, y + dy)
+  tab.finger_move(pad, x + dx + then_dx, y + dy + then_dy)
+  tab.finger_up()
+
+  is_sideways = dx.abs() > dy.abs()
+  expect tab.is_enabled("Undo") == is_sideways
+  expect (tab.bounding_box(pad).y == top) == is_sideways
+}
+
+test "a tap sets one week's level" {
+  tab = open_levels_on_phone()
+  (x, y) = point_of(tab, 41, 8.0)
+  tab.finger_down(pad, x, y)
+  tab.finger_up()
+  expect levels_in(tab, [40, 41, 42]) == ["6.80", "8.00", "5.80"]
+}
+
+test "a swipe up or down changes no figure, wherever it starts and whatever is being typed" {
+  set_time_limit(120s)
+  tab = open_levels_on_phone()
+  tab.type("Level (m)", "1.5")
+  (target, x, y) = each(
+    (pad, 250.0, 70.0),
+    (css(".map"), 590.0, 285.0),
+    (css(".map"), 480.0, 220.0),
+    ("Week", 100.0, 65.0),
+  )
+  tab.finger_down(target, x, y)
+  tab.finger_move(target, x, y + each(-60.0, 60.0))
+  tab.finger_up()
+  expect tab.stored(:local, "plan") is none and tab.value("Level (m)") == "1.5"
+  expect tab.texts(css(".date strong")) == ["Week 28 · river at 7.7 m"]
+}

@@ -1,5 +1,5 @@
 import test_tabs { css, open_tab, wait }
-import ./steps { enter }
+import ./steps { enter, open_on }
 
 with test_tabs
 
@@ -60,4 +60,13 @@ test "each chart's labels lie beside its bars, and inside its panel" {
       }
     }
   }
+}
+
+test "a finger slides along the year" {
+  tab = open_on(:phone)
+  week_width = tab.bounding_box("Week").width / 52.0
+  tab.finger_down("Week", 9.5 * week_width, 30.0)
+  tab.finger_move("Week", 39.5 * week_width, 30.0)
+  tab.finger_up()
+  expect tab.texts(css(".date strong")) == ["Week 40 · river at 6.8 m"]
 }
