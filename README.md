@@ -30,6 +30,9 @@ entry and then acts, just as it does after Enter. If the entry changes the ideas
 if its idea is still among them. Undo goes back 200 changes, and starts over after a reload or a change in
 another tab. If a tab has missed such a change, it catches up and asks you to make your edit again.
 
+On a touch screen, a finger that sets off sideways on the bars under **Levels** draws, wherever it goes next.
+One that sets off up or down, there or on the year below the map, scrolls the page and changes nothing.
+
 To run it, with Node 22.15 or later:
 
     stet run --watch    # serves it at http://127.0.0.1:8080

@@ -8,14 +8,6 @@ import ../typing
 import ../viewing
 import ./year { Band, LevelBars, MonthNames, scale_for }
 
-// A typed level is for the week that was on show.
-action slide_to(week: Week) {
-  restart if running
-
-  await typing.leave_field()
-  viewing.show_week(week)
-}
-
 pub view Timeline() {
   live levels = viewing.plain.levels
   live scale = scale_for(@levels)
@@ -37,19 +29,51 @@ pub view Timeline() {
           <small>"{channel.name}, {metres(channel.passable_at)}"</small>
         </div>
       }
-      <input
-        type="range"
-        aria-label="Week"
-        min="1"
-        max="52"
-        value={viewing.week}
-        on.input={slide_to(value)}
-      />
+      <WeekSlider/>
     </div>
     if viewing.fish is some(fish) { <Seasons fish={fish}/> }
     <MonthNames calendar={months}/>
     <div class="wide-only"><MonthNames calendar={bangla_months}/></div>
   </section>
+}
+
+// A typed level is for the week that was on show.
+action slide_to(week: Week) {
+  restart if running
+
+  await typing.leave_field()
+  viewing.show_week(week)
+}
+
+// The browser moves a slider as soon as a finger lands on it, even one that has come to scroll. So
+// that first week counts only if the finger lifts without moving.
+view WeekSlider() {
+  var is_finger_still = false
+  var touched: Week? = none
+
+  fn stop_waiting() -> Week? {
+    @is_finger_still = false
+    replace(edit @touched, none)
+  }
+
+  <input
+    type="range"
+    aria-label="Week"
+    min="1"
+    max="52"
+    value={viewing.week}
+    on.input={if @is_finger_still { @touched = value } else { slide_to(value) }}
+    on.touchstart={@is_finger_still = true}
+    on.touchmove={_ = stop_waiting()}
+    on.touchcancel={_ = stop_waiting()}
+    on.touchend={
+      if stop_waiting() is some(week) {
+        // Saving an entry can move the page, and the tap would then click something else.
+        event.prevent_default()
+        slide_to(week)
+      }
+    }
+  />
 }
 
 view Controls() {
