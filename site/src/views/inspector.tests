@@ -1,9 +1,10 @@
 import test_tabs { BrowserTab, css, open_tab }
-import ./steps { areas, enter }
+import ./steps { areas, enter, open_file }
 
 with test_tabs
 
 const level_field = "Passable when the river reaches (m)"
+const gate_switch = "It has a sluice gate"
 
 fn inspect(name: Str) -> BrowserTab {
   tab = open_tab("/")
@@ -40,7 +41,7 @@ test "a channel's level decides to the centimetre" {
 
 test "a gate is added, given its weeks, and taken away" {
   tab = inspect("Kalmi Khal")
-  tab.click("It has a sluice gate")
+  tab.click(gate_switch)
   expect areas(tab) == ["205 ha", "305 ha", "300 ha"]
   tab.type("Gate opening 1, to", "39")
   expect areas(tab) == ["120 ha", "390 ha", "300 ha"]
@@ -49,7 +50,7 @@ test "a gate is added, given its weeks, and taken away" {
   tab.click("Add open weeks")
   expect tab.texts(css(".finding"))
     == ["As it is today, in a typical year, fish can cross in week 28."]
-  tab.click("It has a sluice gate")
+  tab.click(gate_switch)
   expect areas(tab) == ["205 ha", "305 ha", "300 ha"]
 }
 
@@ -84,4 +85,57 @@ test "a channel's weeks follow the kind of year, as the map does" {
   tab.type("Kind of year", "River 1 m lower")
   expect tab.attribute("Channel Mora Khal", "data-passage") == "too_shallow"
   expect tab.texts(css(".finding"))[0].ends_with("fish can cross in weeks 34–35.")
+}
+
+fn gate_weeks(tab: BrowserTab) -> List<Text> {
+  List.filled_by(tab.count(css(".period")), i => {
+    "{tab.value("Gate opening {i + 1}, from")}–{tab.value("Gate opening {i + 1}, to")}"
+  })
+}
+
+type Interlude = nothing | reload | file
+
+test "a gate that's shut all year comes back shut, even after a reload or from a file" {
+  var tab = inspect("Dakkhin Khal")
+  tab.click("Remove Gate opening 1")
+  expect areas(tab) == ["205 ha", "210 ha", "395 ha"]
+  tab.click(gate_switch)
+  expect areas(tab) == ["300 ha", "210 ha", "300 ha"]
+
+  match each(Interlude.nothing, :reload, :file) {
+    :nothing => {}
+    :reload => tab.reload()
+    :file => {
+      for target in ["Plan", "Save to a file"] { tab.click(target) }
+      tab = open_file(tab.downloads()[0].body, browser: "phone")
+    }
+  }
+
+  tab.press_in("Channel Dakkhin Khal", "enter")
+  tab.click(gate_switch)
+  expect tab.is_checked(gate_switch) and gate_weeks(tab) == []
+  expect areas(tab) == ["205 ha", "210 ha", "395 ha"]
+}
+
+// The example, as the page saved it when it couldn't tell a shut gate that's off from no gate.
+const older_file: [u8] = embed "../golden/before_promises.json"
+
+test "a gate comes back with its weeks, and a first gate is open all year" {
+  tab = if each(true, false) { open_file(older_file) } else { open_tab("/") }
+  tab.press_in("Channel Dakkhin Khal", "enter")
+  for _ in 0..2 { tab.click(gate_switch) }
+  expect gate_weeks(tab) == ["18–30"]
+  tab.press_in("Channel Kalmi Khal", "enter")
+  tab.click(gate_switch)
+  expect gate_weeks(tab) == ["1–52"] and areas(tab) == ["205 ha", "305 ha", "300 ha"]
+}
+
+test "an older plan's gate comes back as it was, whether it was shut all year or switched off" {
+  saved = `"has_gate":true,"gate_open":[{"first":18,"last":30}]`
+  (gate, switches, weeks): (Text, Int, List<Text>) =
+    each((`"has_gate":true,"gate_open":[]`, 2, []), (saved.replace("true", "false"), 1, ["18–30"]))
+  tab = open_file(older_file.replace(saved, gate))
+  tab.press_in("Channel Dakkhin Khal", "enter")
+  for _ in 0..switches { tab.click(gate_switch) }
+  expect tab.is_checked(gate_switch) and gate_weeks(tab) == weeks
 }

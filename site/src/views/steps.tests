@@ -3,9 +3,11 @@ import json
 import test_tabs { BrowserTab, becomes_true, css, open_blank_tab, open_tab }
 import ../rules/plan { Plan }
 
-pub fn open_plan(plan: Plan) -> BrowserTab {
-  tab = open_tab("/")
-  tab.add_file("plan.json", "application/json", json.encode(plan))
+pub fn open_plan(plan: Plan) -> BrowserTab { open_file(json.encode(plan)) }
+
+pub fn open_file(bytes: [u8], browser: Str = "tab") -> BrowserTab {
+  tab = open_tab("/", browser: browser)
+  tab.add_file("plan.json", "application/json", bytes)
   tab.type(css("input[type=file]"), "plan.json")
   tab
 }
