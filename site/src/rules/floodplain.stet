@@ -1,6 +1,6 @@
 // The water bodies, the channels between them, and when a channel can be crossed.
 import json { Json }
-import ./calendar { Span, Week, weeks_in_year }
+import ./calendar { Span, Week, weeks_in_year, whole_year }
 
 pub type Id = Int
 
@@ -54,6 +54,19 @@ pub fn Channel.touches(self, water: Id) -> Bool { @from == water or @to == water
 
 pub fn Channel.is_gate_open(self, week: Week) -> Bool {
   not @has_gate or @gate_open.any(span => span.has(week))
+}
+
+// A first gate stands open all year, so that adding one changes nothing until its weeks are given.
+pub fn Channel.with_gate(self, has_gate: Bool) -> Channel {
+  claim result.has_gate == has_gate
+
+  gate_open = if @gate_open.is_empty() { [whole_year] } else { @gate_open }
+  Channel { ..self, has_gate, gate_open }
+}
+
+// Switching a gate off and on again changes nothing.
+claim every channel: Channel {
+  if channel.has_gate { channel.with_gate(false).with_gate(true) == channel }
 }
 
 pub type Passage = passable | too_shallow | gate_shut

@@ -2,7 +2,7 @@
 import icons { Icon }
 import ../document
 import ../editing
-import ../rules/calendar { spans_where, whole_year }
+import ../rules/calendar { spans_where }
 import ../rules/floodplain { Channel, Course, Id, Water }
 import ../rules/reasons { explain }
 import ../rules/words { kind_name, weeks_named }
@@ -107,12 +107,6 @@ view ChannelForm(id: Id, channel: Channel) {
 
   fn save(changed: Channel) { document.put_channel(id, changed) }
 
-  // A new gate stands open all year, so that adding one changes nothing until its weeks are given.
-  fn set_gate(has_gate: Bool) {
-    gate_open = if channel.gate_open.is_empty() { [whole_year] } else { channel.gate_open }
-    save(Channel { ..channel, has_gate, gate_open })
-  }
-
   <Heading kind="Channel"/>
   <label>
     "Name" <input value={channel.name} on.change={save(Channel { ..channel, name: value })}/>
@@ -126,7 +120,12 @@ view ChannelForm(id: Id, channel: Channel) {
     />
   </label>
   <label>
-    <input type="checkbox" role="switch" checked={channel.has_gate} on.change={set_gate(checked)}/>
+    <input
+      type="checkbox"
+      role="switch"
+      checked={channel.has_gate}
+      on.change={save(channel.with_gate(checked))}
+    />
     "It has a sluice gate"
   </label>
   if channel.has_gate {
