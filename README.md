@@ -71,6 +71,8 @@ hopeful: they can make a wetland look useful when it isn't.
 - A drier or wetter year moves every week's level alike, though never beyond -100 m or 1000 m.
 - A proposal only deepens a channel or adds open weeks. It can still lure fish into a wetland that
   has no way out, and the page warns of that beside the gain.
+- A gate that's switched off comes back with just the weeks that it had, even none. A channel's first gate
+  begins open all year. In an older plan, a channel with no gate and no weeks has never had one.
 - Areas are given for each fish, and are never added up across fish.
 
 ### Costs and the best choice
@@ -149,6 +151,8 @@ These hold for every map, year of levels and fish. The claims are in site/src/ru
   is only tested.
 - **Open to the river** (reasons). A water body is marked so in a week just if channels that all let
   fish through in that week lead to it from a river.
+- **Switching a gate** (floodplain). Switching it off and on again gives back the same channel, with the same
+  weeks, even none. A first gate is open in every week. That this lasts through a reload or a file is only tested.
 - **The plan** (plan). No edit leaves a channel without two ends, or a proposal without its channel.
   A channel or a proposal that fits is accepted. Removing a water body or a channel takes no other
   water body, channel or proposal with it than those that depend on it.

@@ -48,6 +48,8 @@ pub data Channel is Json {
   passable_at: Level,
   has_gate: Bool = false,
   gate_open: List<Span> = [],
+  // A gate that's switched off keeps its weeks. This tells one that has none from no gate at all.
+  has_gate_set_aside: Bool = false,
 }
 
 pub fn Channel.touches(self, water: Id) -> Bool { @from == water or @to == water }
@@ -59,14 +61,23 @@ pub fn Channel.is_gate_open(self, week: Week) -> Bool {
 // A first gate stands open all year, so that adding one changes nothing until its weeks are given.
 pub fn Channel.with_gate(self, has_gate: Bool) -> Channel {
   claim result.has_gate == has_gate
+  claim if @has_gate or @has_gate_set_aside or @gate_open != [] {
+    result.gate_open == @gate_open
+  } else {
+    every week: Week { result.is_gate_open(week) }
+  }
 
-  gate_open = if @gate_open.is_empty() { [whole_year] } else { @gate_open }
-  Channel { ..self, has_gate, gate_open }
+  var switched = Channel { ..self, has_gate, has_gate_set_aside: not has_gate }
+  if not @has_gate and not @has_gate_set_aside and @gate_open.is_empty() {
+    switched.gate_open = [whole_year]
+  }
+
+  switched
 }
 
-// Switching a gate off and on again changes nothing.
+// Switching a gate off and on again changes nothing that the members have entered.
 claim every channel: Channel {
-  if channel.has_gate { channel.with_gate(false).with_gate(true) == channel }
+  if channel.has_gate { channel.with_gate(false).with_gate(true) == Channel { ..channel, has_gate_set_aside: false } }
 }
 
 pub type Passage = passable | too_shallow | gate_shut
