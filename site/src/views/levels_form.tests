@@ -147,3 +147,32 @@ test "a swipe up or down changes no figure, wherever it starts and whatever is b
   expect tab.stored(:local, "plan") is none and tab.value("Level (m)") == "1.5"
   expect tab.texts(css(".date strong")) == ["Week 28 · river at 7.7 m"]
 }
+
+test "levels with decimal commas are refused, and kept for mending" {
+  (text, piece) = each(
+    ("2,9 2,5 2,3 2,9 4,1 6,0", "2,9"),
+    ("২,৯; ২,৫; ২,৩; ২,৯; ৪,১; ৬,০", "২,৯"),
+    ("2,9 2,5 2,3 2,9 4,1 6,0 7,9 8,3 7,9 6,0 4,1 3,2", "2,9"),
+  )
+  tab = open_levels()
+  tab.type(paste_field, text)
+  tab.click("Use these levels")
+  expect tab.texts(css("form [role=alert]")) == [
+    "“{piece}” looks like a decimal comma. Use a decimal point, as in 4.25, or put a space between two levels.",
+  ]
+  expect tab.value(paste_field) == text and tab.is_disabled("Undo")
+}
+
+test "other commas still separate levels" {
+  tab = open_levels()
+  tab.type(
+    paste_field,
+    each(
+      "2.9,2.5,2.3,2.9,4.1,6.0,7.9,8.3,7.9,6.0,4.1,3.2",
+      "2.9,2.5 2.3,2.9 4.1,6.0 7.9,8.3 7.9,6.0 4.1,3.2",
+      "3,3,2,3,4,6,8,8,8,6,4,3",
+    ),
+  )
+  tab.click("Use these levels")
+  expect areas(tab) == ["205 ha", "305 ha", "300 ha"] and tab.is_enabled("Undo")
+}
