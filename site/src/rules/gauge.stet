@@ -2,7 +2,7 @@
 import ./calendar { Week, first_day, weeks_in_year }
 import ./floodplain { Level, Levels, Metres }
 
-pub type Unreadable = not_a_level(Text) | wrong_count(Int)
+pub type Unreadable = decimal_comma(Text) | not_a_level(Text) | wrong_count(Int)
 
 // The text has either a level for each week, or one for the middle of each month.
 pub fn read_levels(text: Str) -> Levels {

@@ -104,6 +104,8 @@ view Sketchpad() {
 
 fn explain(problem: Unreadable) -> Text {
   match problem {
+    :decimal_comma(piece) =>
+      "“{piece}” looks like a decimal comma. Use a decimal point, as in 4.25, or put a space between two levels."
     :not_a_level(word) => "“{word}” isn't a level in metres. Write just the numbers, such as 4.25."
     :wrong_count(count) =>
       "That's {count.with_noun("level", "levels")}. Give 12 for the months, or 52 for the weeks."
