@@ -219,6 +219,11 @@ proposals, working out every gain took about a second on a server's processor, a
 whenever a level, a gate or an area changes. With 100 wetlands, 10 fish and 40 proposals it took about
 six seconds. With 40 wetlands and 80 gates, finding the ideas took from one to four seconds.
 
+Pasted levels need a decimal point. The text is refused if any piece of it, between white space or
+semicolons, is two whole numbers joined by one comma, such as "2,9" or "-0,5", even if two levels were meant.
+Every other comma separates levels. So decimal commas in a list that's also separated by commas, as in
+"2,9,2,5", aren't noticed, and that is four levels.
+
 The best choice is exact for up to 12 proposals with a cost, counting the promised ones. With more, the
 page says so and offers none. With 12, 20 wetlands and 3 fish, it took under a second in Chromium on a
 server's processor, and four seconds for a plan of 80 channels that was made to be slow. With 100 wetlands

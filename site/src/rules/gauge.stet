@@ -1,4 +1,5 @@
 // Reads a year of river levels from text, such as a column that's pasted from a spreadsheet.
+import unicode
 import ./calendar { Week, first_day, weeks_in_year }
 import ./floodplain { Level, Levels, Metres }
 
@@ -6,6 +7,10 @@ pub type Unreadable = decimal_comma(Text) | not_a_level(Text) | wrong_count(Int)
 
 // The text has either a level for each week, or one for the middle of each month.
 pub fn read_levels(text: Str) -> Levels {
+  for piece in unicode.words(text.replace(";", " ")) {
+    if has_decimal_comma(with_latin_digits(piece)) { fail Unreadable.decimal_comma(piece) }
+  }
+
   var levels = List<Level>()
   for word in with_latin_digits(text).replace(",", " ").replace(";", " ").words() {
     levels.push(read_level(word) else fail Unreadable.not_a_level(word))
@@ -16,6 +21,16 @@ pub fn read_levels(text: Str) -> Levels {
   }
 
   Levels.of(levels) else fail Unreadable.wrong_count(levels.size)
+}
+
+// "2,9" could be one level or two, while "2.9,2.5" and "3,3,2" can only be lists.
+fn has_decimal_comma(piece: Str) -> Bool {
+  piece.cut(',') is (before, some(after)) and is_whole_number(before) and is_whole_number(after)
+}
+
+fn is_whole_number(word: Str) -> Bool {
+  digits = word.strip_prefix("-") else word.strip_prefix("+") else word
+  not digits.is_empty() and digits.bytes.all(byte => byte.is_digit())
 }
 
 // Averages often come with many decimals, so they're rounded to the centimetre.
