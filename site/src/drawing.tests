@@ -1,5 +1,5 @@
 import test_tabs { BrowserTab, css, open_blank_tab, open_tab }
-import ./views/steps { areas, enter }
+import ./views/steps { areas, enter, open_on }
 
 with test_tabs
 
@@ -139,4 +139,38 @@ test "a wetland that another tab removes during a drag stays removed" {
   other.click("Remove")
   tab.pointer_up()
   expect tab.count(css(".pool")) == 7 and other.count(css(".pool")) == 7
+}
+
+const frame = css(".map-frame")
+
+const fields = (250.0, 220.0)
+const boalia = (590.0, 285.0)
+const kajla = (85.0, 300.0)
+
+// Where a place on the whole map is in its frame, which stays still while the map zooms.
+fn in_frame(tab: BrowserTab, place: (F64, F64)) -> (F64, F64) {
+  scale = tab.bounding_box(frame).width / 1000.0
+  (place.0 * scale, place.1 * scale)
+}
+
+// Puts one finger down and then another, and spreads them. Returns how many times larger the map
+// is.
+fn pinch(tab: BrowserTab, first: (F64, F64), second: (F64, F64)) -> F64 {
+  (a, b) = (in_frame(tab, first), in_frame(tab, second))
+  (dx, dy) = ((b.0 - a.0) / 10.0, (b.1 - a.1) / 10.0)
+  tab.finger_down(frame, a.0, a.1)
+  tab.finger_down(frame, b.0, b.1, finger: 2)
+  tab.finger_move(frame, b.0 + dx, b.1 + dy, finger: 2)
+  tab.finger_move(frame, a.0 - dx, a.1 - dy)
+  tab.finger_up(finger: 2)
+  tab.finger_up()
+  tab.bounding_box(map).width / tab.bounding_box(frame).width
+}
+
+test "a pinch zooms, though a finger lands on a beel or the river" {
+  water = each(boalia, kajla)
+  (first, second) = each((fields, water), (water, fields))
+  tab = open_on(:phone)
+  expect 1.19 < pinch(tab, first, second) < 1.21
+  expect is_at(tab, "Wetland Boalia Beel", 590, 285) and tab.is_disabled("Undo")
 }
