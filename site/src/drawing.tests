@@ -174,3 +174,35 @@ test "a pinch zooms, though a finger lands on a beel or the river" {
   expect 1.19 < pinch(tab, first, second) < 1.21
   expect is_at(tab, "Wetland Boalia Beel", 590, 285) and tab.is_disabled("Undo")
 }
+
+const mora_khal = (730.0, 118.0)
+
+test "a pinch zooms and changes nothing, wherever it lands, whatever the tool or the selection" {
+  set_time_limit(120s)
+  tab = open_on(:phone)
+  tab.tap(each("Select", "Wetland Boalia Beel", wetland_tool, "Channel"))
+  first = each(fields, boalia, kajla)
+  for second in [fields, boalia, kajla, mora_khal] {
+    if second == first { continue }
+    expect 1.19 < pinch(tab, first, second) < 1.21
+    expect tab.stored(:local, "plan") is none and is_at(tab, "Wetland Boalia Beel", 590, 285)
+    tab.tap("Show all")
+  }
+}
+
+test "a second finger, even off the map, calls off a drag, and the next drag counts" {
+  tab = open_on(:phone)
+  tab.tap("Wetland Boalia Beel")
+  tab.finger_down(map, 590.0, 285.0)
+  tab.finger_move(map, 500.0, 200.0)
+  expect is_at(tab, "Wetland Boalia Beel", 500, 200)
+  tab.finger_down(each(frame, css(".hint")), 100.0, 10.0, finger: 2)
+  tab.finger_up(finger: 2)
+  tab.finger_up()
+  expect is_at(tab, "Wetland Boalia Beel", 590, 285) and tab.is_disabled("Undo")
+
+  tab.finger_down(map, 590.0, 285.0)
+  tab.finger_move(map, 500.0, 200.0)
+  tab.finger_up()
+  expect is_at(tab, "Wetland Boalia Beel", 500, 200) and tab.is_enabled("Undo")
+}

@@ -176,3 +176,15 @@ test "other commas still separate levels" {
   tab.click("Use these levels")
   expect areas(tab) == ["205 ha", "305 ha", "300 ha"] and tab.is_enabled("Undo")
 }
+
+test "a pinch on the pad changes no level, even once its first finger has begun to draw" {
+  tab = open_levels_on_phone()
+  tab.finger_down(pad, 120.0, 40.0)
+  if each(true, false) { tab.finger_move(pad, 80.0, 40.0) }
+  second = each(pad, css(".side-body > p"))
+  tab.finger_down(second, 200.0, 10.0, finger: 2)
+  tab.finger_move(second, 250.0, 10.0, finger: 2)
+  tab.finger_up(finger: 2)
+  tab.finger_up()
+  expect tab.stored(:local, "plan") is none
+}
