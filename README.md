@@ -32,6 +32,8 @@ another tab. If a tab has missed such a change, it catches up and asks you to ma
 
 On a touch screen, a finger that sets off sideways on the bars under **Levels** draws, wherever it goes next.
 One that sets off up or down, there or on the year below the map, scrolls the page and changes nothing.
+A pinch zooms the map, with any tool, and changes nothing in the plan. A second finger anywhere calls off a
+drag or a stroke.
 
 To run it, with Node 22.15 or later:
 
@@ -202,6 +204,7 @@ channel, and figures out of range. If it fails, it isn't used.
   when there's no choice.
 - Reading pasted levels, and the dates in both calendars.
 - That a click or a tap after typing does what it would have done after Enter.
+- That scrolling and pinching change no figure. Touch has only been tried on Chromium's emulated screen.
 - Drawing by mouse, finger and keys, Undo, two tabs at once, files, and the layout on a phone and on paper.
 
 A slow model (rules/model.tests) checks the outcomes, weeks, areas, gains, news and ideas on generated
@@ -236,8 +239,8 @@ saved plan that can't be read is set aside at the next edit, where the page can'
 
 - site/src/rules has the rules, with no vars or views. Read floodplain, routes and fates first.
   reach, openings, digging, likeness, journeys and proofs/ are only proofs.
-- site/src has the state (document, viewing, editing, choosing, drawing and typing) and the
-  map's geometry (shapes).
+- site/src has the state (document, viewing, editing, choosing, drawing, typing and fingers) and
+  the map's geometry (shapes).
 - site/src/views has the parts of the page, each beside its styles and tests.
 
 It uses Stet's look, data_table, zoomable, undo, uploads, icons, tabs, menus, dialog, toasts, notices and

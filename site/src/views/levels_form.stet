@@ -1,5 +1,6 @@
 // Three ways to enter a typical year's river levels: by drawing, by the week, or by pasting.
 import ../document
+import ../fingers
 import ../rules/calendar { Week, first_date, months, weeks_in_year }
 import ../rules/floodplain { Level, Levels }
 import ../rules/gauge { Unreadable, draw_line, read_levels }
@@ -72,6 +73,16 @@ view Sketchpad() {
   live levels = viewing.today.levels
   live drawn = redrawn(@levels, @stroke)
 
+  task give_way_to_pinch {
+    run while fingers.is_pinching
+
+    @stroke = []
+  }
+
+  fn start(event: PointerEvent) {
+    if event.button == 0 and not fingers.is_pinching { @stroke = [mark_under(event)] }
+  }
+
   fn finish() {
     if @stroke.is_empty() { return }
     await typing.leave_field()
@@ -83,7 +94,7 @@ view Sketchpad() {
   <div class="sketch">
     <div
       class="sketchpad"
-      on.pointerdown={if event.button == 0 { @stroke = [mark_under(event)] }}
+      on.pointerdown={start(event)}
       on.pointermove={if not @stroke.is_empty() { @stroke.push(mark_under(event)) }}
       on.pointerup={await finish()}
       on.pointercancel={@stroke = []}
@@ -104,8 +115,7 @@ view Sketchpad() {
 
 fn explain(problem: Unreadable) -> Text {
   match problem {
-    :decimal_comma(piece) =>
-      "“{piece}” looks like a decimal comma. Use a decimal point, as in 4.25, or put a space between two levels."
+    :decimal_comma(piece) => "“{piece}” looks like a decimal comma. Use a decimal point, as in 4.25, or put a space between two levels."
     :not_a_level(word) => "“{word}” isn't a level in metres. Write just the numbers, such as 4.25."
     :wrong_count(count) =>
       "That's {count.with_noun("level", "levels")}. Give 12 for the months, or 52 for the weeks."

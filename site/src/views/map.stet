@@ -1,7 +1,9 @@
 // The diagram of the floodplain, in the week that's on show.
+import browser
 import extra/zoomable { Zoomable }
 import ../drawing
 import ../editing { Thing }
+import ../fingers
 import ../rules/floodplain { Channel, Course, Floodplain, Id, Water, map_height, map_width }
 import ../rules/words { hectares, kind_name, metres, outcome_of }
 import ../shapes { Spot, curve_of, mouth, radius, river_path, shore_path }
@@ -20,15 +22,49 @@ fn spot_under(event: PointerEvent) -> Spot {
 pub view FloodplainMap() {
   live plain = drawing.shown
 
+  // The latest event of a pointer that's down, and that the frame hasn't heard about.
+  var withheld: PointerEvent? = none
+
   fn press(event: PointerEvent) {
+    if fingers.is_pinching { return }
     water = if event.button == 0 and @pressed is some(:water(id)) { some(id) } else { none }
     drawing.press(water, event.id, spot_under(event))
 
     // The frame would otherwise take this press to pan the map.
-    if water is not none or drawing.tool != :select { event.stop_propagation() }
+    if water is not none or drawing.tool != :select {
+      event.stop_propagation()
+      @withheld = event
+    }
+  }
+
+  fn move(event: PointerEvent) {
+    if @withheld?.id == event.id { @withheld = event }
+    drawing.move(event.id, spot_under(event))
+  }
+
+  fn cancel() {
+    @withheld = none
+    drawing.let_go()
+  }
+
+  // The frame needs both fingers to zoom, so it's told about the first when the second lands.
+  task give_way_to_pinch {
+    run while fingers.is_pinching
+
+    first = copy (@withheld else return)
+    cancel()
+    _ = await document.element(".layers").dispatch_event(browser.PointerEvent(
+      "pointerdown",
+      bubbles: true,
+      pointer_id: first.id,
+      pointer_type: "touch",
+      client_x: first.client_x,
+      client_y: first.client_y,
+    ))
   }
 
   fn release(event: PointerEvent) {
+    @withheld = none
     if drawing.is_dragging { await typing.leave_field() }
     drawing.release(spot_under(event))
   }
@@ -42,9 +78,9 @@ pub view FloodplainMap() {
         data-tool={drawing.tool.name}
         viewBox="0 0 {map_width} {map_height}"
         on.pointerdown={press(event)}
-        on.pointermove={drawing.move(event.id, spot_under(event))}
+        on.pointermove={move(event)}
         on.pointerup={await release(event)}
-        on.pointercancel={drawing.let_go()}
+        on.pointercancel={cancel()}
         on.click={drawing.click(@pressed)}
       >
         <Fields/>
