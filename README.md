@@ -75,6 +75,7 @@ hopeful: they can make a wetland look useful when it isn't.
   has no way out, and the page warns of that beside the gain.
 - A gate that's switched off comes back with just the weeks that it had, even none. A channel's first gate
   begins open all year. In an older plan, a channel with no gate and no weeks has never had one.
+- Removing a fish, or a channel with a promised proposal, doesn't ask first, since Undo brings it back.
 - Areas are given for each fish, and are never added up across fish.
 
 ### Costs and the best choice
@@ -106,8 +107,8 @@ hopeful: they can make a wetland look useful when it isn't.
   once anything else about the map, the levels, a fish, a proposal, a promise, the budget, the box, or the
   fish or kind of year on show has changed. It isn't saved, and Undo doesn't bring it back.
 
-A promise never overrides the budget or the box. The owner hasn't said what to do when they clash, so
-these three are open to change:
+A promise never overrides the budget or the box. When they clash, these three rules come before "the promised
+ones alone":
 
 - If the promised work costs more than the budget, there's no choice. The page says by how much.
 - With the box on, promised work that would strand young is chosen only with other work that prevents
