@@ -77,7 +77,9 @@ pub fn Channel.with_gate(self, has_gate: Bool) -> Channel {
 
 // Switching a gate off and on again changes nothing that the members have entered.
 claim every channel: Channel {
-  if channel.has_gate { channel.with_gate(false).with_gate(true) == Channel { ..channel, has_gate_set_aside: false } }
+  if channel.has_gate {
+    channel.with_gate(false).with_gate(true) == Channel { ..channel, has_gate_set_aside: false }
+  }
 }
 
 pub type Passage = passable | too_shallow | gate_shut

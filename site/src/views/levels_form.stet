@@ -90,7 +90,8 @@ view Sketchpad() {
     @stroke = []
   }
 
-  // Saving can move the page, so a tap mustn't go on to click what's under the finger by then.
+  // Saving can move the page, so touchend is prevented, or a tap could go on to click something
+  // else.
   <div class="sketch">
     <div
       class="sketchpad"

@@ -31,10 +31,8 @@ pub view FloodplainMap() {
     drawing.press(water, event.id, spot_under(event))
 
     // The frame would otherwise take this press to pan the map.
-    if water is not none or drawing.tool != :select {
-      event.stop_propagation()
-      @withheld = event
-    }
+    @withheld = if water is not none or drawing.tool != :select { event } else { none }
+    if @withheld is not none { event.stop_propagation() }
   }
 
   fn move(event: PointerEvent) {
@@ -53,14 +51,16 @@ pub view FloodplainMap() {
 
     first = copy (@withheld else return)
     cancel()
-    _ = await document.element(".layers").dispatch_event(browser.PointerEvent(
-      "pointerdown",
-      bubbles: true,
-      pointer_id: first.id,
-      pointer_type: "touch",
-      client_x: first.client_x,
-      client_y: first.client_y,
-    ))
+    _ = await document.element(".layers").dispatch_event(
+      browser.PointerEvent(
+        "pointerdown",
+        bubbles: true,
+        pointer_id: first.id,
+        pointer_type: "touch",
+        client_x: first.client_x,
+        client_y: first.client_y,
+      )
+    )
   }
 
   fn release(event: PointerEvent) {
