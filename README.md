@@ -25,16 +25,6 @@ the best choice**. The answer appears below the map and in the printout, with th
 fish in every kind of year, and the smallest budget that would gain more. **Tick these** tries it.
 If some work is settled already, tick **Promised** under its pencil, and the choice will keep it.
 
-What's typed in a field is saved when you leave it or press Enter. One click or tap on a control saves the
-entry and then acts, just as it does after Enter. If the entry changes the ideas, **Propose** counts only
-if its idea is still among them. Undo goes back 200 changes, and starts over after a reload or a change in
-another tab. If a tab has missed such a change, it catches up and asks you to make your edit again.
-
-On a touch screen, a finger that sets off sideways on the bars under **Levels** draws, wherever it goes next.
-One that sets off up or down, there or on the year below the map, scrolls the page and changes nothing.
-A pinch zooms the map, with any tool, and changes nothing in the plan. A second finger anywhere calls off a
-drag or a stroke.
-
 To run it, with Node 22.15 or later:
 
     stet run --watch    # serves it at http://127.0.0.1:8080
@@ -44,77 +34,92 @@ To run it, with Node 22.15 or later:
 
 ## The rules
 
+### What must always hold
+
 1. Fish cross a channel only in a week when it's deep enough and its gate is open.
 2. A wetland counts as useful only if a return route opens afterward.
 3. A wetland's area is counted once, however many channels reach it.
-4. A gate's idea gains as much as opening that gate all year, for the fish and kind of year on show,
-   on top of what's ticked. No fewer extra weeks would gain as much.
+4. An idea for a gate gains as much as opening that gate all year, and no fewer extra weeks would gain as much.
+5. The best choice never costs more than the budget. No other allowed set within the budget gains more,
+   or as much for less money.
+6. No choice leaves out a promised proposal.
+7. With **Strand no more young** on, the choice lures no fish of the plan into a newly reached wetland
+   that strands its young, in the kind of year on show.
+8. The gain that's given for a choice is just what the page shows after **Tick these**.
 
-Of equally few weeks, the idea has those whose last week comes soonest, counting from the start of
-the spawning season, and then those whose week before that does. Two weeks are always enough, one for
-the adults and one for the young, so the search has no limit and never stops short.
+### Fish and water
 
-The page also keeps to these rules, which the brief doesn't give. The first two make its answers
-hopeful: they can make a wetland look useful when it isn't.
+The first two of these are hopeful: they can make a wetland look useful when it isn't.
 
 - Fish cross any number of open channels in a week, in either direction, and find a way if there is one.
 - They can wait in any water body, so a journey may be made in stages, weeks apart.
 - One gauge serves the whole map. A channel is deep enough at its level or above, for every fish.
+- A drier or wetter year moves every week's level alike, though never beyond -100 m or 1000 m.
 - Adults set out from every river in their spawning season, and spawn as soon as they arrive.
 - The young grow for at least a week, and then move only in their season to return. The first river
   that they come to is home.
 - A fish is followed for 52 weeks from the start of its spawning season, so seasons may run over New Year.
   There's no second year, so young that could only leave with the next flood are stranded.
 - Stranded young are shown in the wetland where they hatched, once they've grown and their season to
-  return is over, or else in the last week of their year. The table names the channel that stops them.
-- A reason names the channel where the fish stop, and looks no further back. If a shallow canal makes
-  them late for a gate, it blames the gate, though digging would do too.
-- Each idea is one change, so a canal that's both silted and behind a shut gate gets none.
-- A drier or wetter year moves every week's level alike, though never beyond -100 m or 1000 m.
-- A proposal only deepens a channel or adds open weeks. It can still lure fish into a wetland that
-  has no way out, and the page warns of that beside the gain.
-- A gate that's switched off comes back with just the weeks that it had, even none. A channel's first gate
-  begins open all year. In an older plan, a channel with no gate and no weeks has never had one.
-- Removing a fish, or a channel with a promised proposal, doesn't ask first, since Undo brings it back.
+  return is over, or else in the last week of their year.
+- The table of wetlands names the channel where the adults or the young stop, and looks no further back.
+  If a shallow canal makes them late for a gate, it blames the gate, though digging would do too.
 - Areas are given for each fish, and are never added up across fish.
 
-### Costs and the best choice
+### Proposals and ideas
 
-1. The choice never costs more than the budget, and no allowed set within the budget gains more, or as
-   much for less money.
-2. With **Strand no more young** on, the choice lures no fish into a newly reached wetland that strands
-   its young, in that kind of year.
-3. The gain that's given is just what the page shows after **Tick these**.
-4. No choice leaves out a promised proposal.
-5. With nothing promised, every answer is as it was before there were promises.
+- A proposal only deepens a channel or adds open weeks. It can still lure fish into a wetland that
+  has no way out, and the page warns of that beside the gain.
+- A cost or the budget is whole taka from 0 to 1,000,000,000, or blank, which isn't 0.
+- A new proposal or an added idea has no cost and isn't promised. A plan that was saved before the page
+  had costs or promises opens without them, and one from before costs has no budget.
+- Proposing what's already listed ticks it, and keeps its cost and its promise.
+- A promise is saved, and can be undone. It's marked in the list, in the answer and in the table of
+  proposals, which is the one that's printed. It ticks nothing, stops no edit, and changes no figure
+  outside the answer.
+- Ideas are for the fish and kind of year on show, on top of what's ticked. Each is one change, so a canal
+  that's both silted and behind a shut gate gets none.
+- An idea for a gate never needs more than two weeks, one for the adults and one for the young, so its search
+  has no limit. Of equally few weeks, it has those whose last week comes soonest, counting from the start
+  of the spawning season, and then those whose week before that does.
 
-- A cost or the budget is whole taka from 0 to 1,000,000,000, or blank, which isn't 0. New proposals,
-  added ideas and older plans begin blank. Proposing what's already listed ticks it, and keeps its cost
-  and its promise.
-- **Promised** is off for new proposals, added ideas and older plans. It's saved, and can be undone. It's
-  marked in the list, in the answer and in the table of proposals, which is the one that's printed. It
-  ticks nothing, stops no edit, and changes no figure outside the answer.
-- The search needs a budget, and a cost for each promised proposal, and runs only when asked. Of the
-  proposals that have a cost, it weighs every set that has all the promised ones, from today's channels,
-  whatever is ticked. It names those that it leaves out. The total and the gain are the whole set's.
+### The best choice
+
+- The search runs only when asked. It needs a budget, and a cost for each promised proposal.
+- A *set* is made of proposals that have a cost, and has all the promised ones. The search weighs every
+  set from today's channels, whatever is ticked, and names the proposals that it leaves out for having no cost.
+  The total and the gain are the whole set's.
+- With **Strand no more young** off, every set is *allowed*. With it on, a set is allowed only if, taken
+  whole, it keeps rule 7. It may still strand young in another kind of year, and the answer shows that.
 - The best set gains the most useful area for the fish and kind of year on show. Ties go to the cheaper
-  set, then to the one with fewer proposals, then to the one with the earliest proposal that the other
-  lacks. If no set gains anything, the choice is the promised ones alone, with their total, their table
-  and **Tick these**. With none promised, nothing is chosen, and there's nothing to tick.
-- With the box on, a set is allowed only if, taken whole, it earns no warning for any fish in the plan,
-  in the kind of year on show. It may still earn one in another kind of year, and the answer shows that.
+  set, then to the one with fewer proposals, then to the one with the earliest proposal that the other lacks.
+- If no set gains anything, the choice is the promised work alone, with its total, its table and
+  **Tick these**. If that work isn't allowed by itself, the choice adds the work that makes it so, even for
+  no gain. If nothing is promised, nothing is chosen, and there's nothing to tick.
+- A promise never overrides the budget or rule 7, so there may be no choice. The page then says by how much
+  the promised work is over the budget, or which fish it would strand in which wetlands. It also gives the
+  smallest budget that would allow a choice, or says that none would.
 - The answer stays through ticking, playing the year, and moving or renaming things on the map. It goes
-  once anything else about the map, the levels, a fish, a proposal, a promise, the budget, the box, or the
-  fish or kind of year on show has changed. It isn't saved, and Undo doesn't bring it back.
+  once anything else changes about the map, the levels, a fish, a proposal, the budget, **Strand no more young**,
+  or the fish or kind of year on show. It isn't saved, and Undo doesn't bring it back.
 
-A promise never overrides the budget or the box. When they clash, these three rules come before "the promised
-ones alone":
+### Editing
 
-- If the promised work costs more than the budget, there's no choice. The page says by how much.
-- With the box on, promised work that would strand young is chosen only with other work that prevents
-  that, even if the set then gains nothing. If the budget covers no such set, there's no choice, and the
-  page names the fish and the wetlands.
-- When there's no choice, the page gives the smallest budget that would allow one, or says that none would.
+- What's typed in a field is saved when you leave it or press Enter. One click or tap on a control saves the
+  entry and then acts, just as it does after Enter. If the entry changes the ideas, **Propose** counts only
+  if its idea is still among them.
+- Undo goes back 200 changes, and starts over after a reload or a change in another tab. If a tab has
+  missed such a change, it catches up and asks you to make your edit again.
+- Removing a fish, or a channel with a promised proposal, doesn't ask first, since Undo brings it back.
+- A gate that's switched off comes back with just the weeks that it had, even none. A channel's first gate
+  begins open all year. In an older plan, a channel with no gate and no weeks has never had one.
+- Pasted levels need a decimal point. The text is refused if any piece of it, between white space or
+  semicolons, is two whole numbers joined by one comma, such as "2,9" or "-0,5", even if two levels were
+  meant. Every other comma separates levels, so "2,9,2,5" is four levels.
+- A finger that sets off sideways on the bars under **Levels** draws, wherever it goes next. One that sets
+  off up or down, there or on the year below the map, scrolls the page and changes nothing.
+- A pinch zooms the map, with any tool, and changes nothing in the plan. A second finger anywhere calls off a
+  drag on the map or a stroke on the bars. A finger on one of the map's zoom buttons isn't part of a pinch.
 
 ## What's proved
 
@@ -160,9 +165,8 @@ These hold for every map, year of levels and fish. The claims are in site/src/ru
   A channel or a proposal that fits is accepted. Removing a water body or a channel takes no other
   water body, channel or proposal with it than those that depend on it.
 
-The next five are about the best choice. A *set* is made of proposals that have a cost, and has all the
-promised ones. With **Strand no more young** off, every set is *allowed*. These proofs take each set's
-total as the page works it out. That the total counts each proposal's cost just once is only tested.
+The next five are about the best choice. These proofs take each set's total as the page works it out.
+That the total counts each proposal's cost just once is only tested.
 
 - **The best choice** (choice, deadlines). The search can run just if there's a budget, every promised
   proposal has a cost, and at most 12 proposals have one. The choice is an allowed set within the budget,
@@ -222,11 +226,6 @@ It knows nothing of currents, pools that dry up or crops. With 40 wetlands, 6 fi
 proposals, working out every gain took about a second on a server's processor, and that's done again
 whenever a level, a gate or an area changes. With 100 wetlands, 10 fish and 40 proposals it took about
 six seconds. With 40 wetlands and 80 gates, finding the ideas took from one to four seconds.
-
-Pasted levels need a decimal point. The text is refused if any piece of it, between white space or
-semicolons, is two whole numbers joined by one comma, such as "2,9" or "-0,5", even if two levels were meant.
-Every other comma separates levels. So decimal commas in a list that's also separated by commas, as in
-"2,9,2,5", aren't noticed, and that is four levels.
 
 The best choice is exact for up to 12 proposals with a cost, counting the promised ones. With more, the
 page says so and offers none. With 12, 20 wetlands and 3 fish, it took under a second in Chromium on a
