@@ -1,10 +1,9 @@
 import test_tabs { BrowserTab, css, open_tab, wait }
 import ./rules/sketches { costed_example }
+import ./views/labels { dig_mora, dug_level, gate_switch, pencil }
 import ./views/steps { choose_for, enter }
 
 with test_tabs
-
-const change_mora = "Change: Dig Mora Khal to 5.8 m"
 
 fn answer(tab: BrowserTab) -> List<Text> { tab.texts(css(".best-choice :is(h2, li, p, td)")) }
 
@@ -14,14 +13,7 @@ test "the answer stays through ticking, playing the year and looking at other pa
   always(
     () => answer(tab) == first,
     () => {
-      for target in [
-        "Dig Mora Khal to 5.8 m",
-        "Tick these",
-        "Undo",
-        "Levels",
-        "Proposals",
-        "Play",
-      ] {
+      for target in [dig_mora, "Tick these", "Undo", "Levels", "Proposals", "Play"] {
         tab.click(target)
       }
 
@@ -45,23 +37,23 @@ const changes: List<(List<Text>, (Text, Text)?)> = [
   (["Tengra"], none),
   (["Strand no more young"], none),
   (["Propose digging"], none),
-  ([change_mora, "Remove"], none),
-  ([change_mora, "Promised"], none),
+  ([pencil(dig_mora), "Remove"], none),
+  ([pencil(dig_mora), "Promised"], none),
   (["Map", "Edit Dhalia Beel", "Remove"], none),
-  (["Map", "Edit Bazar Khal", "It has a sluice gate"], none),
+  (["Map", "Edit Bazar Khal", gate_switch], none),
   (["Fish", "Remove this fish"], none),
   ([], ("Kind of year", "River 1 m lower")),
   ([], ("Budget (Tk)", "300001")),
   ([], ("Budget (Tk)", "")),
-  ([change_mora], ("Cost (Tk)", "400001")),
-  ([change_mora], ("After digging, passable at (m)", "5")),
+  ([pencil(dig_mora)], ("Cost (Tk)", "400001")),
+  ([pencil(dig_mora)], (dug_level, "5")),
   (["Levels"], ("Level (m)", "7.71")),
   (["Map", "Edit Nali Beel"], ("Area in hectares", "61")),
   (["Fish"], ("Weeks before the young can travel", "11")),
 ]
 
 test "the answer goes once anything that it depends on has changed, and no search starts by itself" {
-  (clicks, entry) = changes[each(0..changes.size)]
+  (clicks, entry) = each(changes)
   tab = choose_for(costed_example())
   for target in clicks { tab.click(target) }
   if entry is some((field, text)) { enter(tab, field, text) }
@@ -80,7 +72,7 @@ test "an old answer doesn't come back with its question" {
 test "another tab's tick leaves the answer, but its change to a fish that isn't on show ends it" {
   tab = choose_for(costed_example())
   other = open_tab("/")
-  other.click("Dig Mora Khal to 5.8 m")
+  other.click(dig_mora)
   expect answer(tab).has("The best choice for Tk 300,000")
   other.click("Puti")
   other.click("Fish")

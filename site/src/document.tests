@@ -2,6 +2,7 @@
 import json
 import test_tabs { BrowserTab, css, open_tab }
 import ./rules/floodplain { Point }
+import ./views/labels { dig_bhanga, dig_mora, gate_switch, open_dakkhin }
 import ./views/steps { areas }
 
 with test_tabs
@@ -25,21 +26,19 @@ test "a tab that missed a new wetland doesn't put a junction in its place" {
 const edits: List<List<Text>> = [
   ["Undo"],
   ["Redo"],
-  ["Dig Mora Khal to 5.8 m"],
+  [dig_mora],
   ["Propose digging"],
   ["Fish", "Add a fish"],
   ["Map", "Edit Kalmi Beel", "Remove"],
-  ["Map", "Edit Mora Khal", "It has a sluice gate"],
+  ["Map", "Edit Mora Khal", gate_switch],
   ["Plan", "Start a new plan", "Replace"],
 ]
 
 test "no edit is saved from a plan that's out of date, and the page says so" {
   tab = open_tab("/")
-  for target in ["Open Dakkhin Khal in weeks 41–43", "Dig Mora Khal to 5.8 m", "Undo"] {
-    tab.click(target)
-  }
+  for target in [open_dakkhin, dig_mora, "Undo"] { tab.click(target) }
 
-  steps = edits[each(0..8)]
+  steps = each(edits)
   for target in steps[..steps.size - 1] { tab.click(target) }
   newer = miss_a_change(tab)
   tab.click(steps[steps.size - 1])
@@ -55,18 +54,18 @@ test "a tab catches up when it's shown again, and can then be edited" {
   _ = miss_a_change(tab)
   tab.show()
   expect areas(tab) == ["205 ha", "305 ha", "307 ha"]
-  tab.click("Dig Mora Khal to 5.8 m")
+  tab.click(dig_mora)
   expect areas(tab) == ["415 ha", "95 ha", "307 ha"]
 }
 
 test "changes that a full browser couldn't save aren't taken to be out of date" {
   tab = open_tab("/")
-  tab.click("Dig Bhanga Khal to 5.5 m")
+  tab.click(dig_bhanga)
   tab.set_storage_full(true)
-  tab.click("Dig Mora Khal to 5.8 m")
+  tab.click(dig_mora)
   tab.hide()
   tab.show()
-  tab.click("Open Dakkhin Khal in weeks 41–43")
+  tab.click(open_dakkhin)
   expect areas(tab)[0] == "510 ha"
   tab.click("Undo")
   expect areas(tab)[0] == "415 ha"

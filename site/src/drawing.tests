@@ -1,4 +1,4 @@
-import test_tabs { BrowserTab, css, open_blank_tab, open_tab }
+import test_tabs { BrowserTab, css, open_tab }
 import ./views/steps { areas, enter, open_on }
 
 with test_tabs
@@ -23,14 +23,8 @@ fn is_at(tab: BrowserTab, label: Str, x: Int, y: Int) -> Bool {
   tab.attribute(label, "transform") == "translate({x} {y})"
 }
 
-fn open_wide() -> BrowserTab {
-  tab = open_tab("/")
-  tab.resize(1500, 1100)
-  tab
-}
-
 test "a wetland is drawn, and becomes useful once a channel joins it to the river" {
-  tab = open_wide()
+  tab = open_on(:large_desk)
   tab.click(wetland_tool)
   click_at(tab, 230.0, 400.0)
   expect is_at(tab, "Wetland New beel", 230, 400)
@@ -45,7 +39,7 @@ test "a wetland is drawn, and becomes useful once a channel joins it to the rive
 }
 
 test "a channel can be dragged out, and a second way into a wetland adds no area" {
-  tab = open_wide()
+  tab = open_on(:large_desk)
   tab.click("Channel")
   start_drag(tab, (600.0, 80.0), (345.0, 115.0))
   tab.pointer_up()
@@ -54,7 +48,7 @@ test "a channel can be dragged out, and a second way into a wetland adds no area
 }
 
 test "a channel that ends in a field, or where it began, isn't made" {
-  tab = open_wide()
+  tab = open_on(:large_desk)
   tab.click("Channel")
   start_drag(tab, (600.0, 80.0), (480.0, 220.0))
   tab.pointer_up()
@@ -64,7 +58,7 @@ test "a channel that ends in a field, or where it began, isn't made" {
 }
 
 test "a drag moves a wetland as one step, and can't take it off the map" {
-  tab = open_wide()
+  tab = open_on(:large_desk)
   start_drag(tab, (610.0, 90.0), (510.0, 210.0))
   expect is_at(tab, "Wetland Kalmi Beel", 500, 200) and tab.is_disabled("Undo")
   tab.point_at(map, 1100.0, 210.0)
@@ -75,7 +69,7 @@ test "a drag moves a wetland as one step, and can't take it off the map" {
 }
 
 test "a click selects a channel, and a click on a field lets it go" {
-  tab = open_wide()
+  tab = open_on(:large_desk)
   click_at(tab, 730.0, 118.0)
   expect tab.value("Name") == "Mora Khal"
   click_at(tab, 480.0, 220.0)
@@ -83,7 +77,7 @@ test "a click selects a channel, and a click on a field lets it go" {
 }
 
 test "a wetland lands under the pointer when the map is zoomed in" {
-  tab = open_wide()
+  tab = open_on(:large_desk)
   tab.click("Zoom in")
   tab.click(wetland_tool)
   click_at(tab, 480.0, 220.0)
@@ -117,10 +111,7 @@ test "a channel's first end is forgotten if Undo takes it away" {
 }
 
 test "a finger selects a wetland with a tap, and can then drag it" {
-  tab = open_blank_tab()
-  tab.add_touch_screen()
-  tab.visit("/")
-  tab.resize(1500, 1100)
+  tab = open_on(:tablet)
   tab.finger_down(map, 600.0, 80.0)
   tab.finger_up()
   expect tab.value("Name") == "Kalmi Beel"
@@ -133,7 +124,7 @@ test "a finger selects a wetland with a tap, and can then drag it" {
 }
 
 test "a wetland that another tab removes during a drag stays removed" {
-  (tab, other) = (open_wide(), open_tab("/"))
+  (tab, other) = (open_on(:large_desk), open_tab("/"))
   start_drag(tab, (600.0, 80.0), (500.0, 200.0))
   other.press_in("Wetland Kalmi Beel", "enter")
   other.click("Remove")

@@ -1,6 +1,7 @@
 import test_tabs { BrowserTab, css, open_tab }
 import ./rules/sketches { costed_example }
-import ./views/steps { areas, promised, toggle_promise }
+import ./views/labels { dig_mora }
+import ./views/steps { areas, choose_file, promised, save_to_file, toggle_promise }
 
 with test_tabs
 
@@ -9,25 +10,20 @@ fn choose(tab: BrowserTab, item: Str) {
   tab.click(item)
 }
 
-fn open(tab: BrowserTab, bytes: [u8]) {
-  tab.add_file("plan.json", "application/json", bytes)
-  tab.type(css("input[type=file]"), "plan.json")
-}
-
 test "a plan that's saved to a file opens on another device" {
   tab = open_tab("/")
-  tab.click("Dig Mora Khal to 5.8 m")
-  choose(tab, "Save to a file")
+  tab.click(dig_mora)
+  saved = save_to_file(tab)
 
   other = open_tab("/", browser: "phone")
   expect areas(other)[0] == "205 ha"
-  open(other, tab.downloads()[0].body)
+  choose_file(other, saved)
   expect areas(other)[0] == "415 ha"
 }
 
 test "a file that isn't a plan changes nothing" {
   tab = open_tab("/")
-  open(tab, `{"title": "Half a plan"}`)
+  choose_file(tab, `{"title": "Half a plan"}`)
   expect tab.is_visible("That file isn't a plan from this page, so nothing was changed.")
   expect tab.is_disabled("Undo")
 }
@@ -38,7 +34,7 @@ const file_without_costs: [u8] = embed "golden/before_costs.json"
 test "an older plan opens with blank costs and budget, from a file or from the browser" {
   tab = open_tab("/")
   if each(true, false) {
-    open(tab, file_without_costs)
+    choose_file(tab, file_without_costs)
   } else {
     tab.store(:local, "plan", file_without_costs.utf8_lossy())
     tab.reload()
@@ -51,12 +47,12 @@ test "an older plan opens with blank costs and budget, from a file or from the b
 
 test "a promise is kept in a file" {
   tab = open_tab("/")
-  toggle_promise(tab, "Dig Mora Khal to 5.8 m")
-  choose(tab, "Save to a file")
+  toggle_promise(tab, dig_mora)
+  saved = save_to_file(tab)
 
   other = open_tab("/", browser: "phone")
-  open(other, tab.downloads()[0].body)
-  expect promised(other) == ["Dig Mora Khal to 5.8 m"]
+  choose_file(other, saved)
+  expect promised(other) == [dig_mora]
 }
 
 // The example with costs and a budget, as the page saved it before there were promises.
@@ -65,7 +61,7 @@ const file_without_promises: [u8] = embed "golden/before_promises.json"
 test "a plan from before promises opens with its costs and budget, and nothing promised" {
   tab = open_tab("/")
   if each(true, false) {
-    open(tab, file_without_promises)
+    choose_file(tab, file_without_promises)
   } else {
     tab.store(:local, "plan", file_without_promises.utf8_lossy())
     tab.reload()
@@ -78,7 +74,7 @@ test "a plan from before promises opens with its costs and budget, and nothing p
 
 test "a file with a bad cost or budget is refused, with what's allowed" {
   tab = open_tab("/")
-  open(
+  choose_file(
     tab,
     json.encode(costed_example())
       .replace(each("400000", "300000"), each("-1", "2.5", "1000000001")),
@@ -107,7 +103,7 @@ test "the page says so if the saved plan can't be read" {
 
 test "a plan that has been worked on is replaced only if that's confirmed" {
   tab = open_tab("/")
-  tab.click("Dig Mora Khal to 5.8 m")
+  tab.click(dig_mora)
   choose(tab, "Start a new plan")
   tab.click("Cancel")
   expect areas(tab)[0] == "415 ha"
@@ -120,7 +116,7 @@ test "a plan that has been worked on is replaced only if that's confirmed" {
 
 // Works on the example and replaces it. Returns what the page said before it did so.
 fn replace_worked_plan(tab: BrowserTab) -> Text {
-  tab.click("Dig Mora Khal to 5.8 m")
+  tab.click(dig_mora)
   choose(tab, "Start a new plan")
   question = tab.texts(css("dialog")).join(" ")
   tab.click("Replace")

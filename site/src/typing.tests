@@ -1,5 +1,8 @@
 import test_tabs { BrowserTab, css, wait }
-import ./views/steps { Device, click_or_tap, enter, open_on, open_touch_screen, promised }
+import ./views/labels {
+  channel_level, dig_bhanga, dig_mora, dug_level, open_bazar, open_dakkhin, pencil,
+}
+import ./views/steps { Device, click_or_tap, enter, open_on, promised }
 
 with test_tabs
 
@@ -7,11 +10,7 @@ data Entry { opener: Text, field: Text, text: Text }
 
 const entries: List<Entry> = [
   Entry { opener: "Wetland Kalmi Beel", field: "Area in hectares", text: "77" },
-  Entry {
-    opener: "Change: Dig Mora Khal to 5.8 m",
-    field: "After digging, passable at (m)",
-    text: "6",
-  },
+  Entry { opener: pencil(dig_mora), field: dug_level, text: "6" },
   Entry { opener: "Fish", field: "Weeks before the young can travel", text: "3" },
   Entry { opener: "Levels", field: "Level (m)", text: "1.5" },
 ]
@@ -33,7 +32,7 @@ fn slide(tab: BrowserTab, target: Str, from: (F64, F64), to: (F64, F64)) {
 }
 
 fn saved_after(entry: Entry, gesture: Gesture, presses_enter: Bool) -> Text? {
-  tab = open_touch_screen(browser: "Enter: {presses_enter}")
+  tab = open_on(:tablet, browser: "Enter: {presses_enter}")
   tab.tap(entry.opener)
   if gesture == :draw_channel { tab.tap("Channel") }
   tab.type(entry.field, entry.text)
@@ -45,20 +44,15 @@ fn saved_after(entry: Entry, gesture: Gesture, presses_enter: Bool) -> Text? {
 
 test "whatever a finger does next, an entry is saved just as if Enter had been pressed" {
   set_time_limit(120s)
-  (entry, gesture) = (entries[each(0..4)], each(Gesture.choose_week, :choose_fish, :draw_channel))
+  (entry, gesture) = (each(entries), each(Gesture.all))
   expected = saved_after(entry, gesture, true)
   expect expected is not none and saved_after(entry, gesture, false) == expected
 }
 
-const dug_level = "After digging, passable at (m)"
-const channel_level = "Passable when the river reaches (m)"
-const bazar = "Open Bazar Khal in weeks 23–25"
-const bhanga_pencil = "Change: Dig Bhanga Khal to 5.5 m"
-
 test "one click after typing saves the level, and then makes the promise" {
   device = each(Device.desk, :phone)
   tab = open_on(device)
-  for target in [bazar, bhanga_pencil] { click_or_tap(tab, device, target) }
+  for target in [open_bazar, pencil(dig_bhanga)] { click_or_tap(tab, device, target) }
   tab.type(dug_level, "7")
   click_or_tap(tab, device, "Promised")
   expect promised(tab) == ["Dig Bhanga Khal to 7.0 m"]
@@ -66,15 +60,13 @@ test "one click after typing saves the level, and then makes the promise" {
   click_or_tap(tab, device, "Undo")
   expect promised(tab) == [] and tab.is_visible("Dig Bhanga Khal to 7.0 m")
   click_or_tap(tab, device, "Undo")
-  expect tab.is_visible("Dig Bhanga Khal to 5.5 m") and tab.is_checked(bazar)
+  expect tab.is_visible(dig_bhanga) and tab.is_checked(open_bazar)
 }
 
 test "one click on Done saves the cost that the page asked for, and closes the form" {
   tab = open_on(:desk)
   enter(tab, "Budget (Tk)", "420000")
-  for target in ["Change: Dig Mora Khal to 5.8 m", "Promised", "Find the best choice"] {
-    tab.click(target)
-  }
+  for target in [pencil(dig_mora), "Promised", "Find the best choice"] { tab.click(target) }
 
   tab.type("Cost (Tk)", "400000")
   expect tab.count(css(".proposal .form")) == 1
@@ -138,19 +130,19 @@ const long_name = "Small indigenous species (mola, dhela, chela, darkina, puti a
 
 const scenes: List<Scene> = [
   Scene {
-    openers: [bazar, bhanga_pencil],
+    openers: [open_bazar, pencil(dig_bhanga)],
     field: dug_level,
     text: "7",
     controls: [
       css(".form [type=checkbox]"),
       css(".form label", text: "Promised"),
       "Remove",
-      "Change: Open Dakkhin Khal in weeks 41–43",
+      pencil(open_dakkhin),
       "Propose digging",
     ],
   },
   Scene {
-    openers: ["Dig Mora Khal to 5.8 m", "Find ideas for Boal", "Change: Dig Mora Khal to 5.8 m"],
+    openers: [dig_mora, "Find ideas for Boal", pencil(dig_mora)],
     field: dug_level,
     text: "7",
     controls: ["Propose: Open Dakkhin Khal in week 40"],
@@ -168,7 +160,7 @@ const scenes: List<Scene> = [
     controls: [css(".map")],
   },
   Scene {
-    openers: [bazar, "Dig Mora Khal to 5.8 m", "Open Dakkhin Khal in weeks 41–43", "Levels"],
+    openers: [open_bazar, dig_mora, open_dakkhin, "Levels"],
     field: "Level (m)",
     text: "9.5",
     controls: [css(".sketchpad")],
@@ -207,7 +199,7 @@ fn result_of(
 
 test "a click or a tap on any kind of control does just what it would have done after Enter" {
   set_time_limit(120s)
-  scene = scenes[each(0..scenes.size)]
-  (control, device) = (scene.controls[each(0..scene.controls.size)], each(Device.desk, :phone))
+  scene = each(scenes)
+  (control, device) = (each(scene.controls), each(Device.desk, :phone))
   expect result_of(scene, control, device, false) == result_of(scene, control, device, true)
 }

@@ -1,8 +1,10 @@
-// The tickets' cases.
+// The best choice and the next budget, mostly for the example with a cost for each proposal. The
+// answers were worked out by hand.
 import ./example { fresh_plan, monsoon_fish }
 import ./floodplain { Area, Kind, Point, Water }
 import ./sketches { canal, costed_example, promising, weeks }
 
+// The ids of the example's proposals.
 const mora = 1
 const bazar = 2
 const bhanga = 3

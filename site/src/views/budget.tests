@@ -1,17 +1,16 @@
 import test_tabs { BrowserTab, css, open_tab, wait }
 import ../rules/proposals { Proposal }
 import ../rules/sketches { costed_example, promising }
+import ./labels { dig_mora, pencil }
 import ./steps { choose_for, enter, open_plan }
 
 with test_tabs
-
-const dig_mora = "Dig Mora Khal to 5.8 m"
 
 fn costs(tab: BrowserTab) -> List<Text> { tab.texts(css(".proposal .cost")) }
 
 test "a cost may be blank, 0 or the most that's allowed, and each change can be undone" {
   tab = open_tab("/")
-  tab.click("Change: {dig_mora}")
+  tab.click(pencil(dig_mora))
   for (typed, shown) in [("1000000000", "Tk 1,000,000,000"), ("0", "Tk 0"), ("", "not given")] {
     enter(tab, "Cost (Tk)", typed)
     expect costs(tab)[0] == "Cost: {shown}"
@@ -46,7 +45,7 @@ test "the ticked proposals' costs are added up, and those with none are counted"
 
 test "a cost that has just been typed isn't lost by ticking its proposal" {
   tab = open_tab("/")
-  tab.click("Change: {dig_mora}")
+  tab.click(pencil(dig_mora))
   tab.type("Cost (Tk)", "500")
   tab.click(dig_mora)
   expect tab.texts(css(".ticked-cost")) == ["Ticked: Tk 500 in all."]
@@ -82,7 +81,7 @@ test "both searches' buttons are in view at 1280 by 800, however many proposals 
 test "the proposals don't move when a new cost ends the answer" {
   tab = choose_for(costed_example())
   height = tab.bounding_box(css(".choice-status")).height
-  tab.click("Change: {dig_mora}")
+  tab.click(pencil(dig_mora))
   enter(tab, "Cost (Tk)", "5")
   expect tab.bounding_box(css(".choice-status")).height == height
 }

@@ -1,5 +1,6 @@
 import test_tabs { BrowserTab, css, open_tab }
 import ../rules/sketches { costed_example, promising }
+import ./labels { dig_bhanga, dig_mora, open_bazar, open_dakkhin }
 import ./steps { areas, has_style, open_plan }
 
 with test_tabs
@@ -21,8 +22,8 @@ test "the table has each proposal's gain for each fish" {
 
 test "the ticked proposals get a row together, and the other rows stay as they were" {
   tab = open_tab("/")
-  tab.click("Open Bazar Khal in weeks 23–25")
-  tab.click("Dig Bhanga Khal to 5.5 m")
+  tab.click(open_bazar)
+  tab.click(dig_bhanga)
   expect tab.texts(css(".comparison .title")).last() == "The 2 ticked ones together"
   expect gains(tab, 4) == ["+300 ha", "+140 ha", "+140 ha"]
   expect gains(tab, 2) == ["No gain", "+140 ha", "+140 ha"]
@@ -37,7 +38,7 @@ test "a drier year changes every figure, but not the levels that were entered" {
   expect gains(tab, 3)[0] == "+60 ha"
   expect tab.texts(css(".proposal .gain")).last() == "Alone: +60 ha in Nali Beel."
   expect tab.texts(css(".date strong")) == ["Week 28 · river at 6.7 m"]
-  tab.click("Open Dakkhin Khal in weeks 41–43")
+  tab.click(open_dakkhin)
   expect tab.texts(css(".together")) == ["1 proposal ticked: +60 ha in Nali Beel."]
   tab.click("Levels")
   expect tab.value("Level (m)") == "7.70"
@@ -51,23 +52,23 @@ test "a bar shows the gain and the trap as parts of all 810 ha" {
 
 test "a printout has no controls, and still says which proposals are ticked" {
   tab = open_tab("/")
-  tab.click("Dig Mora Khal to 5.8 m")
+  tab.click(dig_mora)
   expect tab.is_visible("Play")
   tab.set_printing(true)
   expect not tab.is_visible("Play")
-  expect tab.texts(css(".comparison td:has(.badge) .title")) == ["Dig Mora Khal to 5.8 m"]
+  expect tab.texts(css(".comparison td:has(.badge) .title")) == [dig_mora]
 }
 
 test "a printout says which proposals are promised" {
   tab = open_plan(promising([1, 3], costed_example()))
-  tab.click("Dig Mora Khal to 5.8 m")
-  tab.click("Open Bazar Khal in weeks 23–25")
+  tab.click(dig_mora)
+  tab.click(open_bazar)
   tab.set_printing(true)
   expect tab.texts(css(".comparison td:first-child")) == [
     "Dig Mora Khal to 5.8 m Ticked Promised",
     "Open Bazar Khal in weeks 23–25 Ticked",
     "Dig Bhanga Khal to 5.5 m Promised",
-    "Open Dakkhin Khal in weeks 41–43",
+    open_dakkhin,
     "The 2 ticked ones together",
   ]
 }

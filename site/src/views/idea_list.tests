@@ -3,19 +3,12 @@ import ../rules/example { fresh_plan }
 import ../rules/fish { Fish }
 import ../rules/floodplain { Channel, Point, Water }
 import ../rules/sketches { levels_with, sluice, weeks }
-import ./steps { areas, enter, open_plan }
+import ./steps { areas, enter, inspect, open_plan }
 
 with test_tabs
 
-fn edit_dakkhin_khal() -> BrowserTab {
-  tab = open_tab("/")
-  tab.click("Map")
-  tab.click("Edit Dakkhin Khal")
-  tab
-}
-
 fn with_dakkhin_khal_open(first: Int, last: Int) -> BrowserTab {
-  tab = edit_dakkhin_khal()
+  tab = inspect("Dakkhin Khal")
   tab.type("Gate opening 1, from", "{first}")
   tab.type("Gate opening 1, to", "{last}")
   tab
@@ -105,7 +98,7 @@ test "the one week waits for young that grow slowly" {
 }
 
 test "a ticked week serves as a usual one would" {
-  tab = edit_dakkhin_khal()
+  tab = inspect("Dakkhin Khal")
   tab.click("Remove Gate opening 1")
   tab.type("Week", "29")
   tab.click("Propose opening")

@@ -1,17 +1,8 @@
 import test_tabs { BrowserTab, css, open_tab }
-import ./steps { areas, enter, open_file }
+import ./labels { channel_level, dig_mora, gate_switch }
+import ./steps { areas, enter, inspect, open_file, save_to_file }
 
 with test_tabs
-
-const level_field = "Passable when the river reaches (m)"
-const gate_switch = "It has a sluice gate"
-
-fn inspect(name: Str) -> BrowserTab {
-  tab = open_tab("/")
-  tab.click("Map")
-  tab.click("Edit {name}")
-  tab
-}
 
 test "a wetland's name and area show on the map and in the totals" {
   tab = inspect("Shapla Beel")
@@ -31,9 +22,9 @@ test "a blank name and an impossible area are turned down" {
 
 test "a channel's level decides to the centimetre" {
   tab = inspect("Mora Khal")
-  enter(tab, level_field, "6.81")
+  enter(tab, channel_level, "6.81")
   expect areas(tab)[0] == "205 ha"
-  enter(tab, level_field, "6.8")
+  enter(tab, channel_level, "6.8")
   expect areas(tab)[0] == "415 ha"
   expect tab.texts(css(".finding"))
     == ["As it is today, in a typical year, fish can cross in weeks 26–40."]
@@ -56,10 +47,10 @@ test "a gate is added, given its weeks, and taken away" {
 
 test "a channel's form shows today's level, even while a proposal to dig it is ticked" {
   tab = open_tab("/")
-  tab.click("Dig Mora Khal to 5.8 m")
+  tab.click(dig_mora)
   tab.press_in("Channel Mora Khal", "enter")
   enter(tab, "Name", "Notun Khal")
-  expect tab.value(level_field) == "7.40"
+  expect tab.value(channel_level) == "7.40"
 }
 
 test "what's half typed stays with the thing that it was typed for" {
@@ -105,10 +96,7 @@ test "a gate that's shut all year comes back shut, even after a reload or from a
   match each(Interlude.nothing, :reload, :file) {
     :nothing => {}
     :reload => tab.reload()
-    :file => {
-      for target in ["Plan", "Save to a file"] { tab.click(target) }
-      tab = open_file(tab.downloads()[0].body, browser: "phone")
-    }
+    :file => tab = open_file(save_to_file(tab), browser: "phone")
   }
 
   tab.press_in("Channel Dakkhin Khal", "enter")

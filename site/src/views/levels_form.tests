@@ -1,5 +1,5 @@
 import test_tabs { BrowserTab, css, open_tab }
-import ./steps { areas, enter, open_on, open_touch_screen }
+import ./steps { areas, enter, open_on }
 
 with test_tabs
 
@@ -56,7 +56,7 @@ test "a stroke across the bars sets each week that it passes, as one step" {
 }
 
 test "a typed level stays with its week when a finger chooses another on the chart" {
-  tab = open_touch_screen()
+  tab = open_on(:tablet)
   tab.tap("Levels")
   tab.type("Level (m)", "1.5")
   tab.finger_down("Week", 100.0, 30.0)

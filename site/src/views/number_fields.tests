@@ -1,4 +1,5 @@
 import test_tabs { css, open_tab }
+import ./labels { channel_level, dig_mora, dug_level, pencil }
 
 with test_tabs
 
@@ -13,18 +14,8 @@ const fields: List<(Text, Text, List<Text>, Text)> = [
     ["0", "1000000.01", "1.234"],
     "Give an area from 0.01 to 1,000,000 ha, with up to two decimals.",
   ),
-  (
-    "Channel Mora Khal",
-    "Passable when the river reaches (m)",
-    ["-101", "1001", "deep"],
-    level_advice,
-  ),
-  (
-    "Change: Dig Mora Khal to 5.8 m",
-    "After digging, passable at (m)",
-    ["-101", "1001", "5.555"],
-    level_advice,
-  ),
+  ("Channel Mora Khal", channel_level, ["-101", "1001", "deep"], level_advice),
+  (pencil(dig_mora), dug_level, ["-101", "1001", "5.555"], level_advice),
   ("Levels", "Level (m)", ["-101", "1001", "5 m"], level_advice),
   (
     "Fish",
@@ -32,15 +23,15 @@ const fields: List<(Text, Text, List<Text>, Text)> = [
     ["0", "52", "2.5"],
     "Give a whole number of weeks from 1 to 51.",
   ),
-  ("Change: Dig Mora Khal to 5.8 m", "Cost (Tk)", ["-1", "2.5", "1000000001"], money_advice),
+  (pencil(dig_mora), "Cost (Tk)", ["-1", "2.5", "1000000001"], money_advice),
   ("Proposals", "Budget (Tk)", ["-1", "2.5", "1000000001"], money_advice),
 ]
 
 test "a bad number is turned down with what's allowed, however the entry ends" {
-  (opener, label, entries, advice) = fields[each(0..7)]
+  (opener, label, entries, advice) = each(fields)
   tab = open_tab("/")
   tab.press_in(opener, "enter")
-  tab.type(label, entries[each(0..3)])
+  tab.type(label, each(entries))
   if each(true, false) { tab.press(each("enter", "tab")) } else { tab.click("Select") }
   expect tab.texts(css(".field-notices span")) == ["{label}: {advice}"]
   expect not tab.has_text(css("body"), "isn't valid") and tab.is_disabled("Undo")

@@ -1,11 +1,9 @@
 import test_tabs { css, open_tab, wait }
 import ../rules/sketches { costed_example, promising }
+import ./labels { dig_mora, dug_level, open_dakkhin, pencil }
 import ./steps { areas, enter, open_plan, promised, toggle_promise }
 
 with test_tabs
-
-const dug_level = "After digging, passable at (m)"
-const mora = "Dig Mora Khal to 5.8 m"
 
 test "a proposal to dig is made, ticked, changed and removed" {
   tab = open_tab("/")
@@ -35,7 +33,7 @@ test "a proposal to open a gate is made from its channel's form" {
   expect tab.is_checked("Open Dakkhin Khal in weeks 44–46") and areas(tab)[0] == "300 ha"
   tab.click("Done")
   expect not tab.is_visible("Extra opening 1, from")
-  tab.click("Change: Open Dakkhin Khal in weeks 44–46")
+  tab.click(pencil("Open Dakkhin Khal in weeks 44–46"))
   expect tab.value("Extra opening 1, from") == "44"
 }
 
@@ -55,35 +53,37 @@ test "the same proposal isn't listed twice" {
 
 test "a promise is marked in the list, can be undone, and outlasts a reload" {
   tab = open_tab("/")
-  tab.click("Change: {mora}")
+  tab.click(pencil(dig_mora))
   expect promised(tab) == [] and not tab.is_checked("Promised")
   tab.click("Promised")
-  expect promised(tab) == [mora]
+  expect promised(tab) == [dig_mora]
   tab.click("Undo")
   expect promised(tab) == [] and not tab.is_checked("Promised")
   tab.click("Redo")
   tab.reload()
-  tab.click("Change: {mora}")
-  expect promised(tab) == [mora] and tab.is_checked("Promised")
+  tab.click(pencil(dig_mora))
+  expect promised(tab) == [dig_mora] and tab.is_checked("Promised")
 }
 
 test "a promise ticks nothing, and changes no figure" {
   tab = open_plan(costed_example())
-  tab.click("Open Dakkhin Khal in weeks 41–43")
+  tab.click(open_dakkhin)
   tab.click("Find ideas for Boal")
   wait(1s)
   figures = css(".map, .overview, .wetlands td, .gain-cell, .gain, .idea, .ticked-cost")
   before = tab.texts(figures)
-  toggle_promise(tab, mora)
+  toggle_promise(tab, dig_mora)
   wait(1s)
-  expect promised(tab) == [mora] and not tab.is_checked(mora) and tab.texts(figures) == before
+  expect promised(tab) == [dig_mora]
+    and not tab.is_checked(dig_mora)
+    and tab.texts(figures) == before
 }
 
 test "a promised proposal can be unticked, changed and removed" {
   tab = open_plan(promising([1], costed_example()))
-  for _ in 0..2 { tab.click(mora) }
-  expect not tab.is_checked(mora) and promised(tab) == [mora]
-  tab.click("Change: {mora}")
+  for _ in 0..2 { tab.click(dig_mora) }
+  expect not tab.is_checked(dig_mora) and promised(tab) == [dig_mora]
+  tab.click(pencil(dig_mora))
   enter(tab, dug_level, "5")
   expect promised(tab) == ["Dig Mora Khal to 5.0 m"]
   tab.click("Remove")
@@ -96,15 +96,15 @@ test "new proposals and ideas aren't promised, and proposing one again keeps its
   wait(1s)
   tab.click("Propose: Dig Mora Khal to 6.8 m")
   tab.click("Propose digging")
-  expect promised(tab) == [mora]
+  expect promised(tab) == [dig_mora]
   tab.click("Promised")
   tab.click("Propose digging")
-  expect promised(tab) == [mora, "Dig Boro Khal to 2.8 m"] and tab.count(css(".proposal")) == 6
+  expect promised(tab) == [dig_mora, "Dig Boro Khal to 2.8 m"] and tab.count(css(".proposal")) == 6
 }
 
 test "a cost that has just been typed isn't lost by promising its proposal" {
   tab = open_tab("/")
-  tab.click("Change: {mora}")
+  tab.click(pencil(dig_mora))
   tab.type("Cost (Tk)", "500")
   tab.click("Promised")
   expect tab.texts(css(".proposal .cost"))[0] == "Cost: Tk 500 Promised"

@@ -1,10 +1,7 @@
 import test_tabs { css, open_tab }
+import ./labels { dig_bhanga, dig_mora, open_bazar }
 
 with test_tabs
-
-const dig_mora = "Dig Mora Khal to 5.8 m"
-const open_bazar = "Open Bazar Khal in weeks 23–25"
-const dig_bhanga = "Dig Bhanga Khal to 5.5 m"
 
 test "each proposal says what it gains alone, and warns of a new trap" {
   tab = open_tab("/")

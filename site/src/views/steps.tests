@@ -2,13 +2,54 @@
 import json
 import test_tabs { BrowserTab, becomes_true, css, open_blank_tab, open_tab }
 import ../rules/plan { Plan }
+import ./labels { pencil }
+
+pub table Device | width: Int | height: Int | has_touch: Bool {
+  desk           | 1400       | 900         | false
+  large_desk     | 1500       | 1100        | false
+  phone          | 390        | 844         | true
+  tablet         | 1500       | 1100        | true
+}
+
+pub fn open_on(device: Device, browser: Str = "tab") -> BrowserTab {
+  tab = open_blank_tab(browser: browser)
+  if device.has_touch { tab.add_touch_screen() }
+  tab.visit("/")
+  tab.resize(device.width, device.height)
+
+  // Asking for a size moves the test to Chromium, since the simulated browser has no layout.
+  _ = tab.bounding_box(css(".map"))
+  tab
+}
+
+pub fn click_or_tap(tab: BrowserTab, device: Device, target: Str) {
+  if device.has_touch { tab.tap(target) } else { tab.click(target) }
+}
 
 pub fn open_plan(plan: Plan) -> BrowserTab { open_file(json.encode(plan)) }
 
 pub fn open_file(bytes: [u8], browser: Str = "tab") -> BrowserTab {
   tab = open_tab("/", browser: browser)
+  choose_file(tab, bytes)
+  tab
+}
+
+pub fn choose_file(tab: BrowserTab, bytes: [u8]) {
   tab.add_file("plan.json", "application/json", bytes)
   tab.type(css("input[type=file]"), "plan.json")
+}
+
+// Returns what's in the file.
+pub fn save_to_file(tab: BrowserTab) -> List<u8> {
+  for target in ["Plan", "Save to a file"] { tab.click(target) }
+  tab.downloads().last()?.body else panic("no file was saved")
+}
+
+// Opens the example at the form of a water body or a channel.
+pub fn inspect(name: Str) -> BrowserTab {
+  tab = open_tab("/")
+  tab.click("Map")
+  tab.click("Edit {name}")
   tab
 }
 
@@ -39,38 +80,12 @@ pub fn has_band(tab: BrowserTab, wetland: Int, kind: Str, weeks: Str) -> Bool {
   tab.count(css("[data-wetland='{wetland}'] [data-kind={kind}][data-weeks='{weeks}']")) == 1
 }
 
-pub fn open_touch_screen(browser: Str = "tab") -> BrowserTab {
-  tab = open_blank_tab(browser: browser)
-  tab.add_touch_screen()
-  tab.visit("/")
-  tab.resize(1500, 1100)
-  tab
-}
-
 // Makes or takes back the promise of the proposal that has this title.
 pub fn toggle_promise(tab: BrowserTab, title: Str) {
-  for target in ["Change: {title}", "Promised", "Done"] { tab.click(target) }
+  for target in [pencil(title), "Promised", "Done"] { tab.click(target) }
 }
 
 // The titles of the proposals that the list marks as promised.
 pub fn promised(tab: BrowserTab) -> List<Text> {
   tab.texts(css(".proposal:has(.promised) .heading label"))
-}
-
-// A desk is a 1400 by 900 window with a mouse, and a phone is a 390 by 844 touch screen.
-pub type Device = desk | phone
-
-pub fn open_on(device: Device, browser: Str = "tab") -> BrowserTab {
-  tab = open_blank_tab(browser: browser)
-  if device == :phone { tab.add_touch_screen() }
-  tab.visit("/")
-  if device == :phone { tab.resize(390, 844) } else { tab.resize(1400, 900) }
-
-  // Asking for a size moves the test to Chromium, since the simulated browser has no layout.
-  _ = tab.bounding_box(css(".map"))
-  tab
-}
-
-pub fn click_or_tap(tab: BrowserTab, device: Device, target: Str) {
-  if device == :phone { tab.tap(target) } else { tab.click(target) }
 }
