@@ -1,4 +1,5 @@
 import test_tabs { css, open_tab }
+import ./views/steps { areas }
 
 with test_tabs
 
@@ -11,6 +12,16 @@ test "Delete removes what's selected, but not while its name is being typed" {
   expect tab.count(css(".pool")) == 7
   tab.press("ctrl+z")
   expect tab.count(css(".pool")) == 8
+}
+
+test "Delete removes what's selected only while the Map panel is open" {
+  tab = open_tab("/")
+  for target in ["Wetland Kalmi Beel", "Fish"] { tab.click(target) }
+  tab.press("delete")
+  expect areas(tab) == ["205 ha", "305 ha", "300 ha"]
+  tab.click("Map")
+  tab.press("delete")
+  expect areas(tab) == ["120 ha", "95 ha", "510 ha"]
 }
 
 test "Escape puts back a wetland that's being dragged" {

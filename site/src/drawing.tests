@@ -68,6 +68,20 @@ test "a drag moves a wetland as one step, and can't take it off the map" {
   expect is_at(tab, "Wetland Kalmi Beel", 600, 80) and tab.is_disabled("Undo")
 }
 
+test "a drag saves what has been typed first, and each is a step of Undo" {
+  tab = open_on(:desk)
+  click_at(tab, 600.0, 80.0)
+  tab.type("Area in hectares", "100")
+  start_drag(tab, (600.0, 80.0), (500.0, 200.0))
+  tab.pointer_up()
+  expect areas(tab) == ["220 ha", "305 ha", "300 ha"] and is_at(tab, "Wetland Kalmi Beel", 500, 200)
+
+  tab.click("Undo")
+  expect areas(tab) == ["220 ha", "305 ha", "300 ha"] and is_at(tab, "Wetland Kalmi Beel", 600, 80)
+  tab.click("Undo")
+  expect areas(tab) == ["205 ha", "305 ha", "300 ha"] and tab.is_disabled("Undo")
+}
+
 test "a click selects a channel, and a click on a field lets it go" {
   tab = open_on(:large_desk)
   click_at(tab, 730.0, 118.0)
@@ -164,6 +178,16 @@ test "a pinch zooms, though a finger lands on a beel or the river" {
   tab = open_on(:phone)
   expect 1.19 < pinch(tab, first, second) < 1.21
   expect is_at(tab, "Wetland Boalia Beel", 590, 285) and tab.is_disabled("Undo")
+}
+
+test "a pinch leaves what's half typed in its field, to be saved by Enter" {
+  tab = open_on(:phone)
+  tab.type("Budget (Tk)", "5000")
+  expect 1.19 < pinch(tab, fields, boalia) < 1.21
+  expect tab.value("Budget (Tk)") == "5000" and tab.stored(:local, "plan") is none
+  tab.press("enter")
+  tab.reload()
+  expect tab.value("Budget (Tk)") == "5000"
 }
 
 const mora_khal = (730.0, 118.0)

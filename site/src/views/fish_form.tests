@@ -49,3 +49,12 @@ test "every fish can be removed, and new ones added" {
   expect tab.texts(css(".fish-choice button")) == ["New fish", "Shol"]
   expect areas(tab) == ["205 ha", "305 ha", "300 ha"]
 }
+
+test "a week is offered by its first day, except at the end of a span" {
+  tab = open_tab("/")
+  tab.click("Fish")
+  expect tab.texts(css("[aria-label='Spawning run, from'] option"))[29] == "Wk 30 · 23 Jul"
+  expect tab.texts(css("[aria-label='Spawning run, to'] option"))[29] == "Wk 30 · 29 Jul"
+  tab.click("Levels")
+  expect tab.texts(css(".pair option"))[29] == "Wk 30 · 23 Jul"
+}

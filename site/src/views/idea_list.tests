@@ -3,7 +3,8 @@ import ../rules/example { fresh_plan }
 import ../rules/fish { Fish }
 import ../rules/floodplain { Channel, Point, Water }
 import ../rules/sketches { levels_with, sluice, weeks }
-import ./steps { areas, enter, inspect, open_plan }
+import ./labels { channel_level, dig_mora, dug_level, pencil }
+import ./steps { areas, enter, inspect, open_on, open_plan }
 
 with test_tabs
 
@@ -67,6 +68,48 @@ test "choosing another fish during the search shows only that fish's ideas" {
   wait(1s)
   expect tab.texts(css(".idea strong"))
     == ["Dig Bhanga Khal to 7.6 m", "Open Dakkhin Khal in week 38"]
+}
+
+test "a click on an idea doesn't count if the entry that it saves does away with that idea" {
+  tab = open_on(:desk)
+  for target in [dig_mora, pencil(dig_mora)] { tab.click(target) }
+  enter(tab, dug_level, "7")
+  tab.click("Find ideas for Boal")
+  wait(1s)
+  expect tab.texts(css(".idea strong"))[0] == "Dig Mora Khal to 6.8 m"
+
+  tab.type(dug_level, "6")
+  tab.click("Propose: Dig Mora Khal to 6.8 m")
+  wait(1s)
+  titles = tab.texts(css(".proposal .heading label"))
+  expect titles.size == 4 and titles[0] == "Dig Mora Khal to 6.0 m"
+  expect tab.texts(css(".idea strong"))
+    == ["Open Bazar Khal in week 23", "Open Dakkhin Khal in week 40"]
+  expect areas(tab) == ["415 ha", "95 ha", "300 ha"]
+}
+
+test "the ideas follow another tab that renames one of their wetlands, or removes one" {
+  (tab, other) = (open_tab("/"), inspect("Hijal Beel"))
+  tab.click("Find ideas for Boal")
+  wait(1s)
+  enter(other, "Name", "Notun Beel")
+  wait(1s)
+  expect tab.texts(css(".idea .gain"))[0] == "Gain: +210 ha in Notun Beel."
+  other.click("Remove")
+  wait(1s)
+  expect tab.texts(css(".idea strong"))
+    == ["Open Bazar Khal in week 23", "Open Dakkhin Khal in week 40"]
+}
+
+test "an idea's depth is measured from today's channel, though a ticked proposal has dug it" {
+  (tab, other) = (open_tab("/"), inspect("Mora Khal"))
+  for target in [dig_mora, pencil(dig_mora)] { tab.click(target) }
+  enter(tab, dug_level, "7")
+  tab.click("Find ideas for Boal")
+  wait(1s)
+  expect tab.texts(css(".idea small"))[0].starts_with("0.6 m deeper")
+  enter(other, channel_level, "8")
+  expect tab.texts(css(".idea small"))[0].starts_with("1.2 m deeper")
 }
 
 test "one later week is offered where it gains as much as two earlier ones" {

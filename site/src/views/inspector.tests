@@ -1,5 +1,5 @@
 import test_tabs { BrowserTab, css, open_tab }
-import ./labels { channel_level, dig_mora, gate_switch }
+import ./labels { channel_level, dig_mora, gate_switch, open_bazar }
 import ./steps { areas, enter, inspect, open_file, save_to_file }
 
 with test_tabs
@@ -105,6 +105,34 @@ test "a gate that's shut all year comes back shut, even after a reload or from a
   expect areas(tab) == ["205 ha", "210 ha", "395 ha"]
 }
 
+// The example, as the page saved it with Dakkhin Khal's gate shut all year and switched off.
+const switched_off_file: [u8] = embed "../golden/gate_switched_off.json"
+
+test "a file's gate that's switched off is saved again as it was, and comes back with no weeks" {
+  tab = open_file(switched_off_file)
+  expect areas(tab) == ["300 ha", "210 ha", "300 ha"] and save_to_file(tab) == switched_off_file
+  tab.press_in("Channel Dakkhin Khal", "enter")
+  tab.click(gate_switch)
+  expect gate_weeks(tab) == [] and areas(tab) == ["205 ha", "210 ha", "395 ha"]
+}
+
+test "a proposal to open a gate that's switched off gains nothing, and leaves its weeks alone" {
+  tab = open_tab("/")
+  tab.click(open_bazar)
+  tab.press_in("Channel Bazar Khal", "enter")
+  for target in [gate_switch, "Proposals"] { tab.click(target) }
+  expect tab.texts(css(".ticked :is(.detail, .gain)"))
+    == ["This channel has no gate", "Alone: no gain."]
+  expect areas(tab) == ["365 ha", "445 ha", "0 ha"]
+  expect tab.texts(css(".channel.changed .name")) == ["Bazar Khal"]
+
+  for target in ["Map", gate_switch] { tab.click(target) }
+  expect tab.texts(css(".finding"))[0].ends_with("fish can cross in weeks 18–21 and 44–49.")
+  tab.click("Proposals")
+  expect tab.texts(css(".ticked .gain b")) == ["+160 ha"]
+  expect areas(tab) == ["365 ha", "445 ha", "0 ha"]
+}
+
 // The example, as the page saved it when it couldn't tell a shut gate that's off from no gate.
 const older_file: [u8] = embed "../golden/before_promises.json"
 
@@ -126,4 +154,10 @@ test "an older plan's gate comes back as it was, whether it was shut all year or
   tab.press_in("Channel Dakkhin Khal", "enter")
   for _ in 0..switches { tab.click(gate_switch) }
   expect tab.is_checked(gate_switch) and gate_weeks(tab) == weeks
+}
+
+test "an older plan's gate that's switched off is saved again as it was read" {
+  gate = `"has_gate":false,"gate_open":[{"first":18,"last":30}]`
+  tab = open_file(older_file.replace(gate.replace("false", "true"), gate))
+  expect save_to_file(tab).contains(gate + `,"has_gate_set_aside":false`)
 }

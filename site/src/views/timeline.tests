@@ -70,3 +70,12 @@ test "a finger slides along the year" {
   tab.finger_up()
   expect tab.texts(css(".date strong")) == ["Week 40 · river at 6.8 m"]
 }
+
+test "a tap on the year counts, though a second finger has landed elsewhere" {
+  tab = open_on(:phone)
+  tab.finger_down("Week", 9.5 * tab.bounding_box("Week").width / 52.0, 30.0)
+  tab.finger_down(css(".date"), 10.0, 10.0, finger: 2)
+  tab.finger_up()
+  tab.finger_up(finger: 2)
+  expect tab.value("Week") == "10"
+}

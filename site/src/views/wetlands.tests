@@ -1,4 +1,5 @@
 import test_tabs { css, open_tab }
+import ./labels { dig_mora }
 import ./steps { has_band, has_style }
 
 with test_tabs
@@ -57,4 +58,15 @@ test "the table can be sorted" {
   tab.click("Area")
   expect tab.texts(css(".wetlands .hectares"))
     == ["35 ha", "60 ha", "85 ha", "120 ha", "140 ha", "160 ha", "210 ha"]
+}
+
+test "the table stays sorted through a tick and a change of fish" {
+  tab = open_tab("/")
+  for target in ["Area", dig_mora, "Tengra"] { tab.click(target) }
+  expect tab.texts(css(".wetlands td strong")) == [
+    "Chhoto Beel", "Nali Beel", "Kalmi Beel", "Shapla Beel", "Dhalia Beel", "Boalia Beel",
+    "Hijal Beel",
+  ]
+  expect tab.texts(css(".wetlands .outcome b"))
+    == ["Stranded", "Stranded", "Useful", "Useful", "Not reached", "Useful", "Useful"]
 }
