@@ -2,11 +2,11 @@
 // ask the rules about the right proposals, fish and kind of year.
 import test_tabs { BrowserTab, css }
 import ./rules/calendar { Span, Week, spans_where }
-import ./rules/draws { draw_floodplain, draw_proposals }
 import ./rules/fates { survey }
 import ./rules/fish { Fish }
 import ./rules/floodplain { Channel, Floodplain, Id, Level, Metres }
-import ./rules/model {
+import ./rules/model/draws { draw_floodplain, draw_proposals }
+import ./rules/model/slow {
   area_in, changed_by, first_weeks, gain_from, is_open, joined_to_rivers, outcomes, wetlands,
 }
 import ./rules/plan { Plan }

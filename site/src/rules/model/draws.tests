@@ -1,11 +1,11 @@
 // Floodplains that are drawn from a seed, with several rivers, junctions, loops and dead ends.
 import random
-import ./calendar { Week }
-import ./fish { Fish }
-import ./floodplain { Area, Channel, Floodplain, Id, Kind, Level, Point, Water }
-import ./plan { Plan }
-import ./proposals { Proposal, Taka, Work }
-import ./sketches { canal, levels_with, promising, sluice, weeks }
+import ../calendar { Week }
+import ../fish { Fish }
+import ../floodplain { Area, Channel, Floodplain, Id, Kind, Level, Point, Water }
+import ../plan { Plan }
+import ../proposals { Proposal, Taka, Work }
+import ../sketches { canal, levels_with, promising, sluice, weeks }
 
 // No channel is passable outside the weeks of flood, unless it's dug out.
 pub data Drawn { plain: Floodplain, floods: List<Week>, fish: Fish }
