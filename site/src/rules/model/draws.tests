@@ -2,10 +2,10 @@
 import random
 import ../calendar { Week }
 import ../fish { Fish }
-import ../floodplain { Area, Channel, Floodplain, Id, Kind, Level, Point, Water }
+import ../floodplain { Area, Channel, Floodplain, Id, Kind, Level, Levels, Point, Water }
 import ../plan { Plan }
 import ../proposals { Proposal, Taka, Work }
-import ../sketches { canal, levels_with, promising, sluice, weeks }
+import ../sketches { canal, levels_with, promising, sketch, sluice, weeks }
 
 // No channel is passable outside the weeks of flood, unless it's dug out.
 pub data Drawn { plain: Floodplain, floods: List<Week>, fish: Fish }
@@ -15,19 +15,51 @@ pub fn above_low_water(centimetres: Int) -> Level { Level.units(100 + centimetre
 
 pub fn draw_floodplain(seed: u64, flood_count: Int = 7) -> Drawn {
   var rng = random.new(seed)
-  (start, gap) = (rng.below(52), 1 + rng.below(52 / flood_count))
-  floods: List<Week> = List.filled_by(flood_count, i => (start + i * gap) % 52 + 1)
-  levels = levels_with(floods.map(week => (weeks(week, week), above_low_water(1 + rng.below(9)))))
+  year = draw_floods(edit rng, flood_count, widest_gap: 52 / flood_count, heights: 9)
   waters = draw_waters(edit rng)
-  channels = draw_channels(edit rng, waters.keys(), floods)
-  fish = Fish {
-    name: "Fish",
-    spawning: weeks(floods[0], floods[rng.below(flood_count)]),
-    growing_weeks: gap * (1 + rng.below(3)),
-    returning: weeks(floods[rng.below(flood_count)], floods[flood_count - 1 - rng.below(3)]),
+  channels = draw_channels(edit rng, waters.keys(), year.floods)
+  plain = Floodplain { waters, channels, levels: year.levels }
+  Drawn { plain, floods: year.floods, fish: draw_fish(edit rng, year) }
+}
+
+// Three wetlands that are all joined to one river, with only two heights of water. So it's often a
+// gate that stops the fish, and nothing else.
+pub fn draw_small_floodplain(seed: u64) -> Drawn {
+  var rng = random.new(seed), channels = List<Channel>()
+  year = draw_floods(edit rng, 7, widest_gap: 8, heights: 2)
+  for wetland in [1, 2, 3, 1 + rng.below(3)] {
+    nearer = rng.below(wetland)
+    channels.push(draw_channel(edit rng, nearer, wetland, year.floods, heights: 2))
   }
 
-  Drawn { plain: Floodplain { waters, channels, levels }, floods, fish }
+  plain = sketch([1, 2, 4], channels, year.levels)
+  Drawn { plain, floods: year.floods, fish: draw_fish(edit rng, year) }
+}
+
+// The weeks of flood are `gap` weeks apart.
+data FloodYear { floods: List<Week>, gap: Int, levels: Levels }
+
+fn draw_floods(edit rng: random.Rng, count: Int, widest_gap: Int, heights: Int) -> FloodYear {
+  (start, gap) = (rng.below(52), 1 + rng.below(widest_gap))
+  floods: List<Week> = List.filled_by(count, i => (start + i * gap) % 52 + 1)
+  levels = levels_with(floods.map(week => (weeks(week, week), draw_level(edit rng, heights))))
+  FloodYear { floods, gap, levels }
+}
+
+fn draw_level(edit rng: random.Rng, heights: Int) -> Level {
+  above_low_water(1 + rng.below(heights))
+}
+
+// The seasons begin and end among the floods. Weeks that are drawn from the whole year seldom leave
+// a gate anything to gain.
+fn draw_fish(edit rng: random.Rng, year: FloodYear) -> Fish {
+  (floods, count) = (year.floods, year.floods.size)
+  Fish {
+    name: "Fish",
+    spawning: weeks(floods[0], floods[rng.below(count)]),
+    growing_weeks: year.gap * (1 + rng.below(3)),
+    returning: weeks(floods[rng.below(count)], floods[count - 1 - rng.below(3)]),
+  }
 }
 
 // No two choices of wetlands have the same area, and neither kinds nor ids come in any order.
@@ -52,18 +84,17 @@ fn draw_channels(edit rng: random.Rng, places: [Id], floods: [Week]) -> Map<Id, 
   for id in reverse 0..places.size + rng.below(4) {
     near = rng.below(places.size)
     far = (near + 1 + rng.below(places.size - 1)) % places.size
-    (from, to, level) = (places[near], places[far], above_low_water(1 + rng.below(10)))
-    usual = floods.filter(_ => rng.below(4) == 0).map(week => weeks(week, week))
-    channel = if rng.below(2) == 0 {
-      canal(from, to, level)
-    } else {
-      sluice(from, to, level, usual)
-    }
-
+    channel = draw_channel(edit rng, places[near], places[far], floods, heights: 10)
     channels[id] = Channel { ..channel, name: "Khal {id}" }
   }
 
   channels
+}
+
+fn draw_channel(edit rng: random.Rng, from: Id, to: Id, floods: [Week], heights: Int) -> Channel {
+  level = draw_level(edit rng, heights)
+  usual = floods.filter(_ => rng.below(4) == 0).map(week => weeks(week, week))
+  if rng.below(2) == 0 { canal(from, to, level) } else { sluice(from, to, level, usual) }
 }
 
 // Some of these do nothing, such as digging to a higher level, and some share a channel.

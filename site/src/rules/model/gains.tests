@@ -1,12 +1,9 @@
 // Compares the gains and the ideas with the slow model.
-import random
 import ../calendar { Week }
-import ../fish { Fish }
-import ../floodplain { Channel, Floodplain, Level }
+import ../floodplain { Id }
 import ../ideas { ideas_for }
 import ../proposals { gain }
-import ../sketches { canal, levels_with, sketch, sluice, weeks }
-import ./draws { draw_floodplain, draw_proposals }
+import ./draws { Drawn, draw_floodplain, draw_proposals, draw_small_floodplain }
 import ./slow { best_digging, best_weeks, gain_from, is_within, useful_with }
 
 // Only about one draw in fourteen makes a trap, so each run has several.
@@ -26,36 +23,8 @@ test "an idea for digging is the best of every level" (seed: u64) {
   }
 }
 
-fn metres(height: Int) -> Level { Level.units(100 * height) }
-
-// A year that has seven weeks of flood, among which the seasons begin and end. Weeks that are drawn
-// from the whole year seldom leave a gate anything to gain.
-fn draw_year(seed: u64) -> (Floodplain, List<Week>, Fish) {
-  var rng = random.new(seed)
-  (start, gap) = (rng.below(52), 1 + rng.below(8))
-  floods: List<Week> = List.filled_by(7, i => (start + i * gap) % 52 + 1)
-  levels = levels_with(floods.map(week => (weeks(week, week), metres(2 + rng.below(2)))))
-
-  var channels = List<Channel>()
-  for to in [1, 2, 3, 1 + rng.below(3)] {
-    (from, level) = (rng.below(to), metres(2 + rng.below(2)))
-    usual = floods.filter(_ => rng.below(4) == 0).map(week => weeks(week, week))
-    channels.push(
-      if rng.below(2) == 0 { canal(from, to, level) } else { sluice(to, from, level, usual) }
-    )
-  }
-
-  fish = Fish {
-    name: "Fish",
-    spawning: weeks(floods[0], floods[rng.below(7)]),
-    growing_weeks: gap * (1 + rng.below(3)),
-    returning: weeks(floods[rng.below(7)], floods[6 - rng.below(3)]),
-  }
-
-  (sketch([1, 2, 4], channels, levels), floods, fish)
-}
-
-fn check_gates(plain: Floodplain, floods: [Week], fish: Fish) {
+fn check_gates(drawn: Drawn) {
+  Drawn { plain, floods, fish } = drawn
   for id in plain.channels.keys() {
     var offered = List<Week>()
     for idea in ideas_for(plain, id, fish) {
@@ -74,18 +43,15 @@ fn check_gates(plain: Floodplain, floods: [Week], fish: Fish) {
 
 // Few years offer a choice between one week and two, so each run draws many.
 test "a gate's idea is the best of every choice of weeks" (seed: u64) {
-  for offset in 0..20 {
-    (plain, floods, fish) = draw_year(seed +% u64(offset))
-    check_gates(plain, floods, fish)
-  }
+  for offset in 0..20 { check_gates(draw_small_floodplain(seed +% u64(offset))) }
 }
 
 test "a gate's idea is the best among several rivers and junctions too" (seed: u64) {
-  drawn = draw_floodplain(seed)
-  check_gates(drawn.plain, drawn.floods, drawn.fish)
+  check_gates(draw_floodplain(seed))
 }
 
-test "gains, traps and ideas for digging turn up in them too" {
+// The comparisons would say little if these were rare.
+test "gains, traps and ideas for digging turn up in the drawn floodplains" {
   var gains = 0, traps = 0, digs = 0
   for seed in 0..100 {
     drawn = draw_floodplain(u64(seed))
@@ -98,4 +64,19 @@ test "gains, traps and ideas for digging turn up in them too" {
   }
 
   expect gains >= 10 and traps >= 5 and digs >= 30
+}
+
+// One week gains all that the gate can, and so do two weeks that both come before it.
+fn has_one_week_or_two(drawn: Drawn, id: Id) -> Bool {
+  Drawn { plain, floods, fish } = drawn
+  [week] = best_weeks(plain, id, floods, fish) else return false
+  earlier = floods[..floods.find(week) else panic("the best week is a flood")]
+  useful_with(plain, id, earlier, fish) == useful_with(plain, id, [week], fish)
+}
+
+// At this rate, the hundreds that are compared with the model have several such gates.
+test "the small floodplains' gates often offer a choice between one week and two" {
+  all = List.filled_by(2000, seed => draw_small_floodplain(u64(seed)))
+  expect all.count(drawn => drawn.plain.channels.any((id, _) => has_one_week_or_two(drawn, id)))
+    >= 40
 }
