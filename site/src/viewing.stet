@@ -28,6 +28,14 @@ pub live today = document.plan.plain
 pub live plain = as_shown(@today, @year, document.plan.ticked())
 pub live baseline = baseline_for(@today, @year)
 
+// The channels of which a ticked proposal asks something, even one that has no gate to open.
+pub live worked_on: List<Id> = document.plan.ticked()
+  .filter(proposal => match proposal.work {
+    :dig(level) => level < @today.channels[proposal.channel].passable_at
+    :open_gate(weeks) => not weeks.is_empty()
+  })
+  .map(proposal => proposal.channel)
+
 pub live found = @fish.map(each => survey(@plain, each))
 
 pub live news: List<Text> = if @fish is some(fish) and @found is some(found) {

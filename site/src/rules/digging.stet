@@ -2,7 +2,7 @@
 import ./calendar { Week }
 import ./fates { total_useful }
 import ./fish { Fish }
-import ./floodplain { Floodplain, Hectares, Id, Level }
+import ./floodplain { Floodplain, Hectares, Id, Level, lets_fish_through }
 import ./likeness { have_the_same_outcomes, keeps_every_wetland }
 import ./proposals { Proposal, is_after }
 
@@ -33,6 +33,13 @@ pub proof fn is_as_dug(plain: Floodplain, channel: Id, level: Level, dug: Floodp
   prove every id, before in plain.channels {
     every week: Week {
       dug.channels[id].is_gate_open(week) == before.is_gate_open(week)
+    }
+  }
+
+  prove every id, _ in plain.channels {
+    every week: Week {
+      lets_fish_through(dug.channels[id], plain.levels, week)
+        == lets_fish_through(dug_to(plain, channel, level).channels[id], plain.levels, week)
     }
   }
 

@@ -23,8 +23,8 @@ fn canal(name: Name, from: Id, to: Id, passable_at: Level) -> Channel {
   Channel { name, from, to, passable_at }
 }
 
-fn gated(channel: Channel, gate_open: List<Span>) -> Channel {
-  Channel { ..channel, has_gate: true, gate_open }
+fn gated(channel: Channel, open: List<Span>) -> Channel {
+  Channel { ..channel, gate: :working(open) }
 }
 
 pub fn monsoon_fish(name: Name) -> Fish {

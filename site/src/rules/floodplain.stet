@@ -1,6 +1,9 @@
 // The water bodies, the channels between them, and when a channel can be crossed.
 import json { Json }
-import ./calendar { Span, Week, weeks_in_year, whole_year }
+import ./calendar { Span, Week, weeks_in_year }
+import ./gate { Gate, SetAside }
+
+part proofs/floodplain
 
 pub type Id = Int
 
@@ -41,45 +44,50 @@ pub fn Water.area(self) -> Hectares {
 }
 
 // A channel can be swum in both directions, so it doesn't matter which end is `from`.
-pub data Channel is Json {
+pub data Channel { name: Name, from: Id, to: Id, passable_at: Level, gate: Gate = :absent }
+
+pub fn Channel.touches(self, water: Id) -> Bool { @from == water or @to == water }
+
+pub fn Channel.is_gate_open(self, week: Week) -> Bool { @gate.is_open(week) }
+
+// A channel as it's written in a file or in the browser, where its gate takes three fields.
+pub data SavedChannel is Json {
   name: Name,
   from: Id,
   to: Id,
   passable_at: Level,
   has_gate: Bool = false,
   gate_open: List<Span> = [],
-  // A gate that's switched off keeps its weeks. This tells one that has none from no gate at all.
   has_gate_set_aside: Bool = false,
 }
 
-pub fn Channel.touches(self, water: Id) -> Bool { @from == water or @to == water }
+pub Channel is StandIn {
+  fn stand_in(self) -> SavedChannel {
+    saved = SavedChannel { name: @name, from: @from, to: @to, passable_at: @passable_at }
+    match @gate {
+      :absent => saved
+      :working(open) => SavedChannel { ..saved, has_gate: true, gate_open: open }
+      :switched_off(kept) => SavedChannel {
+        ..saved,
+        gate_open: kept.open,
+        has_gate_set_aside: kept.is_marked,
+      }
+    }
+  }
 
-pub fn Channel.is_gate_open(self, week: Week) -> Bool {
-  not @has_gate or @gate_open.any(span => span.has(week))
+  fn from_stand_in(take saved: SavedChannel) -> Channel? {
+    SavedChannel { name, from, to, passable_at, .. } = saved
+    Channel { name, from, to, passable_at, gate: saved_gate(saved) }
+  }
 }
 
-// A first gate stands open all year, so that adding one changes nothing until its weeks are given.
-pub fn Channel.with_gate(self, has_gate: Bool) -> Channel {
-  claim result.has_gate == has_gate
-  claim if @has_gate or @has_gate_set_aside or @gate_open != [] {
-    result.gate_open == @gate_open
-  } else {
-    every week: Week { result.is_gate_open(week) }
-  }
+fn saved_gate(saved: SavedChannel) -> Gate {
+  if saved.has_gate { return :working(saved.gate_open) }
+  if saved.has_gate_set_aside { return :switched_off(SetAside { open: saved.gate_open }) }
 
-  var switched = Channel { ..self, has_gate, has_gate_set_aside: not has_gate }
-  if not @has_gate and not @has_gate_set_aside and @gate_open.is_empty() {
-    switched.gate_open = [whole_year]
-  }
-
-  switched
-}
-
-// Switching a gate off and on again changes nothing that the members have entered.
-claim every channel: Channel {
-  if channel.has_gate {
-    channel.with_gate(false).with_gate(true) == Channel { ..channel, has_gate_set_aside: false }
-  }
+  // In an older plan, only its weeks show that a channel once had a gate.
+  if saved.gate_open.is_empty() { return :absent }
+  :switched_off(SetAside { open: saved.gate_open, is_marked: false })
 }
 
 pub type Passage = passable | too_shallow | gate_shut
@@ -94,7 +102,9 @@ pub fn Channel.passage(self, levels: Levels, week: Week) -> Passage {
 // The first rule: fish cross a channel only in a week when it's deep enough and its gate is open.
 pub spec fn lets_fish_through(channel: Channel, levels: Levels, week: Week) -> Bool {
   levels[week - 1] >= channel.passable_at
-    and (not channel.has_gate or (any span in channel.gate_open { span.has(week) }))
+    and (if channel.gate is :working(open) {
+      any span in open { span.has(week) }
+    })
 }
 
 pub data Floodplain is Json { waters: Map<Id, Water>, channels: Map<Id, Channel>, levels: Levels }

@@ -12,10 +12,9 @@ pub type Plan {
   pub readonly budget: Taka? = none,
   pub readonly forbids_traps: Bool = false,
 }
-  claim every _, channel in @plain.channels { fits(channel, @plain.waters) },
-    "A channel doesn't join two water bodies."
-  claim every _, proposal in @proposals { @plain.channels.has(proposal.channel) },
-    "A proposal is about a channel that isn't there."
+  // Each channel joins two water bodies, and each proposal is about a channel that's there.
+  claim every _, channel in @plain.channels { fits(channel, @plain.waters) }
+  claim every _, proposal in @proposals { @plain.channels.has(proposal.channel) }
 
 pub Plan is Json
 

@@ -35,7 +35,11 @@ fn after_work(channel: Channel, work: Work) -> Channel {
 
   match work {
     :dig(level) => Channel { ..channel, passable_at: min(level, channel.passable_at) }
-    :open_gate(weeks) => Channel { ..channel, gate_open: channel.gate_open + weeks }
+    :open_gate(weeks) if channel.gate is :working(open) => Channel {
+      ..channel,
+      gate: :working(open + weeks),
+    }
+    :open_gate(_) => channel
   }
 }
 

@@ -17,8 +17,8 @@ pub fn canal(from: Id, to: Id, passable_at: Level) -> Channel {
   Channel { name: "Canal {from}-{to}", from, to, passable_at }
 }
 
-pub fn sluice(from: Id, to: Id, passable_at: Level, gate_open: List<Span>) -> Channel {
-  Channel { ..canal(from, to, passable_at), has_gate: true, gate_open }
+pub fn sluice(from: Id, to: Id, passable_at: Level, open: List<Span>) -> Channel {
+  Channel { ..canal(from, to, passable_at), gate: :working(open) }
 }
 
 // The river's id is 0, the wetlands' ids count from 1, and the channels' ids count from 100.

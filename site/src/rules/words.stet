@@ -64,7 +64,7 @@ pub fn work_detail(plain: Floodplain, proposal: Proposal) -> Text {
   match proposal.work {
     :dig(level) if level < channel.passable_at => "{metres(channel.passable_at - level)} deeper, so it's passable with the river at {metres(level)}"
     :dig(_) => "It's already passable at {metres(channel.passable_at)}"
-    :open_gate(_) if not channel.has_gate => "This channel has no gate"
+    :open_gate(_) if not channel.gate.is_working() => "This channel has no gate"
     :open_gate(weeks) => listed(weeks.map(span => span.dates()))
   }
 }

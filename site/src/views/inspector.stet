@@ -107,6 +107,16 @@ view ChannelForm(id: Id, channel: Channel) {
 
   fn save(changed: Channel) { document.put_channel(id, changed) }
 
+  fn switch_gate(is_on: Bool) {
+    gate = if is_on {
+      channel.gate.after_switching_on()
+    } else {
+      channel.gate.after_switching_off()
+    }
+
+    save(Channel { ..channel, gate })
+  }
+
   <Heading kind="Channel"/>
   <label>
     "Name" <input value={channel.name} on.change={save(Channel { ..channel, name: value })}/>
@@ -123,17 +133,17 @@ view ChannelForm(id: Id, channel: Channel) {
     <input
       type="checkbox"
       role="switch"
-      checked={channel.has_gate}
-      on.change={save(channel.with_gate(checked))}
+      checked={channel.gate.is_working()}
+      on.change={switch_gate(checked)}
     />
     "It has a sluice gate"
   </label>
-  if channel.has_gate {
+  if channel.gate is :working(open) {
     <p class="muted">"The gate is usually open in these weeks, and shut in all the others."</p>
     <PeriodsField
       label="Gate opening"
-      spans={channel.gate_open}
-      on.change={save(Channel { ..channel, gate_open: value })}
+      spans={open}
+      on.change={save(Channel { ..channel, gate: :working(value) })}
     />
   }
   <p class="finding">

@@ -210,18 +210,18 @@ view ChannelLine(plain: Floodplain, id: Id, channel: Channel) {
     thing={:channel(id)}
     label="Channel {channel.name}"
     class="channel"
-    class.changed={viewing.today.channels.get(id) != channel}
+    class.changed={viewing.worked_on.has(id)}
     data-passage={@passage.name}
   >
     <path class="reach" d={@curve.path()}/>
     <path class="bed" d={@curve.path()}/>
     <path class="flow-line" d={@curve.path()}/>
     <g
-      class.gated={channel.has_gate}
+      class.gated={channel.gate.is_working()}
       class.steep={@curve.is_steep()}
       transform="translate({@curve.middle.text()})"
     >
-      if channel.has_gate { <Gate is_open={channel.is_gate_open(viewing.week)}/> }
+      if channel.gate.is_working() { <Gate is_open={channel.is_gate_open(viewing.week)}/> }
       <text class="name">{channel.name}</text>
       <text class="level">{metres(channel.passable_at)}</text>
     </g>

@@ -41,7 +41,7 @@ pub view ProposeButtons(id: Id, channel: Channel) {
     <button on.click={editing.propose(Proposal { channel: id, work: :dig(@deeper) })}>
       <Icon name={icons.shovel}/>"Propose digging"
     </button>
-    if channel.has_gate {
+    if channel.gate.is_working() {
       <button on.click={editing.propose(Proposal { channel: id, work: :open_gate([@this_week]) })}>
         <Icon name={icons.door_open}/>"Propose opening"
       </button>

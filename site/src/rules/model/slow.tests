@@ -15,7 +15,7 @@ pub fn is_within(span: Span, running_week: Int) -> Bool {
 
 pub fn is_open(channel: Channel, plain: Floodplain, week: Int) -> Bool {
   plain.levels[(week - 1) % 52] >= channel.passable_at
-    and (not channel.has_gate or channel.gate_open.any(span => is_within(span, week)))
+    and (channel.gate is not :working(open) or open.any(span => is_within(span, week)))
 }
 
 pub fn is_river(plain: Floodplain, place: Id) -> Bool { plain.waters[place].kind is :river(_) }
@@ -92,7 +92,7 @@ pub fn changed_by(plain: Floodplain, proposals: [Proposal]) -> Floodplain {
     edit channel = changed.channels[proposal.channel]
     match proposal.work {
       :dig(level) => if level < channel.passable_at { channel.passable_at = level }
-      :open_gate(spans) => channel.gate_open.extend(spans)
+      :open_gate(spans) => if edit channel.gate is :working(open) { open.extend(spans) }
     }
   }
 
@@ -120,7 +120,10 @@ pub fn best_digging(plain: Floodplain, channel: Id, fish: Fish) -> Idea? {
 
 pub fn useful_with(plain: Floodplain, id: Id, extra: [Week], fish: Fish) -> Hectares {
   var opened = copy plain
-  for week in extra { opened.channels[id].gate_open.push(weeks(week, week)) }
+  if edit opened.channels[id].gate is :working(open) {
+    for week in extra { open.push(weeks(week, week)) }
+  }
+
   area_in(plain, outcomes(opened, fish).useful)
 }
 

@@ -46,8 +46,7 @@ fn channel_for(link: Link) -> Channel {
     from: link.from,
     to: link.to,
     passable_at: metres(link.height),
-    has_gate: link.gate_open is not none,
-    gate_open: if link.gate_open is some(span) { [span] } else { [] },
+    gate: if link.gate_open is some(span) { :working([span]) } else { :absent },
   }
 }
 
