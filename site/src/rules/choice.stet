@@ -1,13 +1,11 @@
 // The set of proposals that keeps every promise and gains the most within a budget, found by
 // weighing every such set.
 import ./deadlines { has_new_trap, lures_into_trap, quick_useful_area }
-import ./fates { survey, total_useful }
+import ./fates { total_useful }
 import ./fish { Fish }
 import ./floodplain { Floodplain, Hectares, Id }
-import ./likeness { have_the_same_outcomes, keeps_every_wetland }
-import ./plan { Plan, has_just_these_ticked }
+import ./plan { Plan }
 import ./proposals { Gain, Proposal, Taka, carry_out, gain, total_cost }
-import ./showing { as_shown, gains_match_the_table, is_the_difference, is_together }
 import ./years { Year, in_year }
 
 part proofs/choice
@@ -295,53 +293,4 @@ fn allows(question: Question, ids: List<Id>) -> Bool {
   plain = in_year(question.today, question.year)
   changed = carry_out(plain, question.proposals_in(ids))
   not question.all_fish.any(fish => has_new_trap(plain, changed, fish))
-}
-
-// No village loses what it was promised, and nothing else is taken to be promised.
-pub proof fn no_promise_is_left_out(question: Question, plan: Plan) {
-  require is_about(question, plan)
-  claim if choose(question) returns choice and choice.best is some(best) {
-    every id, proposal in plan.proposals {
-      if proposal.is_promised { best.ids.has(id) }
-    }
-  }
-
-  claim every id: Id {
-    question.promised().has(id)
-      == (plan.proposals.get(id) is some(proposal) and proposal.is_promised)
-  }
-}
-
-// Each gain and warning in the answer is just what ticking that set does to the table of wetlands.
-pub proof fn ticking_shows_the_gain(
-  question: Question,
-  plan: Plan,
-  ids: List<Id>,
-  ticked: Plan,
-  fish: Fish,
-  year: Year,
-) {
-  require is_about(question, plan)
-    and ids.all(id => question.costed.has(id))
-    and has_just_these_ticked(plan, ids, ticked)
-  claim is_the_difference(
-    plan.plain,
-    question.gain_of(ids, fish, year),
-    survey(as_shown(plan.plain, year, []), fish),
-    survey(as_shown(ticked.plain, year, ticked.ticked()), fish),
-  )
-
-  ticks_the_same_work(question, plan, ids, ticked)
-  gains_match_the_table(plan.plain, year, fish, [], question.proposals_in(ids), ticked.ticked())
-}
-
-// The search judges a set by the same gain and warnings that the page gives for it.
-pub proof fn is_judged_as_shown(question: Question, ids: List<Id>, fish: Fish) {
-  claim if question.gain_of(ids, question.fish, question.year) returns gained {
-    gained.area == area_of(question, ids)
-  }
-
-  claim if question.gain_of(ids, fish, question.year) returns gained {
-    gained.traps.is_empty() == not lures_into_trap(before(question), after(question, ids), fish)
-  }
 }

@@ -1,16 +1,10 @@
 // A quicker way to the outcomes, for a search that tries thousands of floodplains and needs no
 // routes. A survey follows each brood home, where this works back from the rivers just once.
 import ./calendar { RunningWeek, week_of_year }
-import ./fates {
-  can_be_reached, can_be_used, is_trap, is_round_trip, is_way_home, is_way_in, total_useful,
-}
+import ./fates { can_be_reached, can_be_used, is_trap, total_useful }
 import ./fish { Fish }
 import ./floodplain { Floodplain, Hectares, Id }
-import ./reach { can_cross, can_reach, can_set_out }
-import ./routes {
-  Arrival, Arrivals, Crossing, Trip, are_first_arrivals, arrivals, can_be_made, is_spread, leads_to,
-  next_crossing,
-}
+import ./routes { Crossing, arrivals, is_spread, next_crossing }
 
 part proofs/deadlines
 

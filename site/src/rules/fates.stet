@@ -1,10 +1,10 @@
 // What becomes of a fish in each wetland, and how much area that adds up to.
 import ./calendar { RunningWeek }
 import ./fish { Fish }
-import ./floodplain { Floodplain, Hectares, Id, Water, has_same_waters }
-import ./routes {
-  Arrival, Arrivals, are_first_arrivals, arrivals, is_as_open, leads_to, still_leads,
-}
+import ./floodplain { Floodplain, Hectares, Id, Water }
+import ./routes { Arrival, Arrivals, are_first_arrivals, arrivals, leads_to }
+
+part proofs/fates
 
 pub type Fate = unreached | stranded(way_in: Arrival) | useful(way_in: Arrival, way_home: Arrival)
 
@@ -187,32 +187,4 @@ fn fate_of(plain: Floodplain, fish: Fish, adults: Arrivals, wetland: Id) -> Fate
   }
 
   :stranded(way_in)
-}
-
-// A way home is still one if more channels are open, or the young were spawned earlier.
-pub proof fn still_gets_home(
-  plain: Floodplain,
-  opened: Floodplain,
-  fish: Fish,
-  wetland: Id,
-  spawned: RunningWeek,
-  earlier: RunningWeek,
-  way: Arrival,
-) {
-  require is_as_open(plain, opened) and has_same_waters(plain, opened)
-  claim if earlier <= spawned and is_way_home(plain, fish, wetland, spawned, way) {
-    is_way_home(opened, fish, wetland, earlier, way)
-  }
-
-  if earlier <= spawned
-      and fish.trip_home(wetland, spawned) is some(trip)
-      and fish.trip_home(wetland, earlier) is some(longer) {
-    prove every river: Id {
-      if leads_to(plain, trip, way.route, river, way.week) {
-        leads_to(opened, longer, way.route, river, way.week)
-      }
-    } by {
-      still_leads(plain, trip, opened, longer, way.route, river, way.week)
-    }
-  }
 }

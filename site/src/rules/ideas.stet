@@ -1,13 +1,11 @@
 // Searches for proposals: the least digging, or the fewest weeks of an open gate, that get the most
 // out of one channel.
 import ./calendar { Span, Week, running_from, spans_of, week_of_year, whole_year }
-import ./digging { gains_no_more, is_as_dug, useful_at }
 import ./fates { survey, total_useful }
 import ./fish { Fish }
 import ./floodplain { Floodplain, Hectares, Id, Level }
-import ./openings {
-  is_as_surveyed, is_shut, more_weeks_gain_no_less, two_weeks_are_enough, useful_with,
-}
+import ./proofs/digging { is_as_dug, useful_at }
+import ./proofs/openings { is_as_surveyed, is_shut, more_weeks_gain_no_less, useful_with }
 import ./proposals { Gain, Proposal, Work, carry_out, gain }
 
 part proofs/ideas

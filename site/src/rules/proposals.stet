@@ -1,12 +1,9 @@
 // Proposals to dig out a channel or to open a gate, and what they gain.
 import json { Json }
 import ./calendar { Span, Week }
-import ./fates {
-  can_be_reached, can_be_used, stranded_area, survey, total_stranded, total_useful, useful_area,
-}
+import ./fates { can_be_reached, can_be_used, survey, total_stranded, total_useful }
 import ./fish { Fish }
-import ./floodplain { Channel, Floodplain, Hectares, Id, Level, Water, has_same_waters }
-import ./likeness { keeps_every_wetland }
+import ./floodplain { Channel, Floodplain, Hectares, Id, Level, has_same_waters }
 import ./routes { is_as_open }
 
 part proofs/proposals
@@ -154,13 +151,4 @@ pub fn gain(plain: Floodplain, proposals: [Proposal], fish: Fish) -> Gain {
   }
 
   Gain { won, area: plain.area_of(won), traps, trap_area: plain.area_of(traps) }
-}
-
-// No digging and no opening of gates ever costs the fish a wetland that they could use before.
-pub proof fn nothing_is_lost(plain: Floodplain, proposals: [Proposal], fish: Fish, wetland: Id) {
-  claim if can_be_used(plain, fish, wetland) {
-    can_be_used(carry_out(plain, proposals), fish, wetland)
-  }
-
-  keeps_every_wetland(plain, carry_out(plain, proposals), fish)
 }

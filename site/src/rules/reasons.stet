@@ -6,6 +6,8 @@ import ./floodplain { Channel, Floodplain, Id }
 import ./routes { Arrival, Arrivals, Crossing, Trip, arrivals, can_be_made, leads_to }
 import ./words { listed, metres }
 
+part proofs/reasons
+
 pub fn explain(plain: Floodplain, fish: Fish, found: Survey, wetland: Id) -> Text {
   match found.fates[wetland] {
     :useful(way_in, way_home) =>
@@ -125,22 +127,4 @@ pub fn open_to_river(plain: Floodplain, week: Week) -> Set<Id> {
   }
 
   Set.of(arrivals(plain, trip).keys())
-}
-
-proof fn is_one_weeks_trip(
-  plain: Floodplain,
-  week: Week,
-  trip: Trip,
-  route: [Crossing],
-  place: Id,
-  by_week: Int,
-) {
-  require every id: Id { trip.starts.has(id) == plain.is_river(id) }
-  require trip.first == week and trip.last == week and trip.season.has(week)
-  claim leads_to(plain, trip, route, place, by_week)
-    == (week <= by_week and is_open_way(plain, week, route, place))
-
-  if route.last() is some(last) {
-    is_one_weeks_trip(plain, week, trip, route[..route.size - 1], last.from, last.week)
-  }
 }

@@ -5,6 +5,8 @@
 import ./calendar { RunningWeek, Span, week_of_year }
 import ./floodplain { Channel, Floodplain, Id, lets_fish_through }
 
+part proofs/routes
+
 // The fish are in all of `starts` from week `first`. They move until week `last`, but only in
 // season.
 pub data Trip { starts: List<Id>, first: RunningWeek, last: RunningWeek, season: Span }
@@ -19,6 +21,13 @@ pub spec fn can_be_made(plain: Floodplain, crossing: Crossing) -> Bool {
   ends = (crossing.from, crossing.to)
   (ends == (channel.from, channel.to) or ends == (channel.to, channel.from))
     and lets_fish_through(channel, plain.levels, week_of_year(crossing.week))
+}
+
+// Every crossing that can be made in `before` can be made in `after`.
+pub spec fn is_as_open(before: Floodplain, after: Floodplain) -> Bool {
+  every crossing: Crossing {
+    if can_be_made(before, crossing) { can_be_made(after, crossing) }
+  }
 }
 
 pub spec fn is_allowed(plain: Floodplain, trip: Trip, crossing: Crossing) -> Bool {
@@ -164,53 +173,4 @@ pub fn next_crossing<T>(plain: Floodplain, week: RunningWeek, found: Map<Id, T>)
   }
 
   none
-}
-
-// By induction on the route: if the fish are at its last crossing in time, they make that one too.
-proof fn no_route_is_missed(
-  plain: Floodplain,
-  trip: Trip,
-  found: Arrivals,
-  route: [Crossing],
-  place: Id,
-  week: Int,
-) {
-  require is_settled(plain, trip, found, trip.last + 1)
-  require every start in trip.starts { is_there_by(found, start, trip.first) }
-  claim if leads_to(plain, trip, route, place, week) { is_there_by(found, place, week) }
-
-  if route.last() is some(last) {
-    no_route_is_missed(plain, trip, found, route[..route.size - 1], last.from, last.week)
-  }
-}
-
-// Every crossing that can be made in `before` can be made in `after`.
-pub spec fn is_as_open(before: Floodplain, after: Floodplain) -> Bool {
-  every crossing: Crossing {
-    if can_be_made(before, crossing) { can_be_made(after, crossing) }
-  }
-}
-
-// A route can still be swum if more channels are open, or the fish set out earlier.
-pub proof fn still_leads(
-  plain: Floodplain,
-  trip: Trip,
-  opened: Floodplain,
-  earlier: Trip,
-  route: [Crossing],
-  place: Id,
-  week: Int,
-) {
-  require is_as_open(plain, opened)
-  require earlier.first <= trip.first
-    and earlier.last == trip.last
-    and earlier.season == trip.season
-  require every start in trip.starts { earlier.starts.has(start) }
-  claim if leads_to(plain, trip, route, place, week) {
-    leads_to(opened, earlier, route, place, week)
-  }
-
-  if route.last() is some(last) {
-    still_leads(plain, trip, opened, earlier, route[..route.size - 1], last.from, last.week)
-  }
 }

@@ -1,8 +1,7 @@
 // Drier and wetter years than the typical one, to see whether a proposal still pays off in them.
-import ./fates { total_useful }
-import ./fish { Fish }
-import ./floodplain { Floodplain, Level, Metres, nearest_level }
-import ./likeness { keeps_every_wetland }
+import ./floodplain { Floodplain, Metres, nearest_level }
+
+part proofs/years
 
 pub table Year | shift: Metres | label: Str           | phrase: Str {
   very_dry     | -1            | "River 1 m lower"    | "a year when the river is 1 m lower"
@@ -24,12 +23,4 @@ pub fn in_year(plain: Floodplain, year: Year) -> Floodplain {
   claim if year == :typical { result.levels == plain.levels }
 
   Floodplain { ..plain, levels: plain.levels.map(level => nearest_level(level + year.shift)) }
-}
-
-// A lower river never makes more wetland useful.
-pub proof fn drier_is_no_better(plain: Floodplain, drier: Year, wetter: Year, fish: Fish) {
-  require drier.shift <= wetter.shift
-  claim total_useful(in_year(plain, drier), fish) <= total_useful(in_year(plain, wetter), fish)
-
-  keeps_every_wetland(in_year(plain, drier), in_year(plain, wetter), fish)
 }

@@ -1,3 +1,4 @@
+import ./floodplain { Level }
 import ./sketches { levels_with, sketch, weeks }
 
 // The level in each kind of year, from the driest to the wettest.

@@ -1,6 +1,10 @@
 // Why working back from the rivers gives the same outcomes as following each brood.
 part of deadlines
 
+import ../fates { is_round_trip, is_way_in }
+import ../routes { Arrival, Arrivals, Trip, are_first_arrivals, can_be_made, leads_to }
+import ./reach { can_cross, can_reach, can_set_out }
+
 // Any young that can be in this place by this week can get to a river.
 spec fn leads_home(plain: Floodplain, fish: Fish, place: Id, week: Int) -> Bool {
   every trip: Trip {

@@ -2,6 +2,9 @@
 // shows.
 part of ideas
 
+import ./digging { gains_no_more }
+import ./openings { two_weeks_are_enough }
+
 proof fn digging_gains_the_added_area(plain: Floodplain, channel: Id, fish: Fish) {
   require plain.channels.has(channel)
   claim every level: Level {

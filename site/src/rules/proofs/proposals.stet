@@ -1,5 +1,18 @@
-// The lemmas that add up a gain's areas, one water body at a time.
+// Why a proposal never costs the fish a wetland, and why a gain's areas add up.
 part of proposals
+
+import ../fates { stranded_area, useful_area }
+import ../floodplain { Water }
+import ./likeness { keeps_every_wetland }
+
+// No digging and no opening of gates ever costs the fish a wetland that they could use before.
+pub proof fn nothing_is_lost(plain: Floodplain, proposals: [Proposal], fish: Fish, wetland: Id) {
+  claim if can_be_used(plain, fish, wetland) {
+    can_be_used(carry_out(plain, proposals), fish, wetland)
+  }
+
+  keeps_every_wetland(plain, carry_out(plain, proposals), fish)
+}
 
 proof fn areas_add_up(
   waters: [MapEntry<Id, Water>],

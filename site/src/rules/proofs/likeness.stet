@@ -1,13 +1,12 @@
-// What follows for the fish when one floodplain is as open as another, or the two are alike. This
-// is only for proofs.
-import ./calendar { RunningWeek }
-import ./fates {
+// What follows for the fish when one floodplain is as open as another, or the two are alike.
+import ../calendar { RunningWeek }
+import ../fates {
   can_be_reached, can_be_used, is_quickest, is_round_trip, is_true_fate, is_way_home, is_way_in,
   still_gets_home, total_useful, useful_area, Fate,
 }
-import ./fish { Fish }
-import ./floodplain { Floodplain, Hectares, Id, Water, has_same_waters }
-import ./routes { Arrival, is_as_open, still_leads }
+import ../fish { Fish }
+import ../floodplain { Floodplain, Hectares, Id, Water, has_same_waters }
+import ../routes { Arrival, is_as_open, still_leads }
 
 // They have the same water bodies, and the same crossings can be made in both.
 pub spec fn are_alike(a: Floodplain, b: Floodplain) -> Bool {

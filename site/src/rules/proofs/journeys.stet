@@ -1,10 +1,10 @@
 // What a round trip means for the fish that make it, crossing by crossing. This is stated without
 // the trips that the search uses, so that a slip in those would show here.
-import ./calendar { RunningWeek, week_of_year }
-import ./fates { can_be_reached, can_be_used, is_round_trip, is_way_home, is_way_in }
-import ./fish { Fish }
-import ./floodplain { Floodplain, Id }
-import ./routes { Arrival, Crossing, Trip, can_be_made, is_allowed, leads_to }
+import ../calendar { RunningWeek, week_of_year }
+import ../fates { can_be_reached, can_be_used, is_round_trip, is_way_home, is_way_in }
+import ../fish { Fish }
+import ../floodplain { Floodplain, Id }
+import ../routes { Arrival, Crossing, Trip, can_be_made, is_allowed, leads_to }
 
 pub proof fn round_trips_can_be_swum(
   plain: Floodplain,

@@ -1,13 +1,13 @@
-// What the fish can do if one gate is opened in some extra weeks. This is only for proofs.
+// What the fish can do if one gate is opened in some extra weeks.
 //
 // Fish can wait, so no journey needs the extra weeks twice. It gets to the gate without them,
 // crosses in one of them, and goes on without them.
-import ./calendar { RunningWeek, Week, week_of_year }
-import ./fates { can_be_used, is_round_trip, total_useful }
-import ./fish { Fish }
-import ./floodplain { Floodplain, Hectares, Id }
+import ../calendar { RunningWeek, Week, week_of_year }
+import ../fates { can_be_used, is_round_trip, total_useful }
+import ../fish { Fish }
+import ../floodplain { Floodplain, Hectares, Id }
+import ../routes { Arrival, Crossing, Trip, can_be_made, leads_to }
 import ./reach { can_cross, can_reach, can_set_out, can_still_reach, can_wait }
-import ./routes { Arrival, Crossing, Trip, can_be_made, leads_to }
 
 // The channel is deep enough in this week, so only its gate keeps the fish from crossing.
 pub spec fn is_shut(plain: Floodplain, channel: Id, week: Week) -> Bool {

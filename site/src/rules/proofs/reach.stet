@@ -1,6 +1,6 @@
-// Where fish can be by a given week, whichever route they take. This is only for proofs.
-import ./floodplain { Floodplain, Id }
-import ./routes { Crossing, Trip, is_allowed, is_as_open, leads_to, still_leads }
+// Where fish can be by a given week, whichever route they take.
+import ../floodplain { Floodplain, Id }
+import ../routes { Crossing, Trip, is_allowed, is_as_open, leads_to, still_leads }
 
 pub spec fn can_reach(plain: Floodplain, trip: Trip, place: Id, week: Int) -> Bool {
   any route: List<Crossing> { leads_to(plain, trip, route, place, week) }

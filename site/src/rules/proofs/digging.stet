@@ -1,10 +1,10 @@
-// What the fish can do if one channel is dug out. This is only for proofs.
-import ./calendar { Week }
-import ./fates { total_useful }
-import ./fish { Fish }
-import ./floodplain { Floodplain, Hectares, Id, Level, lets_fish_through }
+// What the fish can do if one channel is dug out.
+import ../calendar { Week }
+import ../fates { total_useful }
+import ../fish { Fish }
+import ../floodplain { Floodplain, Hectares, Id, Level, lets_fish_through }
+import ../proposals { Proposal, is_after }
 import ./likeness { have_the_same_outcomes, keeps_every_wetland }
-import ./proposals { Proposal, is_after }
 
 // A proof can't tell that carry_out returns for a level that was never tried, so it uses this.
 fn dug_to(plain: Floodplain, channel: Id, level: Level) -> Floodplain {
