@@ -1,7 +1,8 @@
 // The search for the best choice, which runs when someone asks, and its answer.
 import worker
 import ./document
-import ./rules/choice { Choice, Obstacle, Question, choose, question_for }
+import ./rules/choice { Choice, choose }
+import ./rules/question { Obstacle, Question, question_for }
 import ./viewing
 
 // `choice` is none until the search has ended.

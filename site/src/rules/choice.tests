@@ -2,6 +2,7 @@
 // answers were worked out by hand.
 import ./example { fresh_plan, monsoon_fish }
 import ./floodplain { Area, Kind, Point, Water }
+import ./question { Obstacle, question_for }
 import ./sketches { canal, costed_example, promising, weeks }
 
 // The ids of the example's proposals.

@@ -3,9 +3,10 @@ import fields
 import extra/data_table { Query, column }
 import ../choosing
 import ../document
-import ../rules/choice { Choice, Question, Weighed }
+import ../rules/choice { Choice, Weighed }
 import ../rules/floodplain { Id }
 import ../rules/proposals { Gain, Proposal, total_cost }
+import ../rules/question { Question }
 import ../rules/words { hectares, names_of, taka, title_of, titles_of }
 import ../rules/years { Year }
 import ../viewing

@@ -2,7 +2,7 @@
 import icons { Icon }
 import ../choosing
 import ../document
-import ../rules/choice { most_costed }
+import ../rules/question { most_costed }
 import ../rules/words { titles_of }
 import ../viewing
 import ./number_fields { NumberField }

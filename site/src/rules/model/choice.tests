@@ -1,6 +1,7 @@
 // Compares the best choice and the next budget with the slow model.
-import ../choice { choose, question_for }
+import ../choice { choose }
 import ../plan { Plan }
+import ../question { question_for }
 import ./draws { draw_costed_plan, draw_promised_plan }
 import ./slow { Tried, allowed_sets, best_within }
 

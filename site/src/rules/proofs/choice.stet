@@ -3,8 +3,12 @@
 part of choice
 
 import ../fates { survey }
-import ../plan { has_just_these_ticked }
+import ../fish { Fish }
+import ../plan { Plan, has_just_these_ticked }
+import ../proposals { Proposal }
+import ../question { is_about }
 import ../showing { as_shown, gains_match_the_table, is_the_difference, is_together }
+import ../years { Year }
 import ./likeness { have_the_same_outcomes, keeps_every_wetland }
 
 // No village loses what it was promised, and nothing else is taken to be promised.
