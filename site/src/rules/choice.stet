@@ -42,6 +42,7 @@ spec fn area_of(question: Question, ids: List<Id>) -> Hectares {
   total_useful(after(question, ids), question.fish) - total_useful(before(question), question.fish)
 }
 
+// With "Strand no more young" on, the set lures no fish into a new trap.
 spec fn is_allowed(question: Question, ids: List<Id>) -> Bool {
   not question.forbids_traps
     or (every fish in question.all_fish {

@@ -11,7 +11,7 @@ part proofs/deadlines
 pub fn quick_useful_area(plain: Floodplain, fish: Fish) -> Hectares {
   claim result == total_useful(plain, fish)
 
-  gets_home = reached_waters(plain, fish)
+  gets_home = whether_young_get_home(plain, fish)
   plain.waters.entry_list()
     .sum(entry => if gets_home.get(entry.key) == true { entry.value.area() } else { 0 })
 }
@@ -27,14 +27,14 @@ pub fn has_new_trap(before: Floodplain, after: Floodplain, fish: Fish) -> Bool {
   claim result == lures_into_trap(before, after, fish)
 
   was_reached = arrivals(before, fish.trip_in(before))
-  gets_home = reached_waters(after, fish)
+  gets_home = whether_young_get_home(after, fish)
   after.waters.any(
     (id, water) => water.is_wetland() and gets_home.get(id) == false and not was_reached.has(id)
   )
 }
 
 // For each water body that the adults reach, whether young that hatched there would get home.
-fn reached_waters(plain: Floodplain, fish: Fish) -> Map<Id, Bool> {
+fn whether_young_get_home(plain: Floodplain, fish: Fish) -> Map<Id, Bool> {
   claim every id: Id { result.has(id) == can_be_reached(plain, fish, id) }
   claim every id: Id { (result.get(id) == true) == can_be_used(plain, fish, id) }
 
@@ -78,11 +78,11 @@ fn deadlines(plain: Floodplain, fish: Fish) -> Deadlines {
 fn spread_back(plain: Floodplain, fish: Fish, week: RunningWeek, edit found: Deadlines) {
   proved require week <= fish.last_week() and fish.returning.has(week_of_year(week))
   proved require every place, deadline in found {
-    week <= deadline and leads_home(plain, fish, place, deadline)
+    week <= deadline and can_get_home_from(plain, fish, place, deadline)
   }
 
   claim every place, deadline in found {
-    week <= deadline and leads_home(plain, fish, place, deadline)
+    week <= deadline and can_get_home_from(plain, fish, place, deadline)
   }
 
   claim every place, deadline in old found { found.get(place) == deadline }
@@ -91,7 +91,7 @@ fn spread_back(plain: Floodplain, fish: Fish, week: RunningWeek, edit found: Dea
 
   loop {
     crossing = next_crossing(plain, week, found) else return
-    proof leads_home_too(
+    proof can_get_home_by_crossing(
       plain,
       fish,
       Crossing { ..crossing, from: crossing.to, to: crossing.from },

@@ -74,7 +74,7 @@ pub fn ideas_for(plain: Floodplain, channel: Id, fish: Fish) -> List<Idea> {
   }
 
   needed = fewest_weeks(plain, channel, fish)
-  proof gains_are_the_added_areas(plain, channel, fish)
+  proof opening_gains_the_added_area(plain, channel, fish)
   proof spans_serve_as_weeks(plain, channel, needed, fish)
   if not needed.is_empty() { ideas.push(idea_of(plain, channel, opening(needed), fish)) }
   ideas

@@ -30,13 +30,14 @@ pub spec fn is_as_open(before: Floodplain, after: Floodplain) -> Bool {
   }
 }
 
-pub spec fn is_allowed(plain: Floodplain, trip: Trip, crossing: Crossing) -> Bool {
+// The crossing can be made, and falls in the weeks and the season of this trip.
+pub spec fn suits_trip(plain: Floodplain, trip: Trip, crossing: Crossing) -> Bool {
   can_be_made(plain, crossing)
     and trip.first <= crossing.week <= trip.last
     and trip.season.has(week_of_year(crossing.week))
 }
 
-// Whether fish that follow this route are in `place` by `week`. Each crossing has to be allowed,
+// Whether fish that follow this route are in `place` by `week`. Each crossing has to suit the trip,
 // begin where the one before it ended, and be no earlier than that one.
 pub spec fn leads_to(
   plain: Floodplain,
@@ -48,7 +49,7 @@ pub spec fn leads_to(
   last = route.last() else return trip.starts.has(place) and trip.first <= week
   last.to == place
     and last.week <= week
-    and is_allowed(plain, trip, last)
+    and suits_trip(plain, trip, last)
     and leads_to(plain, trip, route[..route.size - 1], last.from, last.week)
 }
 
@@ -73,7 +74,7 @@ spec fn adds_only_in(week: Int, before: Arrivals, after: Arrivals) -> Bool {
 spec fn is_settled(plain: Floodplain, trip: Trip, found: Arrivals, week: Int) -> Bool {
   every crossing: Crossing {
     if crossing.week < week
-        and is_allowed(plain, trip, crossing)
+        and suits_trip(plain, trip, crossing)
         and is_there_by(found, crossing.from, crossing.week) {
       is_there_by(found, crossing.to, crossing.week)
     }

@@ -12,6 +12,7 @@ import ../years { Year }
 import ./likeness { have_the_same_outcomes, keeps_every_wetland }
 
 // No village loses what it was promised, and nothing else is taken to be promised.
+// README.md relies on this, under "Promises".
 pub proof fn no_promise_is_left_out(question: Question, plan: Plan) {
   require is_about(question, plan)
   claim if choose(question) returns choice and choice.best is some(best) {
@@ -27,6 +28,7 @@ pub proof fn no_promise_is_left_out(question: Question, plan: Plan) {
 }
 
 // Each gain and warning in the answer is just what ticking that set does to the table of wetlands.
+// README.md relies on this, under "Tick these".
 pub proof fn ticking_shows_the_gain(
   question: Question,
   plan: Plan,
@@ -50,6 +52,7 @@ pub proof fn ticking_shows_the_gain(
 }
 
 // The search judges a set by the same gain and warnings that the page gives for it.
+// README.md relies on this, under "The best choice".
 pub proof fn is_judged_as_shown(question: Question, ids: List<Id>, fish: Fish) {
   claim if question.gain_of(ids, question.fish, question.year) returns gained {
     gained.area == area_of(question, ids)

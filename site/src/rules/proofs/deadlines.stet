@@ -6,7 +6,7 @@ import ../routes { Arrival, Arrivals, Trip, are_first_arrivals, can_be_made, lea
 import ./reach { can_cross, can_reach, can_set_out }
 
 // Any young that can be in this place by this week can get to a river.
-spec fn leads_home(plain: Floodplain, fish: Fish, place: Id, week: Int) -> Bool {
+spec fn can_get_home_from(plain: Floodplain, fish: Fish, place: Id, week: Int) -> Bool {
   every trip: Trip {
     if is_for_young(trip, fish) and can_reach(plain, trip, place, week) {
       ends_at_home(plain, trip)
@@ -27,7 +27,7 @@ spec fn ends_at_home(plain: Floodplain, trip: Trip) -> Bool {
 // Each deadline can be met, and no crossing from week `first` on would allow a later one.
 spec fn are_deadlines(plain: Floodplain, fish: Fish, found: Deadlines, first: Int) -> Bool {
   (every place, deadline in found {
-    deadline <= fish.last_week() and leads_home(plain, fish, place, deadline)
+    deadline <= fish.last_week() and can_get_home_from(plain, fish, place, deadline)
   })
     and (every river: Id {
       if plain.is_river(river) { is_in_time(found, river, fish.last_week()) }
@@ -42,11 +42,16 @@ spec fn are_deadlines(plain: Floodplain, fish: Fish, found: Deadlines, first: In
     })
 }
 
-proof fn leads_home_too(plain: Floodplain, fish: Fish, crossing: Crossing, deadline: Int) {
+proof fn can_get_home_by_crossing(
+  plain: Floodplain,
+  fish: Fish,
+  crossing: Crossing,
+  deadline: Int,
+) {
   require can_be_made(plain, crossing) and fish.returning.has(week_of_year(crossing.week))
   require crossing.week <= deadline and crossing.week <= fish.last_week()
-  require leads_home(plain, fish, crossing.to, deadline)
-  claim leads_home(plain, fish, crossing.from, crossing.week)
+  require can_get_home_from(plain, fish, crossing.to, deadline)
+  claim can_get_home_from(plain, fish, crossing.from, crossing.week)
 
   prove every trip: Trip {
     if is_for_young(trip, fish) and can_reach(plain, trip, crossing.from, crossing.week) {

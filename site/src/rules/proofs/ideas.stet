@@ -2,6 +2,7 @@
 // shows.
 part of ideas
 
+import ../floodplain { lets_fish_through }
 import ./digging { gains_no_more }
 import ./openings { two_weeks_are_enough }
 
@@ -48,7 +49,7 @@ proof fn only_these_levels_matter(plain: Floodplain, channel: Id, levels: [Level
   }
 }
 
-proof fn gains_are_the_added_areas(plain: Floodplain, channel: Id, fish: Fish) {
+proof fn opening_gains_the_added_area(plain: Floodplain, channel: Id, fish: Fish) {
   require plain.channels.has(channel)
   claim every spans: List<Span> {
     if gain(plain, [Proposal { channel, work: :open_gate(spans) }], fish) returns gained {
@@ -57,11 +58,12 @@ proof fn gains_are_the_added_areas(plain: Floodplain, channel: Id, fish: Fish) {
           - useful_with(plain, channel, [], fish)
     }
   } by {
-    gain_is_the_added_area(plain, channel, spans, fish)
+    holds_for_one_opening(plain, channel, spans, fish)
   }
 }
 
-proof fn gain_is_the_added_area(plain: Floodplain, channel: Id, spans: List<Span>, fish: Fish) {
+// The lemma above, for one choice of weeks.
+proof fn holds_for_one_opening(plain: Floodplain, channel: Id, spans: List<Span>, fish: Fish) {
   require plain.channels.has(channel)
   claim if gain(plain, [Proposal { channel, work: :open_gate(spans) }], fish) returns gained {
     gained.area
@@ -77,6 +79,14 @@ proof fn gain_is_the_added_area(plain: Floodplain, channel: Id, spans: List<Span
 
     prove every id, before in plain.channels {
       opened.channels[id].passable_at == before.passable_at
+    }
+
+    prove every id, before in plain.channels {
+      every week: Week {
+        lets_fish_through(opened.channels[id], plain.levels, week)
+          == (lets_fish_through(before, plain.levels, week)
+            or (id == channel and is_shut(plain, channel, week) and weeks_in(spans).has(week)))
+      }
     }
 
     is_as_surveyed(plain, channel, weeks_in(spans), opened, fish)

@@ -4,8 +4,10 @@ import ../calendar { RunningWeek, week_of_year }
 import ../fates { can_be_reached, can_be_used, is_round_trip, is_way_home, is_way_in }
 import ../fish { Fish }
 import ../floodplain { Floodplain, Id }
-import ../routes { Arrival, Crossing, Trip, can_be_made, is_allowed, leads_to }
+import ../routes { Arrival, Crossing, Trip, can_be_made, leads_to, suits_trip }
 
+// Every round trip is one that the fish could really make.
+// README.md relies on this, under "Routes".
 pub proof fn round_trips_can_be_swum(
   plain: Floodplain,
   fish: Fish,
@@ -34,7 +36,7 @@ pub proof fn round_trips_can_be_swum(
   }
 
   // The same induction over a route serves for the way in and for the way home.
-  each_crossing_is_allowed(plain, fish.trip_in(plain), way_in.route, wetland, way_in.week)
+  each_crossing_suits_trip(plain, fish.trip_in(plain), way_in.route, wetland, way_in.week)
   ways_home_can_be_swum(plain, fish, wetland, way_in.week, way_home)
 }
 
@@ -46,6 +48,7 @@ spec fn is_unbroken(route: [Crossing]) -> Bool {
 }
 
 // The other way round: no journey that the fish could make is ruled out.
+// README.md relies on this, under "Routes".
 pub proof fn every_journey_counts(
   plain: Floodplain,
   fish: Fish,
@@ -96,7 +99,7 @@ pub proof fn every_journey_counts(
 
 proof fn leads_on(plain: Floodplain, trip: Trip, route: [Crossing]) {
   require route.size > 0 and is_unbroken(route) and trip.starts.has(route[0].from)
-  require every crossing in route { is_allowed(plain, trip, crossing) }
+  require every crossing in route { suits_trip(plain, trip, crossing) }
 
   spec last = route[route.size - 1]
   claim leads_to(plain, trip, route, last.to, last.week)
@@ -125,17 +128,17 @@ pub proof fn ways_home_can_be_swum(
         keeps_to(plain, trip, way.route, way.week)
       }
     } by {
-      each_crossing_is_allowed(plain, trip, way.route, river, way.week)
+      each_crossing_suits_trip(plain, trip, way.route, river, way.week)
     }
   }
 }
 
 spec fn keeps_to(plain: Floodplain, trip: Trip, route: [Crossing], week: Int) -> Bool {
   (route.is_empty() or trip.starts.has(route[0].from))
-    and (every crossing in route { is_allowed(plain, trip, crossing) and crossing.week <= week })
+    and (every crossing in route { suits_trip(plain, trip, crossing) and crossing.week <= week })
 }
 
-proof fn each_crossing_is_allowed(
+proof fn each_crossing_suits_trip(
   plain: Floodplain,
   trip: Trip,
   route: [Crossing],
@@ -145,6 +148,6 @@ proof fn each_crossing_is_allowed(
   claim if leads_to(plain, trip, route, place, week) { keeps_to(plain, trip, route, week) }
 
   if route.last() is some(last) {
-    each_crossing_is_allowed(plain, trip, route[..route.size - 1], last.from, last.week)
+    each_crossing_suits_trip(plain, trip, route[..route.size - 1], last.from, last.week)
   }
 }

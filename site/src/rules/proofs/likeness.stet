@@ -82,6 +82,7 @@ proof fn adds_up_to_no_less(
 }
 
 // Each wetland has the same fate in both, with the same weeks and routes.
+// README.md relies on this, under "Gains and the table agree".
 pub proof fn have_the_same_outcomes(a: Floodplain, b: Floodplain, fish: Fish) {
   require are_alike(a, b)
   claim every id: Id { can_be_reached(a, fish, id) == can_be_reached(b, fish, id) }
@@ -102,6 +103,8 @@ pub proof fn have_the_same_outcomes(a: Floodplain, b: Floodplain, fish: Fish) {
   keeps_every_wetland(b, a, fish)
 }
 
+// Names and places on the map change no crossing.
+// README.md relies on this, under "Gains and the table agree".
 pub proof fn labels_make_no_difference(plain: Floodplain) {
   claim are_alike(plain, plain.unlabelled())
 }

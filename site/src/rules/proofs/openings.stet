@@ -301,10 +301,10 @@ spec fn week_in(plain: Floodplain, channel: Id, weeks: [Week], fish: Fish) -> Ru
 
 // The last of the extra weeks after which young can get home from the gate.
 spec fn week_out(plain: Floodplain, channel: Id, weeks: [Week], fish: Fish) -> RunningWeek? {
-  range_list(1, 105).last_where(week => leads_home(plain, channel, weeks, fish, week))
+  range_list(1, 105).last_where(week => lets_young_home(plain, channel, weeks, fish, week))
 }
 
-spec fn leads_home(
+spec fn lets_young_home(
   plain: Floodplain,
   channel: Id,
   weeks: [Week],
@@ -413,7 +413,7 @@ proof fn young_can_cross_last(
     }
   } by {
     prove range_list(1, 105)[crossed - 1] == crossed
-      and leads_home(plain, channel, weeks, fish, crossed)
+      and lets_young_home(plain, channel, weeks, fish, crossed)
     if week_out(plain, channel, weeks, fish) is some(last) {
       can_wait(plain, trip, plain.channels[channel].from, crossed, last)
       can_wait(plain, trip, plain.channels[channel].to, crossed, last)

@@ -6,6 +6,7 @@ import ../floodplain { Water }
 import ./likeness { keeps_every_wetland }
 
 // No digging and no opening of gates ever costs the fish a wetland that they could use before.
+// README.md relies on this, under "Proposals".
 pub proof fn nothing_is_lost(plain: Floodplain, proposals: [Proposal], fish: Fish, wetland: Id) {
   claim if can_be_used(plain, fish, wetland) {
     can_be_used(carry_out(plain, proposals), fish, wetland)

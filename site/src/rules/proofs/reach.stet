@@ -1,6 +1,6 @@
 // Where fish can be by a given week, whichever route they take.
 import ../floodplain { Floodplain, Id }
-import ../routes { Crossing, Trip, is_allowed, is_as_open, leads_to, still_leads }
+import ../routes { Crossing, Trip, is_as_open, leads_to, still_leads, suits_trip }
 
 pub spec fn can_reach(plain: Floodplain, trip: Trip, place: Id, week: Int) -> Bool {
   any route: List<Crossing> { leads_to(plain, trip, route, place, week) }
@@ -63,7 +63,7 @@ pub proof fn can_still_reach(
 // A List can only hold so many crossings, so the longer route has to lose its loops.
 pub proof fn can_cross(plain: Floodplain, trip: Trip, crossing: Crossing, week: Int) {
   claim if can_reach(plain, trip, crossing.from, crossing.week)
-      and is_allowed(plain, trip, crossing)
+      and suits_trip(plain, trip, crossing)
       and crossing.week <= week {
     can_reach(plain, trip, crossing.to, week)
   }

@@ -4,7 +4,7 @@ part of showing
 import ../calendar { Week }
 import ../fates { Survey, can_be_reached, can_be_used, is_trap, survey }
 import ../fish { Fish }
-import ../floodplain { Id, Water, has_same_waters }
+import ../floodplain { Id, Water, has_same_waters, lets_fish_through }
 import ../proposals { Gain, Work, gain, is_after }
 import ./likeness { are_alike, have_the_same_outcomes }
 
@@ -36,6 +36,7 @@ spec fn asks_for(proposals: [Proposal], channel: Id, work: Work) -> Bool {
 }
 
 // Whatever gain the page promises for `more`, ticking those too changes the table by just that.
+// README.md relies on this, under "Gains and the table agree".
 pub proof fn gains_match_the_table(
   today: Floodplain,
   year: Year,
@@ -99,6 +100,13 @@ proof fn come_out_alike(plain: Floodplain, proposals: [Proposal], a: Floodplain,
   prove every id, _ in plain.channels {
     every week: Week {
       a.channels[id].is_gate_open(week) == b.channels[id].is_gate_open(week)
+    }
+  }
+
+  prove every id, _ in plain.channels {
+    every week: Week {
+      lets_fish_through(a.channels[id], plain.levels, week)
+        == lets_fish_through(b.channels[id], plain.levels, week)
     }
   }
 }

@@ -6,6 +6,7 @@ import ../routes { Arrival, leads_to }
 import ./reach { can_reach, passes_through }
 
 // What's shown agrees with what the fish can do, by any route.
+// README.md relies on this, under "Broods".
 pub proof fn stages_are_true(
   plain: Floodplain,
   fish: Fish,
