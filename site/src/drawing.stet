@@ -1,7 +1,8 @@
-// The map's tools, and the gesture that's under way.
+// The map's tools, and all that a press on the map does. gestures.stet has the order of its events.
 import ./document
 import ./editing { Thing }
-import ./rules/floodplain { Channel, Floodplain, Id, Kind, Point, Water }
+import ./gestures
+import ./rules/floodplain { Channel, Floodplain, Id, Kind, Point, Water, map_width }
 import ./rules/plan { unused_id }
 import ./rules/words { unused_name }
 import ./shapes { Spot, free_point, nearest_point, spot_of, water_at }
@@ -18,26 +19,29 @@ pub table Tool | label: Str {
 // A press only becomes a drag once the pointer has gone this far across the map.
 const drag_distance = 6.0
 
-data Grip { water: Id, pointer: Int, from: Spot, is_dragged: Bool = false }
+// A press that the map keeps from its frame, which would take it to pan. It's either made with a
+// drawing tool, or has a grip on a water body.
+data Press { latest: PointerEvent, grip: Grip? }
+data Grip { water: Id, from: Spot, is_dragged: Bool = false }
 
 pub var tool = Tool.select
 pub var pointer: Spot? = none
-var grip: Grip? = none
 var first_end: Id? = none
 
-pub live is_dragging = @grip is some(held) and held.is_dragged
+// What the pointer went down on. A piece sets this, and then the event bubbles up to the map.
+var target: Thing? = none
 
 // The browser sends a click at the end of a drag, which mustn't count as one.
 var has_just_dragged = false
 
+// The frame needs both fingers to zoom, so it's told about the first when the second lands.
+live kept = gestures.gesture<Press>(on.pinch: await gestures.pass_finger_on("map", value.latest))
+
+live drag: Grip? = if @kept.so_far?.grip is some(grip) and grip.is_dragged { grip } else { none }
+
 // Where the channel that's being drawn begins, if that water body is still there.
 pub live channel_start: Water? = {
-  dragged = if @tool == :channel and @grip is some(held) and held.is_dragged {
-    some(held.water)
-  } else {
-    none
-  }
-
+  dragged = if @tool == :channel { @drag?.water } else { none }
   if (dragged else @first_end) is some(id) { viewing.today.waters.get(id) } else { none }
 }
 
@@ -45,15 +49,14 @@ pub live channel_start: Water? = {
 // go.
 pub live shown: Floodplain = {
   var plain = copy viewing.plain
-  if dragged_water() is some((id, water)) { plain.waters[id] = water }
+  if @drag is some(grip) and moved_by(grip) is some(water) { plain.waters[grip.water] = water }
   plain
 }
 
-fn dragged_water() -> (Id, Water)? {
-  (held, now) = (try @grip, try @pointer)
-  if @tool != :select or not held.is_dragged { return none }
-  water = try viewing.today.waters.get(held.water)
-  (held.water, shifted(water, now.x - held.from.x, now.y - held.from.y))
+fn moved_by(grip: Grip) -> Water? {
+  if @tool != :select { return none }
+  (water, now) = (try viewing.today.waters.get(grip.water), try @pointer)
+  shifted(water, now.x - grip.from.x, now.y - grip.from.y)
 }
 
 fn shifted(water: Water, dx: F64, dy: F64) -> Water {
@@ -61,39 +64,61 @@ fn shifted(water: Water, dx: F64, dy: F64) -> Water {
   Water { ..water, at: nearest_point(Spot { x: at.x + dx, y: at.y + dy }) }
 }
 
-pub fn choose_tool(chosen: Tool) { (@tool, @first_end, @grip) = (chosen, none, none) }
-
-pub fn press(water: Id?, pointer_id: Int, spot: Spot) {
-  (@pointer, @has_just_dragged) = (spot, false)
-  @grip = water.map(id => Grip { water: id, pointer: pointer_id, from: spot })
+pub fn choose_tool(chosen: Tool) {
+  (@tool, @first_end) = (chosen, none)
+  @kept.change(held => held.grip = none)
 }
 
-pub fn move(pointer_id: Int, spot: Spot) {
-  if @grip is some(held) {
-    if held.pointer != pointer_id { return }
-    if held.from.distance_to(spot) > drag_distance { @grip = Grip { ..held, is_dragged: true } }
+fn spot_under(event: PointerEvent) -> Spot {
+  scale = F64(map_width) / max(event.width, 1.0)
+  Spot { x: event.x * scale, y: event.y * scale }
+}
+
+pub fn aim_at(thing: Thing?) { @target = thing }
+
+pub fn press(event: PointerEvent) {
+  if gestures.is_pinching { return }
+  (@pointer, @has_just_dragged) = (spot_under(event), false)
+  grip: Grip? = if event.button == 0 and @target is some(:water(water)) {
+    Grip { water, from: spot_under(event) }
+  } else {
+    none
   }
 
+  if grip is none and @tool == :select { return call_off() }
+  event.stop_propagation()
+  @kept.begin(Press { latest: event, grip })
+}
+
+pub fn move(event: PointerEvent) {
+  if @kept.so_far is some(held) and held.latest.id != event.id { return }
+  spot = spot_under(event)
   @pointer = spot
+  @kept.change(held => {
+    held.latest = event
+    if edit held.grip is some(grip) and grip.from.distance_to(spot) > drag_distance {
+      grip.is_dragged = true
+    }
+  })
 }
 
-pub fn release(spot: Spot) {
-  held = copy (@grip else return)
-  @has_just_dragged = held.is_dragged
-  if dragged_water() is some((id, water)) { document.put_water(id, water) }
-  @grip = none
-  if @tool == :channel and held.is_dragged and water_at(viewing.today, spot) is some(other) {
-    join(held.water, other)
+pub fn release(event: PointerEvent) {
+  // A press that wasn't a drag is left to the click that follows it.
+  if @drag is none { return call_off() }
+  grip = (await @kept.finish())?.grip else return
+  @has_just_dragged = true
+  if moved_by(grip) is some(water) { document.put_water(grip.water, water) }
+  if @tool == :channel and water_at(viewing.today, spot_under(event)) is some(other) {
+    join(grip.water, other)
   }
 }
 
-pub fn let_go() { @grip = none }
+pub fn call_off() { @kept.call_off() }
 
-// A click on the map, which may be on something.
-pub fn click(thing: Thing?) {
+pub fn click() {
   if replace(edit @has_just_dragged, false) { return }
   if @tool is :wetland | :junction | :river { return place(nearest_point(@pointer else return)) }
-  if thing is some(found) { activate(found) } else if @tool == :select { editing.deselect() }
+  if @target is some(thing) { activate(thing) } else if @tool == :select { editing.deselect() }
 }
 
 pub fn activate(thing: Thing) {
@@ -130,7 +155,7 @@ fn place(at: Point) {
     at,
   })
 
-  finish(:water(id))
+  select_drawn(:water(id))
 }
 
 // A new channel is passable for the wetter half of the year, until its own level is given.
@@ -146,10 +171,10 @@ fn join(from: Id, to: Id) {
     passable_at: viewing.today.levels.sorted()[26],
   })
 
-  finish(:channel(id))
+  select_drawn(:channel(id))
 }
 
-fn finish(drawn: Thing) {
+fn select_drawn(drawn: Thing) {
   choose_tool(:select)
   editing.select(drawn)
 }

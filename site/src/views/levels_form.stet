@@ -1,11 +1,10 @@
 // Three ways to enter a typical year's river levels: by drawing, by the week, or by pasting.
 import ../document
-import ../fingers
+import ../gestures
 import ../rules/calendar { Week, first_date, months, weeks_in_year }
 import ../rules/floodplain { Level, Levels }
 import ../rules/gauge { Unreadable, draw_line, read_levels }
 import ../rules/words { metres }
-import ../typing
 import ../viewing
 import ./number_fields { NumberField }
 import ./year { LevelBars, MonthNames, Scale, scale_for }
@@ -68,26 +67,15 @@ fn redrawn(levels: Levels, stroke: [Mark]) -> Levels {
 
 view Sketchpad() {
   // A stroke is saved when it ends, so that it's one step for Undo.
-  var stroke: List<Mark> = []
+  live stroke = gestures.gesture<List<Mark>>()
 
+  live marks: List<Mark> = @stroke.so_far else []
   live levels = viewing.today.levels
-  live drawn = redrawn(@levels, @stroke)
-
-  task give_way_to_pinch {
-    run while fingers.is_pinching
-
-    @stroke = []
-  }
-
-  fn start(event: PointerEvent) {
-    if event.button == 0 and not fingers.is_pinching { @stroke = [mark_under(event)] }
-  }
+  live drawn = redrawn(@levels, @marks)
 
   fn finish() {
-    if @stroke.is_empty() { return }
-    await typing.leave_field()
-    document.set_levels(@drawn)
-    @stroke = []
+    whole = await @stroke.finish() else return
+    document.set_levels(redrawn(@levels, whole))
   }
 
   // Saving can move the page, so touchend is prevented, or a tap could go on to click something
@@ -95,18 +83,19 @@ view Sketchpad() {
   <div class="sketch">
     <div
       class="sketchpad"
-      on.pointerdown={start(event)}
-      on.pointermove={if not @stroke.is_empty() { @stroke.push(mark_under(event)) }}
+      data-surface="levels"
+      on.pointerdown={if event.button == 0 { @stroke.begin([mark_under(event)]) }}
+      on.pointermove={@stroke.change(so_far => so_far.push(mark_under(event)))}
       on.pointerup={await finish()}
-      on.pointercancel={@stroke = []}
+      on.pointercancel={@stroke.call_off()}
       on.touchend.prevent={}
     >
       <LevelBars
         levels={@drawn}
         scale={pad_scale(@levels)}
-        current={@stroke.last()?.week else viewing.week}
+        current={@marks.last()?.week else viewing.week}
       />
-      if @stroke.last() is some(mark) {
+      if @marks.last() is some(mark) {
         <small class="reading">"Week {mark.week}: {metres(@drawn[mark.week - 1])}"</small>
       }
     </div>

@@ -1,73 +1,15 @@
 // The diagram of the floodplain, in the week that's on show.
-import browser
 import extra/zoomable { Zoomable }
 import ../drawing
 import ../editing { Thing }
-import ../fingers
 import ../rules/floodplain { Channel, Course, Floodplain, Id, Water, map_height, map_width }
 import ../rules/words { hectares, kind_name, metres, outcome_of }
-import ../shapes { Spot, curve_of, mouth, radius, river_path, shore_path }
-import ../typing
+import ../shapes { curve_of, mouth, radius, river_path, shore_path }
 import ../viewing
 import ./shoals { Shoals }
 
-// What the pointer went down on. A piece sets this, and then the event bubbles up to the map.
-var pressed: Thing? = none
-
-fn spot_under(event: PointerEvent) -> Spot {
-  scale = F64(map_width) / max(event.width, 1.0)
-  Spot { x: event.x * scale, y: event.y * scale }
-}
-
 pub view FloodplainMap() {
   live plain = drawing.shown
-
-  // The latest event of a pointer that's down, and that the frame hasn't heard about.
-  var withheld: PointerEvent? = none
-
-  fn press(event: PointerEvent) {
-    if fingers.is_pinching { return }
-    water = if event.button == 0 and @pressed is some(:water(id)) { some(id) } else { none }
-    drawing.press(water, event.id, spot_under(event))
-
-    // The frame would otherwise take this press to pan the map.
-    @withheld = if water is not none or drawing.tool != :select { event } else { none }
-    if @withheld is not none { event.stop_propagation() }
-  }
-
-  fn move(event: PointerEvent) {
-    if @withheld?.id == event.id { @withheld = event }
-    drawing.move(event.id, spot_under(event))
-  }
-
-  fn cancel() {
-    @withheld = none
-    drawing.let_go()
-  }
-
-  // The frame needs both fingers to zoom, so it's told about the first when the second lands.
-  task give_way_to_pinch {
-    run while fingers.is_pinching
-
-    first = copy (@withheld else return)
-    cancel()
-    _ = await document.element(".layers").dispatch_event(
-      browser.PointerEvent(
-        "pointerdown",
-        bubbles: true,
-        pointer_id: first.id,
-        pointer_type: "touch",
-        client_x: first.client_x,
-        client_y: first.client_y,
-      )
-    )
-  }
-
-  fn release(event: PointerEvent) {
-    @withheld = none
-    if drawing.is_dragging { await typing.leave_field() }
-    drawing.release(spot_under(event))
-  }
 
   <Zoomable label="Map of the floodplain" class="map-frame">
     <div class="layers">
@@ -75,13 +17,14 @@ pub view FloodplainMap() {
         class="map"
         role="presentation"
         class.in-use={drawing.tool != :select or editing.selection is some(:water(_))}
+        data-surface="map"
         data-tool={drawing.tool.name}
         viewBox="0 0 {map_width} {map_height}"
-        on.pointerdown={press(event)}
-        on.pointermove={move(event)}
-        on.pointerup={await release(event)}
-        on.pointercancel={cancel()}
-        on.click={drawing.click(@pressed)}
+        on.pointerdown={drawing.press(event)}
+        on.pointermove={drawing.move(event)}
+        on.pointerup={await drawing.release(event)}
+        on.pointercancel={drawing.call_off()}
+        on.click={drawing.click()}
       >
         <Fields/>
         for id, channel in @plain.channels key id {
@@ -129,7 +72,7 @@ view Fields() {
     width="2400"
     height="2000"
     fill="url(#paddy)"
-    on.pointerdown={@pressed = none}
+    on.pointerdown={drawing.aim_at(none)}
   />
 }
 
@@ -159,9 +102,9 @@ view Piece(thing: Thing, label: Str, children: view(), ...g) {
     tabindex="0"
     aria-label={label}
     class.selected={editing.selection == thing}
-    on.pointerdown={@pressed = thing}
+    on.pointerdown={drawing.aim_at(thing)}
     on.pointermove={}
-    on.click={@pressed = thing}
+    on.click={drawing.aim_at(thing)}
     on.keydown={press_key(event)}
     ...
   >

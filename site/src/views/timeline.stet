@@ -1,10 +1,10 @@
 // The year's river levels and the fish's seasons, with the controls that move through the weeks.
 import icons { Icon }
 import ../editing
+import ../gestures
 import ../rules/calendar { Week, bangla_date, bangla_months, first_date, months }
 import ../rules/fish { Fish }
 import ../rules/words { metres }
-import ../typing
 import ../viewing
 import ./year { Band, LevelBars, MonthNames, scale_for }
 
@@ -41,19 +41,20 @@ pub view Timeline() {
 action slide_to(week: Week) {
   restart if running
 
-  await typing.leave_field()
+  await gestures.save_entry()
   viewing.show_week(week)
 }
+
+// The week under a finger that hasn't moved, unless that's the one on show.
+data Tap { week: Week? = none }
 
 // The browser moves a slider as soon as a finger lands on it, even one that has come to scroll. So
 // that first week counts only if the finger lifts without moving.
 view WeekSlider() {
-  var is_finger_still = false
-  var touched: Week? = none
+  live tap = gestures.gesture<Tap>(gives_way_to_pinch: false)
 
-  fn stop_waiting() -> Week? {
-    @is_finger_still = false
-    replace(edit @touched, none)
+  fn choose(week: Week) {
+    if @tap.so_far is none { slide_to(week) } else { @tap.change(so_far => so_far.week = week) }
   }
 
   <input
@@ -62,16 +63,16 @@ view WeekSlider() {
     min="1"
     max="52"
     value={viewing.week}
-    on.input={if @is_finger_still { @touched = value } else { slide_to(value) }}
-    on.touchstart={@is_finger_still = true}
-    on.touchmove={_ = stop_waiting()}
-    on.touchcancel={_ = stop_waiting()}
+    on.input={choose(value)}
+    on.touchstart={@tap.begin(Tap {})}
+    on.touchmove={@tap.call_off()}
+    on.touchcancel={@tap.call_off()}
     on.touchend={
-      if stop_waiting() is some(week) {
-        // Saving an entry can move the page, and the tap would then click something else.
-        event.prevent_default()
-        slide_to(week)
-      }
+      if @tap.so_far?.week is none { return @tap.call_off() }
+
+      // Saving an entry can move the page, and the tap would then click something else.
+      event.prevent_default()
+      if (await @tap.finish())?.week is some(week) { viewing.show_week(week) }
     }
   />
 }
