@@ -9,14 +9,13 @@ import ./number_fields { NumberField }
 
 pub view BudgetFields() {
   <div class="budget">
-    <label class="amount">
-      {NumberField.budget.label}
-      <input
-        inputmode="numeric"
+    <div class="amount">
+      <NumberField
+        of={:budget}
         value={document.plan.budget}
         on.change={document.set_budget(value)}
       />
-    </label>
+    </div>
     <label>
       <input
         type="checkbox"

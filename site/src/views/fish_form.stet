@@ -41,14 +41,11 @@ view FishForm(id: Id, fish: Fish) {
     span={fish.spawning}
     on.change={save(Fish { ..fish, spawning: value })}
   />
-  <label>
-    {NumberField.growing_weeks.label}
-    <input
-      inputmode="numeric"
-      value={fish.growing_weeks}
-      on.change={save(Fish { ..fish, growing_weeks: value })}
-    />
-  </label>
+  <NumberField
+    of={:growing_weeks}
+    value={fish.growing_weeks}
+    on.change={save(Fish { ..fish, growing_weeks: value })}
+  />
   <p class="muted">"They're counted from the week that the adults arrive."</p>
   <h3>"The young return to the river"</h3>
   <SpanField

@@ -75,14 +75,11 @@ view WaterForm(id: Id, water: Water) {
   <label>"Name" <input value={water.name} on.change={save(Water { ..water, name: value })}/></label>
   match water.kind {
     :wetland(area) => {
-      <label>
-        {NumberField.area.label}
-        <input
-          inputmode="decimal"
-          value={area}
-          on.change={save(Water { ..water, kind: :wetland(value) })}
-        />
-      </label>
+      <NumberField
+        of={:area}
+        value={area}
+        on.change={save(Water { ..water, kind: :wetland(value) })}
+      />
       if viewing.fish is some(fish) and viewing.found is some(found) and found.fates.has(id) {
         <p class="finding">"{fish.name}: {explain(viewing.plain, fish, found, id)}"</p>
       }
@@ -121,14 +118,11 @@ view ChannelForm(id: Id, channel: Channel) {
   <label>
     "Name" <input value={channel.name} on.change={save(Channel { ..channel, name: value })}/>
   </label>
-  <label>
-    {NumberField.channel_level.label}
-    <input
-      inputmode="decimal"
-      value={channel.passable_at}
-      on.change={save(Channel { ..channel, passable_at: value })}
-    />
-  </label>
+  <NumberField
+    of={:channel_level}
+    value={channel.passable_at}
+    on.change={save(Channel { ..channel, passable_at: value })}
+  />
   <label>
     <input
       type="checkbox"

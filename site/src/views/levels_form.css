@@ -4,7 +4,7 @@
 .reading { position: absolute; top: .2rem; right: .4rem; font-weight: 600; }
 
 .pair { display: grid; grid-template-columns: 1fr 1fr; gap: .6rem; }
-.pair > label, .pair input { min-width: 0; }
+.pair :global(:is(label, input)) { min-width: 0; }
 
 form { gap: .5rem; }
 form > button { justify-self: start; }

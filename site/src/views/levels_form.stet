@@ -1,12 +1,13 @@
 // Three ways to enter a typical year's river levels: by drawing, by the week, or by pasting.
 import ../document
 import ../gestures
-import ../rules/calendar { Week, first_date, months, weeks_in_year }
+import ../rules/calendar { Week, months }
 import ../rules/floodplain { Level, Levels }
 import ../rules/gauge { Unreadable, draw_line, read_levels }
 import ../rules/words { metres }
 import ../viewing
 import ./number_fields { NumberField }
+import ./week_fields { WeekField }
 import ./year { LevelBars, MonthNames, Scale, scale_for }
 
 // This is kept here so that it's still there after a look at another tab.
@@ -26,21 +27,14 @@ pub view LevelsPanel() {
   <div class="pair">
     <label>
       "For the week"
-      <select value={@week} on.change={viewing.show_week(value)}>
-        for week in 1..=weeks_in_year {
-          <option value={week}>"Wk {week} · {first_date(week)}"</option>
-        }
-      </select>
+      <WeekField value={@week} on.change={viewing.show_week(value)}/>
     </label>
-    <label>
-      {NumberField.river_level.label}
-      <input
-        inputmode="decimal"
-        value={viewing.today.levels[@week - 1]}
-        on.focus={viewing.show_week(@week)}
-        on.change={set_level(value)}
-      />
-    </label>
+    <NumberField
+      of={:river_level}
+      value={viewing.today.levels[@week - 1]}
+      on.focus={viewing.show_week(@week)}
+      on.change={set_level(value)}
+    />
   </div>
   <PasteForm/>
 }

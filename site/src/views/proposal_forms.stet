@@ -53,29 +53,23 @@ pub view ProposalForm(id: Id, proposal: Proposal) {
   fn save(changed: Proposal) { document.put_proposal(id, changed) }
 
   match proposal.work {
-    :dig(level) => <label>
-      {NumberField.dug_level.label}
-      <input
-        inputmode="decimal"
-        autofocus
-        value={level}
-        on.change={save(Proposal { ..proposal, work: :dig(value) })}
-      />
-    </label>
+    :dig(level) => <NumberField
+      of={:dug_level}
+      autofocus
+      value={level}
+      on.change={save(Proposal { ..proposal, work: :dig(value) })}
+    />
     :open_gate(weeks) => <PeriodsField
       label="Extra opening"
       spans={weeks}
       on.change={save(Proposal { ..proposal, work: :open_gate(value) })}
     />
   }
-  <label>
-    {NumberField.cost.label}
-    <input
-      inputmode="numeric"
-      value={proposal.cost}
-      on.change={save(Proposal { ..proposal, cost: value })}
-    />
-  </label>
+  <NumberField
+    of={:cost}
+    value={proposal.cost}
+    on.change={save(Proposal { ..proposal, cost: value })}
+  />
   <label>
     <input
       type="checkbox"

@@ -3,27 +3,30 @@ import icons { Icon }
 import ../rules/calendar { Span, first_date, last_date, weeks_in_year }
 import ../viewing
 
+// Each week is offered with the date of its first day, or of its last if it ends a span.
+pub view WeekField(ends_span: Bool = false, ...select) {
+  <select ...>
+    for week in 1..=weeks_in_year {
+      date = if ends_span { last_date(week) } else { first_date(week) }
+      <option value={week}>"Wk {week} · {date}"</option>
+    }
+  </select>
+}
+
 pub view SpanField(label: Str, span: Span, on.change: Span) {
   <div class="span-field">
-    <select
+    <WeekField
       aria-label="{label}, from"
       value={span.first}
       on.change={on.change(Span { ..span, first: value })}
-    >
-      for week in 1..=weeks_in_year {
-        <option value={week}>"Wk {week} · {first_date(week)}"</option>
-      }
-    </select>
+    />
     "to"
-    <select
+    <WeekField
+      ends_span={true}
       aria-label="{label}, to"
       value={span.last}
       on.change={on.change(Span { ..span, last: value })}
-    >
-      for week in 1..=weeks_in_year {
-        <option value={week}>"Wk {week} · {last_date(week)}"</option>
-      }
-    </select>
+    />
   </div>
 }
 
