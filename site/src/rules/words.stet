@@ -2,7 +2,7 @@
 import ./calendar { Span }
 import ./fates { Fate }
 import ./floodplain { Floodplain, Hectares, Id, Kind, Metres }
-import ./proposals { Proposal }
+import ./proposals { Gain, Proposal }
 
 pub fn hectares(area: Hectares) -> Text {
   whole = (area.units / 100).with_commas()
@@ -36,6 +36,10 @@ pub fn unused_name(stem: Str, names: [Text]) -> Text {
 
 pub fn names_of(plain: Floodplain, ids: [Id]) -> Text {
   listed(ids.map(id => plain.waters[id].name))
+}
+
+pub fn traps_named(plain: Floodplain, gained: Gain) -> Text {
+  "{names_of(plain, gained.traps)} ({hectares(gained.trap_area)})"
 }
 
 pub fn weeks_named(spans: [Span]) -> Text {

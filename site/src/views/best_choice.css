@@ -5,9 +5,7 @@
 h3 { margin: .9rem 0 .2rem; font-size: 1rem; }
 
 .year-gain { display: grid; }
-.year-gain b { color: var(--useful); }
-.year-gain .none { color: var(--muted-foreground); font-weight: 400; }
-.year-gain small, .trap { color: var(--stranded); }
+.trap { color: var(--stranded); }
 
 @media print {
   .best-choice { break-inside: avoid; }

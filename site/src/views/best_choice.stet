@@ -1,16 +1,18 @@
 // The best choice for the budget, and what it would do for every fish in every kind of year.
 import fields
-import extra/data_table { Query, column }
+import extra/data_table { column }
 import ../choosing
 import ../document
 import ../rules/choice { Choice, Weighed }
 import ../rules/floodplain { Id }
 import ../rules/proposals { Gain, Proposal, total_cost }
 import ../rules/question { Question }
-import ../rules/words { hectares, names_of, taka, title_of, titles_of }
+import ../rules/words { hectares, taka, title_of, titles_of, traps_named }
 import ../rules/years { Year }
 import ../viewing
-import ./proposal_list { GainLine, PromiseMark }
+import ./gains { GainFigure, GainLine }
+import ./paging { on_one_page }
+import ./promise_mark { PromiseMark }
 
 pub view BestChoice() {
   if choosing.search is some(search) and search.choice is some(choice) {
@@ -95,7 +97,7 @@ view NoChoice(question: Question) {
       gained = question.gain_of(question.promised(), fish, question.year)
       if gained.traps.is_empty() { continue }
       <p class="trap">
-        "By itself, the promised work would strand young {fish.name} in {names_of(viewing.today, gained.traps)} ({hectares(gained.trap_area)})."
+        "By itself, the promised work would strand young {fish.name} in {traps_named(viewing.today, gained)}."
       </p>
     }
   }
@@ -137,8 +139,7 @@ view EveryYear(question: Question, ids: List<Id>) {
     List.filled_by(question.all_fish.size, at => Row { at, name: question.all_fish[at].name })
   live columns = [column("name", "Fish", sortable: false, cell_class: "wrap")]
     + Year.all.map(year => column(year.name, year.label, cell_class: "wrap", has_data: false))
-  live one_page = Query { page_size: @rows.size }
-  live table = data_table.table(@rows, row => "{row.at}", @columns, @one_page)
+  live table = data_table.table(@rows, row => "{row.at}", @columns, on_one_page(@rows.size))
 
   <h3>"What this set gains for each fish, in each kind of year"</h3>
   <data_table.Table table={@table} label="The choice in each kind of year">
@@ -155,13 +156,6 @@ view EveryYear(question: Question, ids: List<Id>) {
 
 view YearCell(gained: Gain) {
   <div class="year-gain">
-    <b class.none={gained.won.is_empty()}>
-      if gained.won.is_empty() { "No gain" } else { "+{hectares(gained.area)}" }
-    </b>
-    if not gained.traps.is_empty() {
-      <small>
-        "Strands young in {names_of(viewing.today, gained.traps)} ({hectares(gained.trap_area)})"
-      </small>
-    }
+    <GainFigure gained={gained} stranded={traps_named(viewing.today, gained)}/>
   </div>
 }

@@ -1,18 +1,20 @@
 // A table of what each proposal gains for each fish.
 import fields
-import extra/data_table { Query, column }
+import extra/data_table { column }
 import ../document
 import ../rules/floodplain { Id }
 import ../rules/proposals { Proposal, gain }
 import ../rules/words { hectares, title_of }
 import ../viewing
-import ./proposal_list { PromiseMark }
+import ./gains { GainFigure }
+import ./paging { on_one_page }
+import ./promise_mark { PromiseMark }
 
 // The row for the ticked proposals together has no id.
 data Row { id: Id?, title: Text }
 Row is fields.Fields
 
-fn rows() -> List<Row> {
+fn all_rows() -> List<Row> {
   plan = document.plan
   each =
     plan.proposals.keys().map(id => Row { id, title: title_of(plan.plain, plan.proposals[id]) })
@@ -32,11 +34,13 @@ fn proposals_in(row: Row) -> List<Proposal> {
 pub view Comparison() {
   live columns = [column("title", "Proposal", sortable: false, cell_class: "wrap")]
     + document.plan.fish.map((id, fish) => column("{id}", fish.name, has_data: false))
-
-  // All the rows are on one page, or a printout would leave some out.
-  live one_page = Query { page_size: document.plan.proposals.size + 1 }
-  live table =
-    data_table.table(rows(), row => row.id.map(id => "{id}") else "together", @columns, @one_page)
+  live rows = all_rows()
+  live table = data_table.table(
+    @rows,
+    row => row.id.map(id => "{id}") else "together",
+    @columns,
+    on_one_page(@rows.size),
+  )
 
   <section class="panel report comparison">
     <header>
@@ -70,22 +74,18 @@ view GainCell(proposals: List<Proposal>, fish_id: Id) {
   if @gained is some(gained) {
     <div class="gain-cell">
       <span class="fish-name">{document.plan.fish.get(fish_id)?.name else ""}</span>
-      <b class.none={gained.won.is_empty()}>
-        if gained.won.is_empty() { "No gain" } else { "+{hectares(gained.area)}" }
-      </b>
-      <span class="bar" aria-hidden="true">
-        <span
-          data-outcome="useful"
-          style.width="{100.0 * F64(gained.area.units) / F64(@whole)}%"
-        ></span>
-        <span
-          data-outcome="stranded"
-          style.width="{100.0 * F64(gained.trap_area.units) / F64(@whole)}%"
-        ></span>
-      </span>
-      if not gained.traps.is_empty() {
-        <small>"Strands young in {hectares(gained.trap_area)} more"</small>
-      }
+      <GainFigure gained={gained} stranded="{hectares(gained.trap_area)} more">
+        <span class="bar" aria-hidden="true">
+          <span
+            data-outcome="useful"
+            style.width="{100.0 * F64(gained.area.units) / F64(@whole)}%"
+          ></span>
+          <span
+            data-outcome="stranded"
+            style.width="{100.0 * F64(gained.trap_area.units) / F64(@whole)}%"
+          ></span>
+        </span>
+      </GainFigure>
     </div>
   }
 }

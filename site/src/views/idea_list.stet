@@ -7,7 +7,7 @@ import ../rules/ideas { Idea, ideas_for }
 import ../rules/proposals { Proposal }
 import ../rules/words { title_of, work_detail }
 import ../viewing
-import ./proposal_list { GainLine }
+import ./gains { GainLine }
 
 pub view IdeaButton(fish: Fish, edit is_open: Bool) {
   <button aria-expanded={@is_open} on.click={@is_open = not @is_open}>

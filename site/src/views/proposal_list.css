@@ -7,7 +7,4 @@
 .heading label { flex: 1; font-weight: 600; }
 .detail { color: var(--muted-foreground); }
 
-.gain { margin: 0; font-size: .85rem; }
-.gain [data-outcome] { color: var(--outcome); }
-
 .form { display: grid; gap: .5rem; margin-top: .3rem; padding-top: .5rem; border-top: 1px solid var(--border); }

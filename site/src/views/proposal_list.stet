@@ -4,11 +4,13 @@ import ../document
 import ../editing
 import ../rules/fish { Fish }
 import ../rules/floodplain { Id }
-import ../rules/proposals { Gain, Proposal, carry_out, gain, total_cost }
-import ../rules/words { hectares, names_of, taka, title_of, work_detail }
+import ../rules/proposals { Proposal, carry_out, gain, total_cost }
+import ../rules/words { taka, title_of, work_detail }
 import ../viewing
 import ./budget { BudgetFields, ChoiceButton, ChoiceStatus }
+import ./gains { GainLine }
 import ./idea_list { IdeaButton, IdeaList }
+import ./promise_mark { PromiseMark }
 import ./proposal_forms { NewProposal, ProposalForm }
 
 pub view ProposalList() {
@@ -85,10 +87,6 @@ view ProposalCard(id: Id, proposal: Proposal) {
   </li>
 }
 
-pub view PromiseMark(proposal: Proposal) {
-  if proposal.is_promised { " " <span class="badge promised">"Promised"</span> }
-}
-
 view Gains(id: Id, proposal: Proposal, fish: Fish) {
   live others = document.plan.ticked(except: id)
   live alone = gain(viewing.baseline, [proposal], fish)
@@ -96,21 +94,4 @@ view Gains(id: Id, proposal: Proposal, fish: Fish) {
 
   <GainLine label="Alone" gained={@alone}/>
   if @added != @alone { <GainLine label="With the others ticked" gained={@added}/> }
-}
-
-pub view GainLine(label: Str, gained: Gain) {
-  <p class="gain">
-    "{label}: "
-    if gained.won.is_empty() {
-      "no gain."
-    } else {
-      <b data-outcome="useful">"+{hectares(gained.area)}"</b>
-      " in {names_of(viewing.today, gained.won)}."
-    }
-    if not gained.traps.is_empty() {
-      <span data-outcome="stranded">
-        " It would strand young in {names_of(viewing.today, gained.traps)} ({hectares(gained.trap_area)})."
-      </span>
-    }
-  </p>
 }

@@ -6,7 +6,7 @@ import ../rules/proposals { gain }
 import ../rules/words { Outcome, hectares }
 import ../rules/years { Year }
 import ../viewing
-import ./proposal_list { GainLine }
+import ./gains { GainLine }
 
 pub view Summary() {
   <section class="summary" aria-label="Summary">

@@ -11,6 +11,7 @@ import ../rules/reasons { explain, open_to_river }
 import ../rules/story { stage_of }
 import ../rules/words { Outcome, hectares, outcome_of }
 import ../viewing
+import ./paging { on_one_page }
 import ./year { Band, MonthNames }
 
 data Row { id: Id, name: Text, area: Hectares, outcome: Outcome, weeks: Text, reason: Text }
@@ -51,8 +52,7 @@ pub view Wetlands(plain: Floodplain, fish: Fish, found: Survey) {
     column("reason", "Why", sortable: false, cell_class: "wrap"),
   ]
 
-  // All the rows are on one page, or a printout would leave some out.
-  live one_page = Query { ..@query, page_size: max(@rows.size, 1) }
+  live one_page = on_one_page(@rows.size, @query)
   live table =
     data_table.table(@rows, row => "{row.id}", @columns, @one_page, on.query: @query = value)
 
