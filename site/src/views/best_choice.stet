@@ -111,7 +111,11 @@ view Chosen(question: Question, best: Weighed) {
   <p class="spent">
     "Total: " <b>{taka(best.cost)}</b> ", with {taka(question.budget - best.cost)} left."
   </p>
-  <GainLine label="Gain" gained={question.gain_of(best.ids, question.fish, question.year)}/>
+  <GainLine
+    label="Gain"
+    gained={question.gain_of(best.ids, question.fish, question.year)}
+    plain={viewing.today}
+  />
   if best.area == 0 {
     <p class="nothing">
       "This choice gains nothing for {question.fish.name}. "

@@ -1,19 +1,20 @@
 // How a gain and its warning are shown, in a sentence or in a table's cell.
+import ../rules/floodplain { Floodplain }
 import ../rules/proposals { Gain }
 import ../rules/words { hectares, names_of, traps_named }
-import ../viewing
 
-pub view GainLine(label: Str, gained: Gain) {
+// `plain` gives the wetlands' names.
+pub view GainLine(label: Str, gained: Gain, plain: Floodplain) {
   <p class="gain">
     "{label}: "
     if gained.won.is_empty() {
       "no gain."
     } else {
       <b data-outcome="useful">"+{hectares(gained.area)}"</b>
-      " in {names_of(viewing.today, gained.won)}."
+      " in {names_of(plain, gained.won)}."
     }
     if not gained.traps.is_empty() {
-      <span data-outcome="stranded">" It would strand young in {traps_named(viewing.today, gained)}."</span>
+      <span data-outcome="stranded">" It would strand young in {traps_named(plain, gained)}."</span>
     }
   </p>
 }

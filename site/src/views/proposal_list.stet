@@ -92,6 +92,8 @@ view Gains(id: Id, proposal: Proposal, fish: Fish) {
   live alone = gain(viewing.baseline, [proposal], fish)
   live added = gain(carry_out(viewing.baseline, @others), [proposal], fish)
 
-  <GainLine label="Alone" gained={@alone}/>
-  if @added != @alone { <GainLine label="With the others ticked" gained={@added}/> }
+  <GainLine label="Alone" gained={@alone} plain={viewing.today}/>
+  if @added != @alone {
+    <GainLine label="With the others ticked" gained={@added} plain={viewing.today}/>
+  }
 }

@@ -44,6 +44,7 @@ view Together() {
       <GainLine
         label={@ticked.size.with_noun("proposal ticked", "proposals ticked")}
         gained={gain(viewing.baseline, @ticked, fish)}
+        plain={viewing.today}
       />
     } else {
       <p class="muted">
