@@ -1,36 +1,68 @@
 # Floodplain Fish Passages
 
-A page for a fishers' cooperative that's deciding which silted canal to dig out, and when to ask for
-sluice gates to open. It shows in which weeks fish can reach spawning water and get back again,
-where their young would be stranded, and what each proposal gains.
+This is a page for a fishers' cooperative in Bangladesh that's deciding which silted canal to dig out, and
+when to ask for sluice gates to open. It shows in which weeks fish can reach spawning water and get back again,
+where their young would be stranded, what each proposal gains, and which proposals a budget is best spent on.
 
-It's written in Stet, whose pages are experimental, and it has only been tried in Chromium. It has no
-server: a plan is kept in the browser, and can be saved to a file.
+A *beel* is a wetland, where fish spawn. A *khal* is a canal or channel, which joins beels to each other and
+to a river. The *taka* (Tk) is the money of Bangladesh. Areas are in hectares (ha).
 
-## Using it
+The page has no server: a plan is kept in the browser, and can be saved to a file. It's written in Stet,
+whose pages are experimental, and it has only been tried in Chromium.
 
-The page opens on a made-up floodplain. Press **Play** to follow a fish through the year, and tick
-proposals to try them alone or together. **Find ideas** looks for the least digging, or the fewest
-weeks of an open gate, that get the most out of each channel, one change at a time. Try a drier year
-too, since an idea has no margin.
+## Running it
 
-For your own floodplain, choose **Plan, Start a new plan**:
+You need Stet, and Node 22.15 or later.
+
+    stet run --watch    # serves the page at http://127.0.0.1:8080
+    stet test           # runs the tests, some of which need Chromium
+    stet prove          # proves the claims
+    stet release        # writes the site to site/dist
+
+## A worked example
+
+The page opens on a made-up floodplain, and follows a fish called Boal through a typical year. If you've
+changed that plan, choose **Plan, Open the example**. The summary reads 205 ha useful, 305 ha stranded and
+300 ha not reached. A beel is *useful* if adults can get in and their young can get home to a river, and
+*stranded* if the young can't. Suppose that the cooperative has Tk 300,000 to spend.
+
+1. Under **Proposals**, press each proposal's pencil, type its cost in **Cost (Tk)**, and press **Done**.
+
+   | Proposal | Cost to type | What it gains alone |
+   |-|-|-|
+   | Dig Mora Khal to 5.8 m | 400000 | +210 ha |
+   | Open Bazar Khal in weeks 23–25 | 20000 | +160 ha, and it would strand young in Dhalia Beel |
+   | Dig Bhanga Khal to 5.5 m | 250000 | no gain |
+   | Open Dakkhin Khal in weeks 41–43 | 15000 | +95 ha |
+
+2. Type 300000 in **Budget (Tk)**, and press **Find the best choice**. The answer appears below the map. It
+   chooses the proposals for Bazar, Bhanga and Dakkhin Khals, and says:
+
+   > Total: Tk 285,000, with Tk 15,000 left.
+   >
+   > Gain: +395 ha in Boalia Beel, Dhalia Beel, Nali Beel and Chhoto Beel.
+   >
+   > The smallest budget that gains more is Tk 435,000, which would gain 465 ha.
+
+   Digging Bhanga Khal gains nothing alone, but once Bazar Khal is open it lets Dhalia Beel's young get home.
+   A table below gives the set's gain for every fish, and for drier and wetter years.
+
+3. Press **Tick these** to try the set. The summary now reads 600 ha useful, 210 ha stranded and 0 ha not reached.
+
+## Using it for your own floodplain
+
+Choose **Plan, Start a new plan**.
 
 1. Draw the wetlands, junctions and rivers, and join them with channels.
 2. Give each channel the river level at which fish can pass, and the weeks when its gate is open.
 3. Under **Levels**, draw, type or paste a typical year. Under **Fish**, enter each fish's seasons.
-
-To choose what to pay for, give each proposal a cost by its pencil, enter the budget, and press **Find
-the best choice**. The answer appears below the map and in the printout, with that set's gain for every
-fish in every kind of year, and the smallest budget that would gain more. **Tick these** tries it.
-If some work is settled already, tick **Promised** under its pencil, and the choice will keep it.
-
-To run it, with Node 22.15 or later:
-
-    stet run --watch    # serves it at http://127.0.0.1:8080
-    stet test           # some of the tests need Chromium
-    stet prove
-    stet release        # writes the site to site/dist
+4. Press **Play** to follow a fish through the year. Make proposals, and tick them to try them alone or together.
+   **Find ideas** looks for the least digging, or the fewest weeks of an open gate, that get the most out of
+   each channel. Try a drier year too, since an idea has no margin.
+5. Enter the costs and the budget, and find the best choice as above. If some work is settled already, tick
+   **Promised** under its pencil first. To rule out sets that lure fish into a new trap, tick **Strand no more
+   young**.
+6. Choose **Plan, Print for the meeting** to print the map, the answer and the tables.
 
 ## The rules
 
@@ -123,9 +155,10 @@ The first two of these are hopeful: they can make a wetland look useful when it 
 
 ## What's proved
 
-These hold for every map, year of levels and fish. The claims are in site/src/rules.
+These hold for every map, year of levels and fish. The names in brackets are the files in
+site/src/rules that have the claims.
 
-- **Routes** (routes, journeys). Each route that's found goes from channel to channel in order of
+- **Routes** (routes, proofs/journeys). Each route that's found goes from channel to channel in order of
   time, in season, and only when the channel is deep enough and its gate is open. The young leave
   only after they've been spawned and have grown. No journey that keeps to this, within the fish's
   year, is ruled out.
@@ -135,14 +168,14 @@ These hold for every map, year of levels and fish. The claims are in site/src/ru
   their young home sooner. Which of several equally quick routes is given is only tested.
 - **Areas** (fates). The useful, stranded and unreached areas are each the sum of those wetlands, each
   once. Together they make up all the wetland on the map.
-- **Proposals** (proposals). They change a channel's level and its gate's weeks just as they ask, and
-  never cost a fish a wetland that it could use. A gain names exactly those wetlands that become
-  useful, and the warning exactly those that are newly reached but strand their young. Each names a
-  wetland once, and its figure is their area. The stranded area never grows by more than the warning says.
-- **Gains and the table agree** (showing, likeness). Names and places on the map make no difference to
+- **Proposals** (proposals, proofs/proposals). They change a channel's level and its gate's weeks just as they
+  ask, and never cost a fish a wetland that it could use. A gain names exactly those wetlands that become
+  useful, and the warning exactly those that are newly reached but strand their young. Each names a wetland
+  once, and its figure is their area. The stranded area never grows by more than the warning says.
+- **Gains and the table agree** (proofs/showing, proofs/likeness). Names and places on the map make no difference to
   any outcome. Each gain and warning, whether alone, together, with the others ticked or for an idea,
   is just the difference between the table of wetlands without those proposals and the table with them.
-- **Other years** (years). They change only the levels, each by that year's amount if that leaves it
+- **Other years** (years, proofs/years). They change only the levels, each by that year's amount if that leaves it
   in range. A drier year never has more useful area than a wetter one.
 - **An idea for digging** (ideas). A channel gets one just if digging to some level would gain
   something. No level gains more than the idea's, and any less digging gains less.
@@ -152,15 +185,19 @@ These hold for every map, year of levels and fish. The claims are in site/src/ru
 - **The fish in the channels** (story). They're put only in a channel that's deep enough and open that
   week, and only in their season. Adults are in the last channel of each route that they've found by
   then, whenever it's open, and young in each channel of their way home in the week that they cross it.
-- **Broods** (story). Young are at home from the first week in which they can be, and never before.
+- **Broods** (story, proofs/story). Young are at home from the first week in which they can be, and never before.
   Those with no way home, and no others, are stranded once they've grown and their season to return is
   over. In the year's last week every brood is at home or stranded, but for one that's spawned in that
   very week. Young wait only where they can have got to. That it's the last place on their route so far
   is only tested.
 - **Open to the river** (reasons). A water body is marked so in a week just if channels that all let
   fish through in that week lead to it from a river.
-- **Switching a gate** (floodplain). Switching it off and on again gives back the same channel, with the same
-  weeks, even none. A first gate is open in every week. That this lasts through a reload or a file is only tested.
+- **Switching a gate** (gate). Switching it off and on again gives back the same gate, with the same
+  weeks, even none. A first gate is open in every week.
+- **Saving a channel** (proofs/floodplain). A channel comes back unchanged from the fields that are saved for it,
+  and is saved with the fields that were read. The exception is a file that marks a gate as both working and set
+  aside, which the page never writes, and which loses the second mark. What each field means, and the text of a
+  file, are only tested.
 - **The plan** (plan). No edit leaves a channel without two ends, or a proposal without its channel.
   A channel or a proposal that fits is accepted. Removing a water body or a channel takes no other
   water body, channel or proposal with it than those that depend on it.
@@ -168,20 +205,20 @@ These hold for every map, year of levels and fish. The claims are in site/src/ru
 The next five are about the best choice. These proofs take each set's total as the page works it out.
 That the total counts each proposal's cost just once is only tested.
 
-- **The best choice** (choice, deadlines). The search can run just if there's a budget, every promised
-  proposal has a cost, and at most 12 proposals have one. The choice is an allowed set within the budget,
-  and there is one whenever there's such a set. No other such set gains more, or as much for less money, or
-  as much for the same money with fewer proposals. The last tie, by order in the list, is only tested.
-- **Promises** (choice). A choice has every promised proposal. If it gains nothing it has no others, unless
-  the promised ones alone aren't allowed. With nothing promised there's always a choice, which is empty
-  just if it gains nothing.
+- **The best choice** (question, choice, deadlines, proofs/choice). The search can run just if there's a budget,
+  every promised proposal has a cost, and at most 12 proposals have one. The choice is an allowed set within the
+  budget, and there is one whenever there's such a set. No other such set gains more, or as much for less money,
+  or as much for the same money with fewer proposals. The last tie, by order in the list, is only tested.
+- **Promises** (choice, proofs/choice). A choice has every promised proposal. If it gains nothing it has no
+  others, unless the promised ones alone aren't allowed. With nothing promised there's always a choice, which is
+  empty just if it gains nothing.
 - **No new traps** (choice). With **Strand no more young** on, a set is allowed just if it brings no fish to
   a newly reached wetland with no way home. That's for the kind of year on show, and not for the others.
 - **More money** (choice). The larger budget in the answer is the least that buys an allowed set with a
   greater gain, and its figure is the most that this money can gain. If there's no choice, it's the least
   that buys any allowed set. The answer gives no such budget just if no sum would do. A proposal whose cost
   is blank might still help.
-- **Tick these** (plan, choice). It ticks just the set, and changes nothing else. Each gain and warning
+- **Tick these** (plan, proofs/choice). It ticks just the set, and changes nothing else. Each gain and warning
   for that set, for any fish and kind of year, is just the difference between the table of wetlands
   with nothing ticked and the table after ticking it.
 
@@ -199,8 +236,11 @@ channel, and figures out of range. If it fails, it isn't used.
 
 ## What's only tested
 
+No proof covers the following, so tests do.
+
 - All that the page draws and says, and that it gives the rules the right plan, fish and kind of year.
   Page tests read back the figures, lists and marks for the example, against answers worked out by hand.
+  One of them follows the worked example above.
 - The order of the ideas, the reasons in the table, each week's news, and how much drier or wetter
   each kind of year is.
 - That the answer stays or goes when it should, adding up the costs of a set or of what's ticked, that
@@ -212,7 +252,7 @@ channel, and figures out of range. If it fails, it isn't used.
 - That scrolling and pinching change no figure. Touch has only been tried on Chromium's emulated screen.
 - Drawing by mouse, finger and keys, Undo, two tabs at once, files, and the layout on a phone and on paper.
 
-A slow model (rules/model.tests) checks the outcomes, weeks, areas, gains, news and ideas on generated
+A slow model (rules/model/slow.tests) checks the outcomes, weeks, areas, gains, news and ideas on generated
 floodplains, with up to three rivers, two junctions and six wetlands. It tries every centimetre of
 digging and every choice of a gate's weeks, and settles the ties. figures.tests opens 20 such plans in
 the page, and compares the summary, the map, the gains and both tables with the model. The model also
@@ -232,16 +272,36 @@ page says so and offers none. With 12, 20 wetlands and 3 fish, it took under a s
 server's processor, and four seconds for a plan of 80 channels that was made to be slow. With 100 wetlands
 and 10 fish it took half a minute. The page can be used meanwhile. These times were measured by hand.
 
+A press on the thin sandy bank beside a river counts as one on whatever was last pressed on the map. So a drag
+from there can move that water body, and Undo puts it back.
+
 A saved file is the only backup. A browser that's killed can lose its last minute of changes, and a
 saved plan that can't be read is set aside at the next edit, where the page can't reach it.
 
 ## The code
 
-- site/src/rules has the rules, with no vars or views. Read floodplain, routes and fates first.
-  reach, openings, digging, likeness, journeys and proofs/ are only proofs.
-- site/src has the state (document, viewing, editing, choosing, drawing, typing and fingers) and
-  the map's geometry (shapes).
-- site/src/views has the parts of the page, each beside its styles and tests.
+Everything is under site/src. A file's tests are beside it, in the .tests file of the same name.
+
+- **rules/** has the rules, with no vars or views. Read floodplain, gate, routes and fates first. Then proposals
+  and ideas work out the gains, question and choice find the best choice, and plan is what's saved. A function's
+  claims are at its top. Lines that begin with `claim`, `spec`, `invariant`, `prove` or `proof` never run.
+- **rules/proofs/** has every proof function, and nothing in it runs. A file that's named after one in rules/ is a
+  part of that module. The others (reach, journeys, likeness, digging and openings) each take one subject. A proof
+  that "What's proved" relies on says so in its comment, and the rest are steps toward those or toward a
+  function's claims.
+- **rules/model/** has the slow model (slow), the generated floodplains (draws), and the tests that compare the
+  rules with the model. Never merge the model or a spec function with the code that it checks.
+- **The files at the top** have the page's state. document has the plan and Undo, viewing has the fish, year and
+  week on show, and editing has the selection. choosing runs the search for the best choice, and suggesting the
+  one for ideas. gestures gives the order of a press's events, and drawing has all that a press on the map does.
+  The rest are the page itself (app), its keys (commands), opening and saving (files) and the map's geometry (shapes).
+- **views/** has the parts of the page, each beside its styles. Several of them share number_fields, week_fields,
+  gains, promise_mark, paging and year. The page tests share steps.tests and labels.tests.
+
+The page needs `browser.Navigation`, because Stet counts sending any event as a way to click for the visitor. It
+never leaves its address, but gestures.stet sends two events to the page itself. One hands the first finger of a
+pinch to the map's frame, so that it can zoom. The other keeps the notice about a bad number, which Stet skips
+when code leaves a field.
 
 It uses Stet's look, data_table, zoomable, undo, uploads, icons, tabs, menus, dialog, toasts, notices and
 shortcuts. It leaves out range_slider, because a season can run over New Year and that slider's range

@@ -2,7 +2,8 @@ import test_tabs { css, open_tab }
 import ./rules/example { example_plan }
 import ./rules/fish { Fish }
 import ./rules/floodplain { Area, Channel, Water }
-import ./views/steps { enter, open_plan }
+import ./views/labels { dig_bhanga, dig_mora, open_bazar, open_dakkhin, pencil }
+import ./views/steps { areas, enter, find_choice, open_plan }
 
 with test_tabs
 
@@ -19,6 +20,34 @@ test "the summary and the map show what becomes of each fish" {
   expect tab.texts(css(".areas .area")) == ["575 ha", "95 ha", "140 ha"]
   tab.click("Puti")
   expect tab.texts(css(".areas .area")) == ["365 ha", "60 ha", "385 ha"]
+}
+
+test "README.md's worked example runs as it's shown" {
+  tab = open_tab("/")
+  expect areas(tab) == ["205 ha", "305 ha", "300 ha"]
+  costs = [
+    (dig_mora, "400000"),
+    (open_bazar, "20000"),
+    (dig_bhanga, "250000"),
+    (open_dakkhin, "15000"),
+  ]
+  for (title, cost) in costs {
+    tab.click(pencil(title))
+    tab.type("Cost (Tk)", cost)
+    tab.click("Done")
+  }
+
+  tab.type("Budget (Tk)", "300000")
+  find_choice(tab)
+  expect tab.texts(css(".chosen strong")) == [open_bazar, dig_bhanga, open_dakkhin]
+  expect tab.texts(css(".best-choice > p")) == [
+    "Total: Tk 285,000, with Tk 15,000 left.",
+    "Gain: +395 ha in Boalia Beel, Dhalia Beel, Nali Beel and Chhoto Beel.",
+    "The smallest budget that gains more is Tk 435,000, which would gain 465 ha.",
+  ]
+
+  tab.click("Tick these")
+  expect areas(tab) == ["600 ha", "210 ha", "0 ha"]
 }
 
 test "each panel fits a phone" {
